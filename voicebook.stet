@@ -5,6 +5,8 @@
 
 pub module
 
+import random
+import ./src/channel
 import ./src/layout as layouts
 
 pub type LabelBits = layouts.LabelBits
@@ -15,3 +17,11 @@ pub type ShapeSize = layouts.ShapeSize
 
 // How many samples and bits a frame has. `Layout {}` takes 9,600 bit/s for 8 kHz audio.
 pub type Layout = layouts.Layout
+
+// The probability that the link flips a bit, from 0 to 0.5.
+pub type ErrorRate = channel.ErrorRate
+
+// Simulates the link by flipping bits at random, and returns how many it flipped.
+pub fn add_static(edit frames: [u8], error_rate: ErrorRate, edit rng: random.Rng) -> Int {
+  channel.add_static(edit frames, error_rate, edit rng)
+}
