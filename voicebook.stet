@@ -7,16 +7,19 @@ pub module
 
 import random
 import ./src/channel
+import ./src/codebook
 import ./src/layout as layouts
-
-pub type LabelBits = layouts.LabelBits
-
-pub type ShapesPerFrame = layouts.ShapesPerFrame
-
-pub type ShapeSize = layouts.ShapeSize
 
 // How many samples and bits a frame has. `Layout {}` takes 9,600 bit/s for 8 kHz audio.
 pub type Layout = layouts.Layout
+pub type LabelBits = layouts.LabelBits
+pub type ShapeSize = layouts.ShapeSize
+pub type ShapesPerFrame = layouts.ShapesPerFrame
+
+// The tables that both ends of a link share. Its methods decode frames.
+pub type Codebook = codebook.Codebook
+pub type Shape = codebook.Shape
+pub type PartialFrame = codebook.PartialFrame
 
 // The probability that the link flips a bit, from 0 to 0.5.
 pub type ErrorRate = channel.ErrorRate
