@@ -8,6 +8,7 @@ pub module
 import random
 import ./src/channel
 import ./src/codebook
+import ./src/encoder
 import ./src/layout as layouts
 
 // How many samples and bits a frame has. `Layout {}` takes 9,600 bit/s for 8 kHz audio.
@@ -20,6 +21,9 @@ pub type ShapesPerFrame = layouts.ShapesPerFrame
 pub type Codebook = codebook.Codebook
 pub type Shape = codebook.Shape
 pub type PartialFrame = codebook.PartialFrame
+
+// Turns audio into frames. Make one with `Encoder.new(book)`, and keep it.
+pub type Encoder = encoder.Encoder
 
 // The probability that the link flips a bit, from 0 to 0.5.
 pub type ErrorRate = channel.ErrorRate

@@ -1,0 +1,222 @@
+// Chooses the labels whose sound is closest to the audio, on average over what static does to them.
+//
+// Say that a block of samples x is heard as the gain g times the shape s. Static hits the two
+// labels independently, so the expected squared error is
+//
+//   |x|² - 2 E[g] x·E[s] + E[g²] E[|s|²]  =  |x|² + E[g] (level E[|s|²] - 2 x·E[s])
+//
+// where a gain's level is E[g²] / E[g], which on a clear link is just the gain. The part in
+// parentheses is a shape's cost at that level, and 2 x·E[s] is its correlation with the block.
+
+import parallel
+import ./codebook { Codebook }
+import ./layout { Labels, Layout, max_entries, max_shapes_per_frame }
+import ./moments
+
+// Shapes are compared this many at a time.
+const lanes = 32
+
+type Groups = Int where 1 <= it <= max_entries / lanes
+type Position = Int where 0 <= it < max_entries
+
+// A number for each label.
+type Row = [F32; max_entries]
+
+pub type Encoder {
+  layout: Layout,
+
+  // A small table of shapes is repeated, to fill one group of lanes.
+  groups: Groups,
+  shape_points: List<Row>,  // 2 E[s], with a row for each point
+  shape_energies: Row,
+
+  // The gains are in order of level.
+  gain_labels: List<u8>,
+  gain_means: List<F32>,
+  gain_levels: List<F32>,
+}
+
+pub fn Encoder.new(book: Codebook) -> Encoder {
+  shapes = moments.after_static(moments.shape_vectors(book), book.error_rate)
+  gains = moments.after_static(moments.gain_vectors(book), book.error_rate)
+  levels = List.filled_by(book.gains.size, label => {
+    [mean] = gains.means[label]
+    if mean > 0.0 { F32(gains.energies[label] / mean) } else { F32(0) }
+  })
+
+  gain_labels = List.filled_by(levels.size, label => u8(label)).sorted_by(label => levels[label])
+  Encoder {
+    layout: book.layout,
+    groups: book.shapes.size.ceil_div(lanes),
+    shape_points: List.filled_by(book.layout.shape_size, i => {
+      repeated_row(shapes.means.map(mean => 2.0 * mean[i]))
+    }),
+    shape_energies: repeated_row(shapes.energies),
+    gain_means: gain_labels.map(label => F32(gains.means[label][0])),
+    gain_levels: gain_labels.map(label => levels[label]),
+    gain_labels,
+  }
+}
+
+fn repeated_row(values: [F64]) -> Row {
+  var row = [F32(0); max_entries]
+  for label in 0..max_entries { row[label] = F32(values[label % values.size]) }
+  row
+}
+
+// Encodes one frame. It keeps no state from one call to the next.
+pub fn Encoder.encode_frame(self, samples: [i16], edit frame: [u8]) {
+  require samples.size == @layout.samples_per_frame(), frame.size == @layout.bytes_per_frame()
+
+  claim never allocates
+
+  @layout.pack(@best_labels(samples), edit frame)
+}
+
+// Encodes a recording, on all cores. If it ends partway through a frame, silence fills the rest.
+pub fn Encoder.encode(self, audio: [i16]) -> List<u8> {
+  claim result.size == audio.size.ceil_div(@layout.samples_per_frame()) * @layout.bytes_per_frame()
+
+  samples_each = @layout.samples_per_frame()
+  bytes_each = @layout.bytes_per_frame()
+  var frames = List.filled(audio.size.ceil_div(samples_each) * bytes_each, u8(0))
+  whole = audio.size / samples_each
+  parallel.each_index(whole, number => {
+    @encode_frame(audio.chunk(number, samples_each), edit frames.chunk(number, bytes_each))
+  })
+
+  if whole * samples_each < audio.size {
+    var last = copy audio[whole * samples_each..]
+    last.grow_to(samples_each, 0)
+    @encode_frame(last, edit frames.chunk(whole, bytes_each))
+  }
+
+  frames
+}
+
+// Returns the labels with the least expected error of any, to within an F32's rounding.
+internal simd fn Encoder.best_labels(self, samples: [i16]) -> Labels {
+  require samples.size == @layout.samples_per_frame()
+
+  var rows = [[F32(0); max_entries]; max_shapes_per_frame]
+  for block in 0..@layout.shapes_per_frame {
+    @correlate(samples.chunk(block, @layout.shape_size), edit rows[block])
+  }
+
+  correlations = rows[..@layout.shapes_per_frame]
+  best = @best_gain(correlations)
+  var labels = Labels { gain: @gain_labels[best], shapes: [0; max_shapes_per_frame] }
+  for block, row in correlations { labels.shapes[block] = @best_shape(row, @gain_levels[best]) }
+  labels
+}
+
+inline fn Encoder.correlate(self, block: [i16], edit correlations: Row) {
+  for group in 0..@groups {
+    var sums = [F32(0); lanes]
+    for i, points in @shape_points {
+      sample = F32(block[i])
+      for k in 0..lanes { sums[k] += sample * points[group * lanes + k] }
+    }
+
+    for k in 0..lanes { correlations[group * lanes + k] = sums[k] }
+  }
+}
+
+// Returns the position of the gain that does best with the shapes that suit it.
+//
+// Trying a gain takes a pass over all the shapes, but few need trying. A frame's least cost is a
+// sum of minimums of straight lines in the level, so it's concave, and between two gains that have
+// been tried it lies above their chord. That bounds the error of each gain between them. The search
+// tries whichever gain has the least bound, until that's one whose error is already known.
+inline fn Encoder.best_gain(self, correlations: [Row]) -> Size {
+  count = @gain_labels.size
+  (levels, means) = (@gain_levels[..count], @gain_means[..count])
+  var is_tried = [false; max_entries]
+  var costs = [F32(0); max_entries], bounds = [F32.infinity(); max_entries]
+  for end in [0, count - 1] {
+    costs[end] = @frame_cost(correlations, levels[end])
+    is_tried[end] = true
+  }
+
+  bound_by_chord(levels, means, costs, 0, count - 1, edit bounds)
+  loop {
+    best = position_of_least(count.ceil_div(lanes), at => bounds[at])
+    if is_tried[best] { return best }
+    costs[best] = @frame_cost(correlations, levels[best])
+    is_tried[best] = true
+    var below = best - 1, above = best + 1
+    while not is_tried[below] { below -= 1 }
+    while not is_tried[above] { above += 1 }
+    bound_by_chord(levels, means, costs, below, best, edit bounds)
+    bound_by_chord(levels, means, costs, best, above, edit bounds)
+  }
+}
+
+// Bounds the gains from `low` to `high`, given the costs of those two. Every bound leaves out |x|².
+inline fn bound_by_chord(
+  levels: [F32],
+  means: [F32],
+  costs: Row,
+  low: Size,
+  high: Size,
+  edit bounds: Row,
+) {
+  require low < high < levels.size <= max_entries, means.size == levels.size
+
+  (first_level, first_cost) = (levels[low], costs[low])
+  span = levels[high] - first_level
+  slope = if span > 0.0 { (costs[high] - first_cost) / span } else { F32(0) }
+  for at in low..high {
+    bounds[at] = means[at] * (first_cost + slope * (levels[at] - first_level))
+  }
+
+  bounds[high] = means[high] * costs[high]
+}
+
+inline fn Encoder.frame_cost(self, correlations: [Row], level: F32) -> F32 {
+  var cost = F32(0)
+  for row in correlations {
+    cost += least(@groups, at => level * @shape_energies[at] - row[at])
+  }
+
+  cost
+}
+
+inline fn Encoder.best_shape(self, correlations: Row, level: F32) -> u8 {
+  u8(position_of_least(@groups, at => level * @shape_energies[at] - correlations[at]))
+}
+
+inline fn least(groups: Groups, value_at: fn(Position) -> F32) -> F32 {
+  var lows = [F32.infinity(); lanes]
+  for group in 0..groups {
+    for k in 0..lanes { lows[k] = lesser(lows[k], value_at(group * lanes + k)) }
+  }
+
+  var eight = [F32(0); 8], four = [F32(0); 4]
+  for k in 0..8 {
+    eight[k] = lesser(lesser(lows[k], lows[k + 8]), lesser(lows[k + 16], lows[k + 24]))
+  }
+
+  for k in 0..4 { four[k] = lesser(eight[k], eight[k + 4]) }
+  lesser(lesser(four[0], four[1]), lesser(four[2], four[3]))
+}
+
+// Of equal values it picks the first, so it never picks one of a small table's repeats.
+inline fn position_of_least(groups: Groups, value_at: fn(Position) -> F32) -> Position {
+  wanted = least(groups, value_at)
+  for group in 0..groups {
+    var found: u32 = 0
+    for k in 0..lanes {
+      found |= if value_at(group * lanes + k) == wanted { u32(1) << k } else { 0 }
+    }
+
+    if found != 0 { return group * lanes + found.trailing_zeros() }
+  }
+
+  panic("costs are finite, so one of them equals the least")
+}
+
+// This is one instruction, as it needn't allow for NaN.
+inline fn lesser(a: F32, b: F32) -> F32 {
+  if a < b { a } else { b }
+}

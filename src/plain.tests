@@ -1,0 +1,77 @@
+// Slow, obvious versions of the package's calculations, for tests to compare it with.
+
+import ./codebook { Codebook }
+
+pub fn chance_of_receiving(sent: Int, received: Int, bits: Int, error_rate: F64) -> F64 {
+  var chance = 1.0
+  for bit in 0..bits {
+    is_flipped = (sent >> bit) & 1 != (received >> bit) & 1
+    chance *= if is_flipped { error_rate } else { 1.0 - error_rate }
+  }
+
+  chance
+}
+
+// The squared error of a frame, averaged over every gain and shape that could be received. Like the
+// package's own calculation, it leaves out the decoder's rounding and clipping.
+pub fn expected_error(book: Codebook, samples: [i16], frame: [u8]) -> F64 {
+  (layout, rate) = (book.layout, book.error_rate)
+  gain_chances = List.filled_by(book.gains.size, received => {
+    chance_of_receiving(layout.gain_label(frame), received, layout.gain_bits, rate)
+  })
+
+  var error = 0.0
+  for block in 0..layout.shapes_per_frame {
+    sent = layout.shape_label(frame, block)
+    for received, shape in book.shapes {
+      shape_chance = chance_of_receiving(sent, received, layout.shape_bits, rate)
+      for label, gain in book.gains {
+        for i, sample in samples.chunk(block, layout.shape_size) {
+          miss = F64(sample) - F64(gain) * F64(shape[i]) / 4096.0
+          error += gain_chances[label] * shape_chance * miss * miss
+        }
+      }
+    }
+  }
+
+  error
+}
+
+// The least expected error of any frame, found by trying every shape with every gain.
+pub fn least_expected_error(book: Codebook, samples: [i16]) -> F64 {
+  (size, rate) = (book.layout.shape_size, book.error_rate)
+  gains = averaged(book.gains.map(gain => F64(gain) / 4096.0), rate)
+  squares = averaged(book.gains.map(gain => (F64(gain) / 4096.0).powi(2)), rate)
+  energies = averaged(book.shapes.map(shape => dot(shape[..size], shape)), rate)
+  var errors = List.filled(gains.size, dot(samples, samples))
+  for block in samples.chunks(size) {
+    products = averaged(book.shapes.map(shape => dot(block, shape)), rate)
+    for gain in 0..gains.size {
+      var least = F64.infinity()
+      for shape, product in products {
+        least = min(least, squares[gain] * energies[shape] - 2.0 * gains[gain] * product)
+      }
+
+      errors[gain] += least
+    }
+  }
+
+  errors.min_by(error => error) else panic("there are at least two gains")
+}
+
+// For each label, the mean of the value that it's received as.
+fn averaged(values: [F64], error_rate: F64) -> List<F64> {
+  bits = values.size.trailing_zeros()
+  chances = List.filled_by(values.size, flips => chance_of_receiving(0, flips, bits, error_rate))
+  List.filled_by(values.size, sent => {
+    var mean = 0.0
+    for received, value in values { mean += chances[sent ^ received] * value }
+    mean
+  })
+}
+
+fn dot(block: [i16], shape: [i16]) -> F64 {
+  var sum = 0
+  for i, sample in block { sum += Int(sample) * shape[i] }
+  F64(sum)
+}
