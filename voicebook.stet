@@ -8,6 +8,7 @@ pub module
 import random
 import ./src/channel
 import ./src/codebook
+import ./src/comparison
 import ./src/encoder
 import ./src/layout as layouts
 
@@ -31,4 +32,19 @@ pub type ErrorRate = channel.ErrorRate
 // Simulates the link by flipping bits at random, and returns how many it flipped.
 pub fn add_static(edit frames: [u8], error_rate: ErrorRate, edit rng: random.Rng) -> Int {
   channel.add_static(edit frames, error_rate, edit rng)
+}
+
+// How close what was heard is to the original. `Quality.of(original, heard)` measures it.
+pub type Quality = comparison.Quality
+pub type Comparison = comparison.Comparison
+
+// Sends the audio through each codebook under simulated static, and returns a comparison for each
+// error rate. Use audio that the codebooks weren't trained on.
+pub fn compare(
+  books: [Codebook],
+  audio: [i16],
+  error_rates: [ErrorRate],
+  seed: Int = 0,
+) -> List<Comparison> {
+  comparison.compare(books, audio, error_rates, seed)
 }
