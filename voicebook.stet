@@ -11,6 +11,7 @@ import ./src/codebook
 import ./src/comparison
 import ./src/encoder
 import ./src/layout as layouts
+import ./src/training
 
 // How many samples and bits a frame has. `Layout {}` takes 9,600 bit/s for 8 kHz audio.
 pub type Layout = layouts.Layout
@@ -28,6 +29,43 @@ pub type Encoder = encoder.Encoder
 
 // The probability that the link flips a bit, from 0 to 0.5.
 pub type ErrorRate = channel.ErrorRate
+
+pub type TrainingOptions = training.TrainingOptions
+pub type NoSound = training.NoSound
+
+// Learns a codebook for a link with this error rate. A rate of 0 gives an ordinary codebook, whose
+// labels take no account of static. The same arguments always give the same codebook.
+pub fn train(
+  audio: [i16],
+  error_rate: ErrorRate,
+  options: TrainingOptions = TrainingOptions {},
+) -> Codebook fails NoSound {
+  training.train(audio, error_rate, options)
+}
+
+// Adapts a codebook to other audio or another error rate, by swapping labels and moving entries.
+pub fn retrain(
+  book: Codebook,
+  audio: [i16],
+  error_rate: ErrorRate,
+  rounds: Size = training.default_rounds,
+) -> Codebook fails NoSound {
+  training.retrain(book, audio, error_rate, rounds)
+}
+
+// Swaps labels to suit this error rate, and changes nothing else, not even the rate that the
+// encoder allows for. So an ordinary codebook loses nothing on a clear link.
+pub fn relabel(
+  book: Codebook,
+  audio: [i16],
+  error_rate: ErrorRate,
+  rounds: Size = training.default_rounds,
+) -> Codebook fails NoSound {
+  // No sound is lost or doubled.
+  claim if succeeds { training.has_same_entries(result, book) }
+
+  training.relabel(book, audio, error_rate, rounds)
+}
 
 // Simulates the link by flipping bits at random, and returns how many it flipped.
 pub fn add_static(edit frames: [u8], error_rate: ErrorRate, edit rng: random.Rng) -> Int {

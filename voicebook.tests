@@ -1,0 +1,102 @@
+import ./demo/speech
+import ./src/fixtures
+import ./src/plain
+import ./src/survey
+
+// Small tables keep training quick.
+const small = TrainingOptions {
+  layout: Layout { shape_size: 4, shapes_per_frame: 4, shape_bits: 5, gain_bits: 4 },
+  rounds: 6,
+}
+
+test "relabeling helps under static, retraining helps more, and speech fades gradually" {
+  audio = speech.babble(8, 1)
+  ordinary = train(audio, 0.0, small)
+  books = [ordinary, relabel(ordinary, audio, 0.02, 6), train(audio, 0.02, small)]
+  rows = compare(books, speech.babble(8, 2), [0.0, 0.005, 0.01, 0.02, 0.04, 0.08])
+  [before, relabeled, retrained] = rows[3].qualities else panic("there are three codebooks")
+  expect rows[0].qualities[0].snr > 10.0
+
+  // Tables this small gain 1.5 dB and then 1 dB. Larger ones leave more room to rearrange.
+  expect relabeled.snr > before.snr + 1.0 and retrained.snr > relabeled.snr + 0.5
+  for at in 1..rows.size {
+    expect 0.0 < rows[at - 1].qualities[2].snr - rows[at].qualities[2].snr < 3.0
+  }
+}
+
+test "relabeling doesn't change what's heard on a clear link" {
+  audio = speech.babble(2, 1)
+  ordinary = train(audio, 0.0, small)
+  relabeled = relabel(ordinary, audio, 0.02, 2)
+  (before, after) = (Encoder.new(ordinary).encode(audio), Encoder.new(relabeled).encode(audio))
+  expect after != before and relabeled.decode(after) == ordinary.decode(before)
+}
+
+test "relabeling ends where no swap would help" {
+  audio = speech.babble(8, 1)
+  relabeled = relabel(train(audio, 0.0, small), audio, 0.02)
+  expect relabel(relabeled, audio, 0.02, 1) == relabeled
+}
+
+fn weighted_error(book: Codebook, audio: [i16]) -> F64 {
+  sender = Encoder.new(book)
+  var error = 0.0
+  for samples in audio.chunks(book.layout.samples_per_frame()) {
+    error += survey.importance(samples)
+      * plain.expected_error(book, samples, sender.encode(samples))
+  }
+
+  error
+}
+
+test "each round of training lowers the expected error" {
+  error_rate: ErrorRate = each(0.0, 0.01, 0.1)
+  audio = speech.babble(1, 1)[..4000]
+  layout = Layout { shape_size: 4, shapes_per_frame: 2, shape_bits: 3, gain_bits: 2 }
+  var book = train(audio, error_rate, TrainingOptions { layout, rounds: 0 })
+  var error = weighted_error(book, audio)
+  for _ in 0..5 {
+    book = retrain(book, audio, error_rate, 1)
+    before = replace(edit error, weighted_error(book, audio))
+    expect error < before
+  }
+}
+
+test "silence stays 60 dB below full scale on a clear link" {
+  book = train(speech.babble(8, 1), each(0.0, 0.02, 0.1), small)
+  heard = book.decode(Encoder.new(book).encode(List.filled(160, i16(0))))
+  expect survey.loudness(heard) < 32.0
+}
+
+test "the seed decides the codebook" {
+  audio = speech.babble(1, 1)
+  book = train(audio, 0.02, small)
+  expect book.error_rate == 0.02 and book.layout == small.layout
+  expect train(audio, 0.02, small) == book
+  expect train(audio, 0.02, TrainingOptions { ..small, seed: 1 }) != book
+}
+
+test "audio with nothing to learn from is refused" {
+  var rng = random.new(1)
+  book = fixtures.any_book(small.layout, edit rng)
+  audio = List.filled(each(0, 160), i16(0)) + List.filled(each(0, 15), i16(900))
+  expect train(audio, 0.02, small) fails NoSound {}
+  expect retrain(book, audio, 0.02) fails NoSound {}
+  expect relabel(book, audio, 0.02) fails NoSound {}
+}
+
+test "a single steady frame is learned, at any level and error rate" {
+  level: i16 = each(-32_768, 1, 32_767)
+  audio = List.filled(16, level)
+  book = train(audio, each(0.0, 1e-320, 1e-40, 0.02, 0.5), small)
+  expect book.decode(Encoder.new(book).encode(audio)) == audio
+}
+
+test "any audio trains, in any layout" (start: List<i16>, error_rate: ErrorRate, seed: u32) {
+  var rng = random.new(seed)
+  layout = fixtures.any_layout(edit rng, 4)
+  var audio = start + [1]
+  audio.grow_to(audio.size.round_up(layout.samples_per_frame()), 0)
+  expect train(audio, error_rate, TrainingOptions { layout, rounds: 3, seed }).layout == layout
+  expect retrain(fixtures.any_book(layout, edit rng), audio, error_rate, 3).layout == layout
+}
