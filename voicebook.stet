@@ -19,10 +19,11 @@ pub type LabelBits = layouts.LabelBits
 pub type ShapeSize = layouts.ShapeSize
 pub type ShapesPerFrame = layouts.ShapesPerFrame
 
-// The tables that both ends of a link share. Its methods decode frames.
+// The tables that both ends of a link share. Its methods decode frames, and save and load it.
 pub type Codebook = codebook.Codebook
 pub type Shape = codebook.Shape
 pub type PartialFrame = codebook.PartialFrame
+pub type BadCodebook = codebook.BadCodebook
 
 // Turns audio into frames. Make one with `Encoder.new(book)`, and keep it.
 pub type Encoder = encoder.Encoder

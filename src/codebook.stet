@@ -2,6 +2,8 @@
 
 must not panic
 
+import bytes { Bytes }
+import crc
 import ./channel { ErrorRate }
 import ./layout { Layout, max_shape_size }
 
@@ -20,6 +22,8 @@ pub data Codebook {
   gains: List<u16>,
   shapes: List<Shape>,
 } where gains.size == layout.gain_count() and shapes.size == layout.shape_count()
+
+Codebook is Bytes
 
 // The input ended this many bytes into a frame.
 pub data PartialFrame { extra_bytes: Size }
@@ -109,4 +113,26 @@ pub proof fn damage_stays_in_its_frame(book: Codebook, sent: [u8], received: [u8
   require received.chunk(number, size) == sent.chunk(number, size)
 
   claim book.decode(received)[at] == book.decode(sent)[at]
+}
+
+// The bytes aren't a saved codebook, or have been damaged.
+pub data BadCodebook {}
+
+BadCodebook is Shown {
+  fn text(self) -> Text { "this isn't a saved codebook, or it's damaged" }
+}
+
+// Saves the codebook in Stet's binary format, followed by a CRC-32. Unlike a damaged frame, a
+// damaged table would spoil every call.
+pub fn Codebook.to_bytes(self) -> List<u8> {
+  var saved = bytes.encode(self)
+  saved.put_le32(crc.crc32(0, saved))
+  saved
+}
+
+pub fn Codebook.from_bytes(saved: [u8]) -> Codebook fails BadCodebook {
+  checksum = saved.le32(saved.size - 4) else fail BadCodebook {}
+  body = saved[..saved.size - 4]
+  if crc.crc32(0, body) != checksum { fail BadCodebook {} }
+  bytes.try_decode<Codebook>(body) else fail BadCodebook {}
 }

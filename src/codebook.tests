@@ -45,3 +45,62 @@ test "a damaged frame spoils only itself" (seed: u32) {
   expect damaged.size == 4 * size
   expect damaged[..size] == clear[..size] and damaged[2 * size..] == clear[2 * size..]
 }
+
+test "a saved codebook loads as it was" (error_rate: ErrorRate, seed: u32) {
+  var rng = random.new(seed)
+  layout = fixtures.any_layout(edit rng)
+  book = fixtures.any_book(layout, edit rng, error_rate)
+  expect Codebook.from_bytes(book.to_bytes()) == book
+}
+
+test "a saved codebook that's cut short or changed anywhere is refused" {
+  var saved = small_book().to_bytes()
+  for at in 0..saved.size {
+    expect Codebook.from_bytes(saved[..at]) fails BadCodebook {}
+    saved[at] ^= 1
+    expect Codebook.from_bytes(saved) fails BadCodebook {}
+    saved[at] ^= 1
+  }
+}
+
+// These have a codebook's fields, and none of its rules.
+data LooseLayout {
+  shape_size: Int = 2,
+  shapes_per_frame: Int = 1,
+  shape_bits: Int = 4,
+  gain_bits: Int = 4,
+}
+
+data LooseBook is Bytes {
+  layout: LooseLayout,
+  error_rate: F64,
+  gains: List<u16>,
+  shapes: List<Shape>,
+}
+
+fn load(book: LooseBook) -> Codebook {
+  body = bytes.encode(book)
+  Codebook.from_bytes(concat([body, crc.crc32(0, body).le_bytes()]))
+}
+
+test "an impossible codebook is refused, even with a good checksum" {
+  book = small_book()
+  good = LooseBook {
+    layout: LooseLayout {},
+    error_rate: 0.0,
+    gains: book.gains,
+    shapes: book.shapes,
+  }
+
+  expect load(good) == book
+  bad = each(
+    LooseBook { ..good, gains: [1] },
+    LooseBook { ..good, shapes: [] },
+    LooseBook { ..good, error_rate: 0.6 },
+    LooseBook { ..good, error_rate: 0.0 / 0.0 },
+    LooseBook { ..good, layout: LooseLayout { shape_size: 17 } },
+    LooseBook { ..good, layout: LooseLayout { shapes_per_frame: 2 } },
+  )
+
+  expect load(bad) fails BadCodebook {}
+}
