@@ -4,6 +4,8 @@
 // The error is calculated in integers. So "lower" is exact, and rounding can't make a swap and its
 // reverse both look like gains.
 
+part labeling_proofs
+
 import ./layout { max_entries }
 
 // With weights of this size, the change that a swap makes fits in an Int.
@@ -70,9 +72,20 @@ pub fn rearrange<T: Plain>(edit table: [T], confusion: Confusion) -> Labeling {
   claim result.entries.size == table.size
   claim every label, entry in result.entries { identical(table[label], (old table)[entry]) }
 
+  // However many swaps it makes, the table is never left worse off.
+  spec first_error = confusion.expected_error(Labeling.new(table.size).entries)
+
+  claim confusion.expected_error(result.entries) <= first_error
+
   var labeling = Labeling.new(table.size)
   for a in 0..table.size {
+    invariant confusion.expected_error(labeling.entries) <= first_error
+    invariant is_permutation(table, old table)
+
     for b in 0..a {
+      invariant confusion.expected_error(labeling.entries) <= first_error
+      invariant is_permutation(table, old table)
+
       if labeling.try_swap(a, b, confusion) { table.swap(a, b) }
     }
   }
@@ -86,8 +99,7 @@ fn Labeling.try_swap(edit self, a: Size, b: Size, confusion: Confusion) -> Bool 
 
   spec proposed = swapped(old @entries, a, b)
 
-  tested claim result
-    == (confusion.expected_error(proposed) < confusion.expected_error(old @entries))
+  claim result == (confusion.expected_error(proposed) < confusion.expected_error(old @entries))
   claim @entries == if result { proposed } else { old @entries }
 
   if @swap_change(a, b, confusion) >= 0 { return false }
@@ -100,6 +112,9 @@ fn Labeling.try_swap(edit self, a: Size, b: Size, confusion: Confusion) -> Bool 
 simd fn Labeling.swap_change(self, a: Size, b: Size, confusion: Confusion) -> Int {
   require b < a < @entries.size, @entries.size == confusion.size()
 
+  claim result
+    == confusion.expected_error(swapped(@entries, a, b)) - confusion.expected_error(@entries)
+
   chances_a = confusion.chances.rows[a]
   chances_b = confusion.chances.rows[b]
   (entry_a, entry_b) = (@entries[a], @entries[b])
@@ -107,12 +122,16 @@ simd fn Labeling.swap_change(self, a: Size, b: Size, confusion: Confusion) -> In
   damages_b = confusion.damages.rows[entry_b]
   var change = 0
   for label, entry in @entries {
+    invariant change
+      == range_list(0, label).sum(other => confusion.change_with(@entries, a, b, other))
+
     change += Int(chances_a[label] - chances_b[label]) * Int(damages_b[entry] - damages_a[entry])
   }
 
-  // That took the pair's other entry to stay where it is, which a's and b's don't.
+  // The loop assumes that a pair's other entry stays where it is. This corrects for a's and b's.
   chance_gap = Int(chances_a[a]) + chances_b[b] - 2 * chances_a[b]
   damage_gap = Int(damages_a[entry_a]) + damages_b[entry_b] - 2 * damages_a[entry_b]
+  proof swap_changes_total(confusion, @entries, a, b)
   2 * change + chance_gap * damage_gap
 }
 
@@ -127,9 +146,18 @@ spec fn Confusion.error_when_sent(self, entries: [u8], sent: Int) -> Int {
 }
 
 spec fn Confusion.pair_error(self, entries: [u8], sent: Int, received: Int) -> Int {
-  Int(@chances.rows[sent][received]) * @damages.rows[entries[sent]][entries[received]]
+  meant = entries.get(sent) else return 0
+  heard = entries.get(received) else return 0
+  @chances.at(sent, received) * @damages.at(meant, heard)
+}
+
+// Like the other definitions here, this has a value out of range only so that proofs needn't rule
+// that out.
+spec fn PairWeights.at(self, a: Int, b: Int) -> Int {
+  if 0 <= a < @rows.size and 0 <= b < @rows[a].size { Int(@rows[a][b]) } else { 0 }
 }
 
 spec fn swapped(entries: [u8], a: Int, b: Int) -> [u8] {
+  if not (0 <= b < a < entries.size) { return entries }
   entries.with_item_at(a, entries[b]).with_item_at(b, entries[a])
 }
