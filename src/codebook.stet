@@ -45,8 +45,6 @@ pub fn Codebook.decode_frame(self, frame: [u8], edit samples: [i16]) {
   gain = @gains[@layout.gain_label(frame)]
   size = @layout.shape_size
   for block in 0..@layout.shapes_per_frame {
-    invariant every at in 0..block * size { samples[at] == @sample_of(frame, at) }
-
     shape = @shapes[@layout.shape_label(frame, block)]
     for i in 0..size {
       invariant every at in 0..block * size + i { samples[at] == @sample_of(frame, at) }
@@ -75,8 +73,6 @@ pub fn Codebook.decode(self, frames: [u8]) -> List<i16> fails PartialFrame {
   count = frames.size / bytes_each
   var audio = List.filled(count * samples_each, i16(0))
   for number in 0..count {
-    invariant every at in 0..number * samples_each { audio[at] == @sample_of_series(frames, at) }
-
     @decode_frame(frames.chunk(number, bytes_each), edit audio.chunk(number, samples_each))
   }
 

@@ -31,6 +31,8 @@ spec fn Confusion.row_change(self, entries: [u8], a: Int, b: Int, sent: Int) -> 
   @error_when_sent(swapped(entries, a, b), sent) - @error_when_sent(entries, sent)
 }
 
+// The total changes by the sum of its rows' changes, where a row has the pairs for one sent label.
+// Rows a and b change all along, and every other row only in columns a and b.
 proof fn swap_changes_total(c: Confusion, entries: [u8], a: Int, b: Int) {
   require c.can_swap(entries, a, b)
 
@@ -105,21 +107,6 @@ proof fn swap_changes_own_rows(c: Confusion, entries: [u8], a: Int, b: Int) {
 
   row_changes_by_its_pairs(c, entries, a, b, a)
   row_changes_by_its_pairs(c, entries, a, b, b)
-  sums_add(
-    entries.size,
-    other => c.pair_change(entries, a, b, a, other),
-    other => c.pair_change(entries, a, b, b, other),
-    other => c.pair_change(entries, a, b, a, other) + c.pair_change(entries, a, b, b, other),
-  )
-
-  prove every other in 0..entries.size {
-    if other != a and other != b {
-      c.pair_change(entries, a, b, a, other) + c.pair_change(entries, a, b, b, other)
-        == c.change_with(entries, a, b, other)
-    }
-  } by {
-    swap_changes_pairs(c, entries, a, b, other)
-  }
 
   sums_differ_at_two(
     entries.size,
@@ -135,13 +122,6 @@ proof fn row_changes_by_its_pairs(c: Confusion, entries: [u8], a: Int, b: Int, s
 
   claim c.row_change(entries, a, b, sent)
     == range_list(0, entries.size).sum(received => c.pair_change(entries, a, b, sent, received))
-
-  sums_add(
-    entries.size,
-    received => c.pair_error(entries, sent, received),
-    received => c.pair_change(entries, a, b, sent, received),
-    received => c.pair_error(swapped(entries, a, b), sent, received),
-  )
 }
 
 // This is where the weights have to be the same in both directions.

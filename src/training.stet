@@ -92,8 +92,6 @@ pub fn relabel(take book: Codebook, audio: [i16], error_rate: ErrorRate, rounds:
 
   check_has_sound(book.layout, audio)
   for _ in 0..rounds {
-    invariant has_same_entries(book, old book)
-
     _ = relabel_shapes(edit book, audio, error_rate)
     _ = relabel_gains(edit book, audio, error_rate)
   }
