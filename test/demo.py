@@ -1,0 +1,44 @@
+#!/usr/bin/env python3
+"""Runs the built demo, which trains full-size codebooks, and checks what it prints and writes."""
+
+import os
+import re
+import subprocess
+import tempfile
+import wave
+from pathlib import Path
+
+with tempfile.TemporaryDirectory() as temporary:
+    folder = Path(temporary)
+    subprocess.run(["stet", "build", "demo/main.stet", "-o", folder / "demo"], check=True)
+
+    def demo(*args, **settings):
+        """Returns the overall SNR of the three codebooks, for each percentage of flipped bits."""
+        printed = subprocess.check_output(
+            [folder / "demo", *args], cwd=folder, env={**os.environ, **settings}, text=True
+        )
+        print(printed)
+        return {
+            float(rate): [float(snr) for snr in re.findall(r"(\S+) \(", cells)]
+            for rate, cells in re.findall(r"([\d.]+)%(.*)", printed)
+        }
+
+    table = demo("--out", "heard")
+    ordinary, relabeled, retrained = table[0]
+    assert ordinary > 12 and relabeled == ordinary and retrained > ordinary - 2
+    ordinary, relabeled, retrained = table[2]
+    assert relabeled > ordinary + 2.5 and retrained > relabeled + 2.5
+
+    # Speech roughens gradually.
+    fading = [row[2] for row in table.values()]
+    assert len(fading) == 7 and all(0 < a - b < 3 for a, b in zip(fading, fading[1:]))
+
+    for name in ["original", "ordinary", "relabeled", "retrained"]:
+        with wave.open(str(folder / "heard" / f"{name}.wav")) as file:
+            assert file.getparams()[:4] == (1, 2, 8000, 30 * 8000)
+
+    # A codebook doesn't depend on how many cores trained it.
+    for cores in ["1", "3"]:
+        demo("heard/original.wav", "--error-rate", "0.05", "--out", cores, STET_CORES=cores)
+    one, three = [(folder / cores / "retrained.codebook").read_bytes() for cores in ["1", "3"]]
+    assert one == three
