@@ -1,0 +1,30 @@
+// Times the package on made-up speech at 8 kHz.
+
+import random
+import voicebook { Encoder, Layout, TrainingOptions }
+import ../demo/speech
+
+fn timed<T: Owned, E>(name: Str, work: fn() -> T fails E) -> T fails E {
+  start = Clock.monotonic()
+  answer = work()
+  Console.print("  {name}: {(Clock.monotonic() - start).ms()} ms")
+  answer
+}
+
+fn measure(name: Str, layout: Layout, known: [i16], unheard: [i16]) {
+  Console.print(name)
+  options = TrainingOptions { layout }
+  book = timed("train on ten minutes", () => voicebook.train(known, 0.02, options))
+  var frames = timed("encode an hour", () => Encoder.new(book).encode(unheard))
+  var rng = random.new(1)
+  _ = timed("add static to it", () => voicebook.add_static(edit frames, 0.02, edit rng))
+  heard = timed("decode it", () => book.decode(frames))
+  quality = voicebook.Quality.of(unheard, heard[..unheard.size])
+  Console.print("  signal to noise: {quality.snr.to_fixed(2)} dB")
+}
+
+fn main() {
+  (known, unheard) = (speech.babble(600, 1), speech.babble(3600, 2))
+  measure("The default layout", Layout {}, known, unheard)
+  measure("The largest layout", Layout { shape_size: 16, shapes_per_frame: 16 }, known, unheard)
+}
