@@ -69,6 +69,7 @@ pub fn Encoder.encode_frame(self, samples: [i16], edit frame: [u8]) {
   require samples.size == @layout.samples_per_frame(), frame.size == @layout.bytes_per_frame()
 
   claim never allocates
+  claim terminates
 
   @layout.pack(@best_labels(samples), edit frame)
 }
@@ -140,13 +141,14 @@ inline fn Encoder.best_gain(self, correlations: [Row]) -> Size {
 
   bound_by_chord(levels, means, costs, 0, count - 1, edit bounds)
   loop {
+    decreases is_tried.count(tried => not tried)
+
     best = position_of_least(count.ceil_div(lanes), at => bounds[at])
     if is_tried[best] { return best }
     costs[best] = @frame_cost(correlations, levels[best])
     is_tried[best] = true
-    var below = best - 1, above = best + 1
-    while not is_tried[below] { below -= 1 }
-    while not is_tried[above] { above += 1 }
+    below = is_tried[..best].find_last_where(tried => tried) else panic("the first gain is tried")
+    above = best + 1 + (is_tried[best + 1..].find(true) else panic("the last gain is tried"))
     bound_by_chord(levels, means, costs, below, best, edit bounds)
     bound_by_chord(levels, means, costs, best, above, edit bounds)
   }
