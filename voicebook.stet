@@ -64,6 +64,7 @@ pub fn relabel(
 ) -> Codebook fails NoSound {
   // No sound is lost or doubled.
   claim if succeeds { training.has_same_entries(result, book) }
+  claim fails == training.is_silent(book.layout, audio)
 
   training.relabel(book, audio, error_rate, rounds)
 }

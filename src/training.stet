@@ -89,6 +89,7 @@ pub fn retrain(take book: Codebook, audio: [i16], error_rate: ErrorRate, rounds:
 pub fn relabel(take book: Codebook, audio: [i16], error_rate: ErrorRate, rounds: Size) -> Codebook
     fails NoSound {
   claim if succeeds { has_same_entries(result, old book) }
+  claim fails == is_silent(old book.layout, audio)
 
   check_has_sound(book.layout, audio)
   for _ in 0..rounds {
@@ -136,7 +137,15 @@ fn confusion_of<n>(entries: [[F64; n]], usages: [Usage<n>], error_rate: ErrorRat
   }
 }
 
+// A partial frame at the end doesn't count.
+pub spec fn is_silent(layout: Layout, audio: [i16]) -> Bool {
+  size = layout.samples_per_frame()
+  every at in 0..audio.size / size * size { audio[at] == 0 }
+}
+
 fn check_has_sound(layout: Layout, audio: [i16]) fails NoSound {
+  claim fails == is_silent(layout, audio)
+
   whole_frames = audio[..audio.size - audio.size % layout.samples_per_frame()]
   if not has_sound(whole_frames) { fail NoSound {} }
 }
