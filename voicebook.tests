@@ -49,6 +49,23 @@ fn weighted_error(book: Codebook, audio: [i16]) -> F64 {
   error
 }
 
+// The proofs take the swaps' integer weights as given. This checks them against the audio itself.
+test "swaps alone lower the expected error that's calculated from the audio" {
+  error_rate: ErrorRate = each(0.001, 0.02, 0.3)
+  audio = speech.babble(1, 1)[..4000]
+  layout = Layout { shape_size: 4, shapes_per_frame: 1, shape_bits: 4, gain_bits: 4 }
+  var book = train(audio, 0.0, TrainingOptions { layout, rounds: 3 }), rng = random.new(1)
+  book.error_rate = error_rate
+  rng.shuffle(edit book.gains)
+  rng.shuffle(edit book.shapes)
+  relabeled = relabel(book, audio, error_rate, 1)
+
+  // Each table's swaps have to help without the other's.
+  error = weighted_error(book, audio)
+  expect weighted_error(Codebook { ..book, gains: relabeled.gains }, audio) < error
+  expect weighted_error(Codebook { ..book, shapes: relabeled.shapes }, audio) < error
+}
+
 test "each round of training lowers the expected error" {
   error_rate: ErrorRate = each(0.0, 0.01, 0.1)
   audio = speech.babble(1, 1)[..4000]
