@@ -1,2 +1,77 @@
 # voicebook
-Trains sound codebooks, and assigns their bit patterns so that a flipped radio bit usually selects a similar sound.
+A fixed-rate voice codec for radios that have no spare bits for repair codes. It learns short waveform shapes and levels of loudness from your audio, and labels them so that a flipped bit usually selects a similar sound. Speech then roughens gradually as reception fades.
+
+## Using it
+Add the package to your project with `stet add ../voicebook radio/voicebook`. Audio is one channel of 16-bit samples.
+
+```stet
+import random
+import radio/voicebook { Codebook, Encoder, Quality }
+
+fn main() {
+  // This tone stands in for a few minutes of your talkers' speech.
+  audio = List.filled_by(16_000, at => {
+    i16((9000.0 * (0.3 * F64(at)).sin()).to_int_clamped(-9000, 9000))
+  })
+
+  // Train once, for a link that flips 2% of its bits, and give every radio the same bytes.
+  saved = voicebook.train(audio, 0.02).to_bytes()
+  book = Codebook.from_bytes(saved)
+
+  var frames = Encoder.new(book).encode(audio), rng = random.new(1)
+  flipped = voicebook.add_static(edit frames, 0.02, edit rng)
+  heard = book.decode(frames)
+
+  // The encoder fills the last frame with silence, so what's heard can be a little longer.
+  snr = Quality.of(audio, heard[..audio.size]).snr
+  Console.print("{frames.size} bytes, {flipped} bits flipped, {snr.to_fixed(1)} dB")
+}
+```
+
+| Call | What it does |
+|-|-|
+| `train(audio, error_rate, options)` | Learns a codebook. The options choose the layout, the rounds and the seed, and may be left out. A rate of 0 gives an ordinary codebook. |
+| `relabel(book, audio, error_rate)` | Only swaps labels, so an ordinary codebook loses nothing on a clear link. |
+| `retrain(book, audio, error_rate)` | Swaps labels and moves entries. It gives up a little on a clear link, and gains more under static. |
+| `encoder.encode(audio)`, `book.decode(frames)` | Convert a whole recording. |
+| `encoder.encode_frame(samples, edit frame)`, `book.decode_frame(frame, edit samples)` | Convert one frame in your own buffers, for a live link. Their sizes must be `book.layout.samples_per_frame()` and `book.layout.bytes_per_frame()`. |
+| `book.to_bytes()`, `Codebook.from_bytes(saved)` | Save and load a codebook, with a checksum. The default layout's takes 9 KB. |
+| `add_static(edit frames, error_rate, edit rng)` | Flips bits at random, as the link would. |
+| `compare(books, audio, error_rates)` | Scores each codebook under the same simulated static. |
+
+A frame is one gain label and then a label for each shape, highest bit first, with no header or check bits. A sample is the gain times a point of the shape. The default `Layout` has 256 gains and 256 shapes of 8 samples, and puts 5 shapes in a frame of 6 bytes. At 8 kHz that's 5 ms a frame, and 9,600 bit/s. In other layouts, a label has up to 8 bits, a shape up to 16 samples and a frame up to 16 shapes, and a frame must fill whole bytes.
+
+## The demo
+```sh
+stet build demo/main.stet -o tmp/demo
+tmp/demo --out tmp/heard
+```
+```text
+Signal to noise in dB, overall (and segmental). Higher is better.
+bits flipped     ordinary    relabeled    retrained
+        0.0%  13.0 (11.7)  13.0 (11.7)  11.6 (10.0)
+        0.1%  10.8 (11.0)  12.4 (11.3)  11.4 ( 9.8)
+        0.5%   7.8 ( 8.7)  10.2 ( 9.7)  10.9 ( 9.4)
+        1.0%   5.4 ( 6.4)   8.5 ( 8.1)  10.4 ( 8.8)
+        2.0%   2.8 ( 3.6)   6.1 ( 5.5)   9.1 ( 7.7)
+        5.0%  -0.5 (-0.3)   2.9 ( 1.7)   6.4 ( 5.4)
+       10.0%  -2.6 (-3.2)   0.1 (-1.4)   3.7 ( 2.4)
+```
+It trains for a rate of 2% on made-up speech, and scores speech that it hasn't heard. tmp/heard gets each codebook, and a WAV file of how it sounds as reception fades. To use your own recording, pass a 16-bit mono WAV file, and to train for another rate, pass `--error-rate 0.05`.
+
+bench/main.stet times the package. On four cores, training on ten minutes of 8 kHz audio takes about 10 s. Encoding an hour takes 0.45 s, and decoding it 0.08 s on one core.
+
+## What's proved
+- Every possible frame decodes to a full frame of 16-bit samples, with any codebook. Decoding always ends and never panics, and a sample that's too loud is clipped instead of wrapping around. `decode` refuses only input that stops partway through a frame.
+- A frame that arrives intact plays the same, whatever bits were flipped in the other frames.
+- Each entry has exactly one label, and `relabel` never loses an entry or doubles one. It refuses only audio whose whole frames are all silent.
+- A swap is accepted exactly when it lowers the calculated expected error, so a pass of swaps never raises it. That error adds up chance times damage over every pair of labels, in integers. Working out those chances and damages from the audio and the error rate is only tested.
+- The size of what `encode` returns depends only on the layout and the number of samples, and a frame has just as many bits as its labels do.
+- Encoding one frame always ends. The compiler also checks that neither `encode_frame` nor `decode_frame` allocates.
+
+## What's only tested or checked
+- Labels are written to and read from the right bits.
+- The encoder picks the frame with the least expected error, to within rounding. Tests compare it with trying every gain and shape.
+- Training lowers the expected error, does better under static than an ordinary codebook, and fades gradually. The tests use made-up speech, and nothing has been tried on real voices or a real radio.
+- Saving and loading, the simulated static and the scores.
+- The encoder, training and comparisons aren't proved never to panic, and keep their checks at run time. A buffer of the wrong size, or a layout or an error rate that's out of range, panics. `from_bytes` fails instead, if a saved codebook is damaged or impossible.
