@@ -47,6 +47,7 @@ pub fn Codebook.decode_frame(self, frame: [u8], edit samples: [i16]) {
   for block in 0..@layout.shapes_per_frame {
     shape = @shapes[@layout.shape_label(frame, block)]
     for i in 0..size {
+      // Each sample so far comes from this frame and the tables alone.
       invariant every at in 0..block * size + i { samples[at] == @sample_of(frame, at) }
 
       samples[block * size + i] = scaled(shape[i], gain)

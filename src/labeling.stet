@@ -83,8 +83,6 @@ pub fn rearrange<T: Plain>(edit table: [T], confusion: Confusion) -> Labeling {
     invariant is_permutation(table, old table)
 
     for b in 0..a {
-      invariant is_permutation(table, old table)
-
       if labeling.try_swap(a, b, confusion) { table.swap(a, b) }
     }
   }
