@@ -1,0 +1,81 @@
+// Sends silence, faint hiss and speech through full-size codebooks, and checks what's heard.
+
+import random
+import voicebook { Codebook, Encoder, ErrorRate, Quality }
+import ../demo/speech
+
+data Missed { what: Text }
+
+fn check(what: Str, is_met: Bool) {
+  Console.print(what)
+  if not is_met { fail Missed { what } }
+}
+
+fn heard(book: Codebook, audio: [i16], error_rate: ErrorRate) -> List<i16> {
+  var frames = Encoder.new(book).encode(audio), rng = random.new(1)
+  _ = voicebook.add_static(edit frames, error_rate, edit rng)
+  book.decode(frames)
+}
+
+// The root mean square that's heard from a minute of samples between -peak and peak.
+fn hiss_loudness(book: Codebook, peak: Int, error_rate: ErrorRate) -> F64 {
+  var rng = random.new(100)
+  hiss = List.filled_by(480_000, _ => i16(rng.between(-peak, peak)))
+  (F64(heard(book, hiss, error_rate).sum(sample => Int(sample) * sample)) / F64(hiss.size)).sqrt()
+}
+
+fn snr(book: Codebook, audio: [i16], error_rate: ErrorRate) -> F64 {
+  Quality.of(audio, heard(book, audio, error_rate)).snr
+}
+
+fn check_no_louder(ordinary: Codebook, relabeled: Codebook, error_rate: ErrorRate) {
+  for peak in [0, 1, 2, 4, 8] {
+    before = hiss_loudness(ordinary, peak, error_rate)
+    after = hiss_loudness(relabeled, peak, error_rate)
+    check(
+      "  hiss up to {peak} at {error_rate}: {after.to_fixed(0)} against {before.to_fixed(0)}",
+      after <= before,
+    )
+  }
+}
+
+fn check_snr(what: Str, measured: F64, least: F64) {
+  check("  {what}: {measured.to_fixed(2)} dB, and at least {least.to_fixed(2)}", measured >= least)
+}
+
+fn is_pause(frame: [i16]) -> Bool { frame.all(sample => -8 <= sample <= 8) }
+
+// What a noise gate lets through.
+fn gated(audio: [i16]) -> List<i16> {
+  var passed = copy audio
+  for number in 0..audio.size / 40 {
+    if is_pause(audio.chunk(number, 40)) { passed.chunk(number, 40).fill(0) }
+  }
+
+  passed
+}
+
+fn main() {
+  audio = speech.babble(120, 1)
+  (known, unheard) = (audio[..90 * speech.sample_rate], audio[90 * speech.sample_rate..])
+  ordinary = voicebook.train(known, 0.0)
+
+  Console.print("Relabeled")
+  relabeled = voicebook.relabel(ordinary, known, 0.02)
+  check_no_louder(ordinary, relabeled, 0.02)
+  check_no_louder(ordinary, voicebook.relabel(ordinary, known, 0.005), 0.005)
+  check_no_louder(ordinary, voicebook.relabel(ordinary, known, 0.05), 0.05)
+  check_snr("speech", snr(relabeled, unheard, 0.02), 5.7)
+  check_snr("gated speech", snr(relabeled, gated(unheard), 0.02), 5.7)
+  clear = snr(relabeled, unheard, 0.0)
+  check(
+    "  speech on a clear link: {clear.to_fixed(2)} dB",
+    clear == snr(ordinary, unheard, 0.0) and clear.to_fixed(1) == "13.0",
+  )
+
+  Console.print("Retrained")
+  retrained = voicebook.retrain(ordinary, known, 0.02)
+  silence = hiss_loudness(retrained, 0, 0.02)
+  check("  silence: {silence.to_fixed(0)}", silence < 32.0)
+  check_snr("speech", snr(retrained, unheard, 0.02), 8.9)
+}
