@@ -11,6 +11,7 @@ import ./src/codebook
 import ./src/comparison
 import ./src/encoder
 import ./src/layout as layouts
+import ./src/quiet
 import ./src/training
 
 // How many samples and bits a frame has. `Layout {}` takes 9,600 bit/s for 8 kHz audio.
@@ -65,6 +66,11 @@ pub fn relabel(
   // No sound is lost or doubled.
   claim if succeeds { training.has_same_entries(result, book) }
   claim fails == training.is_silent(book.layout, audio)
+
+  // A quiet channel is no louder under this static than it was.
+  claim if succeeds {
+    not quiet.is_louder(quiet.powers(result, error_rate), quiet.powers(book, error_rate))
+  }
 
   training.relabel(book, audio, error_rate, rounds)
 }

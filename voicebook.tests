@@ -38,6 +38,49 @@ test "relabeling ends where no swap would help" {
   expect relabel(relabeled, audio, 0.02, 1) == relabeled
 }
 
+test "relabeling any codebook on any audio leaves silence no louder" (
+  start: List<i16>,
+  error_rate: ErrorRate,
+  seed: u32,
+) {
+  var rng = random.new(seed)
+  layout = fixtures.any_layout(edit rng, 4)
+  book = fixtures.any_book(layout, edit rng, if rng.chance(0.5) { 0.0 } else { error_rate })
+  var audio = start + [1]
+  audio.grow_to(audio.size.round_up(layout.samples_per_frame()), 0)
+  silence = List.filled(layout.samples_per_frame(), i16(0))
+  after = plain.power_heard(relabel(book, audio, error_rate, 2), silence, error_rate)
+  expect after <= (1.0 + 1e-9) * plain.power_heard(book, silence, error_rate)
+}
+
+type Recording = with_pauses | gated | without_pauses | in_noise | clipped
+
+fn Recording.of(self, spoken: [i16]) -> List<i16> {
+  var rng = random.new(1)
+  match self {
+    :with_pauses => copy spoken
+    :gated => spoken.map(sample => if -8 <= sample <= 8 { 0 } else { sample })
+    :without_pauses => spoken.filter(sample => not (-8 <= sample <= 8))
+    :in_noise => spoken.map(sample => sample + i16(rng.between(-500, 500)))
+    :clipped => spoken.map(sample => i16((8 * Int(sample)).clamp(-32_768, 32_767)))
+  }
+}
+
+test "relabeling helps speech and leaves faint hiss no louder, however the speech was recorded" {
+  recording = each(Recording.all)
+  audio = recording.of(speech.babble(8, 1))
+  ordinary = train(audio, 0.0, small)
+  relabeled = relabel(ordinary, audio, 0.02, 6)
+  var rng = random.new(100)
+  for peak in 0..=8 {
+    hiss = List.filled_by(1600, _ => i16(rng.between(-peak, peak)))
+    expect plain.power_heard(relabeled, hiss, 0.02) <= plain.power_heard(ordinary, hiss, 0.02)
+  }
+
+  scores = compare([ordinary, relabeled], recording.of(speech.babble(8, 2)), [0.02])[0].qualities
+  expect scores[1].snr > scores[0].snr + 1.0
+}
+
 fn weighted_error(book: Codebook, audio: [i16]) -> F64 {
   sender = Encoder.new(book)
   var error = 0.0

@@ -1,6 +1,8 @@
 // Slow, obvious versions of the package's calculations, for tests to compare it with.
 
+import ./channel { ErrorRate }
 import ./codebook { Codebook }
+import ./encoder { Encoder }
 
 pub fn chance_of_receiving(sent: Int, received: Int, bits: Int, error_rate: F64) -> F64 {
   var chance = 1.0
@@ -35,6 +37,19 @@ pub fn expected_error(book: Codebook, samples: [i16], frame: [u8]) -> F64 {
   }
 
   error
+}
+
+// The mean square of what's heard when the audio is sent through this static, which is its expected
+// error against silence.
+pub fn power_heard(book: Codebook, audio: [i16], error_rate: ErrorRate) -> F64 {
+  receiver = Codebook { ..book, error_rate }
+  silence = List.filled(book.layout.samples_per_frame(), i16(0))
+  var energy = 0.0
+  for frame in Encoder.new(book).encode(audio).chunks(book.layout.bytes_per_frame()) {
+    energy += expected_error(receiver, silence, frame)
+  }
+
+  energy / F64(audio.size)
 }
 
 // The least expected error of any frame, found by trying every shape with every gain.
