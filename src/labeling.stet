@@ -65,7 +65,12 @@ pub fn Labeling.new(count: Count) -> Labeling {
 }
 
 // Tries a swap of each pair of labels, once, and moves the table's entries to their new labels.
-pub fn rearrange<T: Plain>(edit table: [T], confusion: Confusion) -> Labeling {
+// `allows` is shown the entries as a swap would leave them, and can refuse it.
+pub fn rearrange<T: Plain>(
+  edit table: [T],
+  confusion: Confusion,
+  allows: pure fn([u8]) -> Bool,
+) -> Labeling {
   require table.size == confusion.size()
 
   claim is_permutation(table, old table)
@@ -83,25 +88,34 @@ pub fn rearrange<T: Plain>(edit table: [T], confusion: Confusion) -> Labeling {
     invariant is_permutation(table, old table)
 
     for b in 0..a {
-      if labeling.try_swap(a, b, confusion) { table.swap(a, b) }
+      if labeling.try_swap(a, b, confusion, allows) { table.swap(a, b) }
     }
   }
 
   labeling
 }
 
-// Swaps two labels if that lowers the expected error, and returns whether it did.
-fn Labeling.try_swap(edit self, a: Size, b: Size, confusion: Confusion) -> Bool {
+// Swaps two labels if that lowers the expected error and is allowed, and returns whether it did.
+fn Labeling.try_swap(
+  edit self,
+  a: Size,
+  b: Size,
+  confusion: Confusion,
+  allows: pure fn([u8]) -> Bool,
+) -> Bool {
   require b < a < @entries.size, @entries.size == confusion.size()
 
   spec proposed = swapped(old @entries, a, b)
+  spec is_lower = confusion.expected_error(proposed) < confusion.expected_error(old @entries)
 
-  claim result == (confusion.expected_error(proposed) < confusion.expected_error(old @entries))
+  claim result == (is_lower and allows(proposed))
   claim @entries == if result { proposed } else { old @entries }
 
   if @swap_change(a, b, confusion) >= 0 { return false }
   @entries.swap(a, b)
-  true
+  if allows(@entries) { return true }
+  @entries.swap(a, b)
+  false
 }
 
 // Returns what a swap would add to the expected error. Only the pairs that include a or b

@@ -17,7 +17,8 @@ test "weights add both directions, and are scaled to fill their range" {
 
 test "the quietest and the loudest of four levels end up two flips apart" {
   var levels = [0, 30, 10, 20]
-  _ = rearrange(edit levels, Confusion { chances: link(2, 0.01), damages: distances(levels) })
+  confusion = Confusion { chances: link(2, 0.01), damages: distances(levels) }
+  _ = rearrange(edit levels, confusion, _ => true)
   expect levels[0] + levels[3] == 30 and levels[1] + levels[2] == 30
 }
 
@@ -29,7 +30,7 @@ test "a swap that only ties is refused" {
     Confusion { chances: link(2, 0.1), damages: distances([7, 7, 7, 7]) },
   )
 
-  expect rearrange(edit levels, confusion).entries == [0, 1, 2, 3]
+  expect rearrange(edit levels, confusion, _ => true).entries == [0, 1, 2, 3]
 }
 
 fn plain_error(confusion: Confusion, entries: [u8]) -> Int {
@@ -43,7 +44,7 @@ fn plain_error(confusion: Confusion, entries: [u8]) -> Int {
   error
 }
 
-test "it makes the swaps that recalculating the whole error would" (seed: u32) {
+test "it makes the swaps that recalculating the whole error would" (seed: u32, banned: Set<u8>) {
   var rng = random.new(seed)
   bits = rng.between(1, 4)
   chances = link(bits, rng.float() / 2.0)
@@ -53,10 +54,12 @@ test "it makes the swaps that recalculating the whole error would" (seed: u32) {
     for b in 0..a {
       before = plain_error(confusion, expected)
       expected.swap(a, b)
-      if plain_error(confusion, expected) >= before { expected.swap(a, b) }
+      if plain_error(confusion, expected) >= before or banned.has(expected[0]) {
+        expected.swap(a, b)
+      }
     }
   }
 
-  expect rearrange(edit table, confusion).entries == expected
+  expect rearrange(edit table, confusion, entries => not banned.has(entries[0])).entries == expected
   expect table == expected
 }

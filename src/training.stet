@@ -110,7 +110,7 @@ fn relabel_shapes(
 
   usages = Survey.of(book, audio).shapes
   confusion = confusion_of(moments.shape_vectors(book), usages, error_rate)
-  labeling.rearrange(edit book.shapes, confusion).entries.map(entry => usages[entry])
+  labeling.rearrange(edit book.shapes, confusion, _ => true).entries.map(entry => usages[entry])
 }
 
 fn relabel_gains(edit book: Codebook, audio: [i16], error_rate: ErrorRate) -> List<Usage<1>> {
@@ -118,7 +118,7 @@ fn relabel_gains(edit book: Codebook, audio: [i16], error_rate: ErrorRate) -> Li
 
   usages = Survey.of(book, audio).gains
   confusion = confusion_of(moments.gain_vectors(book), usages, error_rate)
-  labeling.rearrange(edit book.gains, confusion).entries.map(entry => usages[entry])
+  labeling.rearrange(edit book.gains, confusion, _ => true).entries.map(entry => usages[entry])
 }
 
 pub spec fn has_same_entries(a: Codebook, b: Codebook) -> Bool {
