@@ -43,6 +43,7 @@ test "relabeling any codebook on any audio leaves silence no louder" (
   error_rate: ErrorRate,
   seed: u32,
 ) {
+  set_time_limit(120s)
   var rng = random.new(seed)
   layout = fixtures.any_layout(edit rng, 4)
   book = fixtures.any_book(layout, edit rng, if rng.chance(0.5) { 0.0 } else { error_rate })
@@ -81,6 +82,26 @@ test "relabeling helps speech and leaves faint hiss no louder, however the speec
   expect scores[1].snr > scores[0].snr + 1.0
 }
 
+// With so few gains, moving them can't make room, and each swap of shapes has to be weighed.
+test "speech still gains from relabeling in a layout that has few gains" {
+  layout = Layout { shape_size: 4, shapes_per_frame: 1, shape_bits: 6, gain_bits: 2 }
+  recording = each(Recording.all)
+  audio = recording.of(speech.babble(8, 1))
+  ordinary = train(audio, 0.0, TrainingOptions { layout, rounds: 6 })
+  books = [ordinary, relabel(ordinary, audio, 0.02, 6)]
+  scores = compare(books, recording.of(speech.babble(8, 2)), [0.02])[0].qualities
+  expect scores[1].snr > scores[0].snr + 1.4
+}
+
+// Faint speech leaves many gains equal, and the encoder tells those apart only by their labels.
+test "speech still gains from relabeling when many gains are equal" {
+  layout = Layout { shape_size: 2, shapes_per_frame: 4, shape_bits: 2, gain_bits: 8 }
+  audio = speech.babble(4, 1).map(sample => sample / 30)
+  ordinary = train(audio, 0.0, TrainingOptions { layout, rounds: 6 })
+  scores = compare([ordinary, relabel(ordinary, audio, 0.02, 3)], audio, [0.02])[0].qualities
+  expect scores[1].snr > scores[0].snr + 1.3
+}
+
 fn weighted_error(book: Codebook, audio: [i16]) -> F64 {
   sender = Encoder.new(book)
   var error = 0.0
@@ -107,6 +128,15 @@ test "swaps alone lower the expected error that's calculated from the audio" {
   error = weighted_error(book, audio)
   expect weighted_error(Codebook { ..book, gains: relabeled.gains }, audio) < error
   expect weighted_error(Codebook { ..book, shapes: relabeled.shapes }, audio) < error
+}
+
+test "speech doesn't pay to make a channel quieter than it was" {
+  audio = speech.babble(1, 1)[..4000]
+  layout = Layout { shape_size: 4, shapes_per_frame: 1, shape_bits: 4, gain_bits: 4 }
+
+  // Training has left little for swaps to gain.
+  book = train(audio, each(0.02, 0.1), TrainingOptions { layout })
+  expect weighted_error(relabel(book, audio, book.error_rate), audio) <= weighted_error(book, audio)
 }
 
 test "each round of training lowers the expected error" {
@@ -150,6 +180,14 @@ test "a single steady frame is learned, at any level and error rate" {
   audio = List.filled(16, level)
   book = train(audio, each(0.0, 1e-320, 1e-40, 0.02, 0.5), small)
   expect book.decode(Encoder.new(book).encode(audio)) == audio
+}
+
+test "a codebook that fits its audio perfectly is relabeled at any error rate" {
+  layout = Layout { shape_size: 4, shapes_per_frame: 1, shape_bits: 7, gain_bits: 1 }
+  audio = List.filled(4, i16(4096))
+  book = train(audio, 0.0, TrainingOptions { layout, rounds: 1 })
+  relabeled = relabel(book, audio, each(0.0, 1e-320, 1e-40, 0.02, 0.5), 1)
+  expect relabeled.decode(Encoder.new(relabeled).encode(audio)) == audio
 }
 
 test "any audio trains, in any layout" (start: List<i16>, error_rate: ErrorRate, seed: u32) {

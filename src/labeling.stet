@@ -31,9 +31,10 @@ pub fn PairWeights.of(count: Count, weight: fn(Size, Size) -> F64) -> PairWeight
     for b in 0..count { largest = max(largest, one_way[a][b] + one_way[b][a]) }
   }
 
-  scale = if largest > 0.0 { F64(max_weight) / largest } else { 0.0 }
+  // Dividing comes first, since the reciprocal of a tiny weight would be infinite.
+  unit = if largest > 0.0 { largest } else { 1.0 }
   rows = List.filled_by(count, a => List.filled_by(count, b => {
-    rounded((one_way[a][b] + one_way[b][a]) * scale)
+    rounded((one_way[a][b] + one_way[b][a]) / unit * F64(max_weight))
   }))
 
   PairWeights { rows }

@@ -22,6 +22,24 @@ pub fn Usage.error_if_heard_as<n>(self, entry: [F64; n]) -> F64 {
   max(@energy - 2.0 * dot(@pull, entry) + @weight * dot(entry, entry), 0.0)
 }
 
+// The audio's expected error if the table had its entries in this order.
+pub fn expected_error<n>(
+  usages: [Usage<n>],
+  vectors: [[F64; n]],
+  entries: [u8],
+  error_rate: ErrorRate,
+) -> F64 {
+  heard = moments.after_static(entries.map(entry => vectors[entry]), error_rate)
+  var error = 0.0
+  for label, entry in entries {
+    usage = usages[entry]
+    error += usage.energy - 2.0 * dot(usage.pull, heard.means[label])
+    error += usage.weight * heard.energies[label]
+  }
+
+  error
+}
+
 // For each label, returns the entry with the least error for all the audio that's received as that
 // label, or none if no audio is.
 pub fn best_entries<n>(usages: [Usage<n>], error_rate: ErrorRate) -> List<[F64; n]?> {

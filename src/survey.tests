@@ -32,6 +32,18 @@ test "either table's sums give the audio's expected error" (seed: u32) {
   expect (by_shapes - expected).abs() <= 1e-9 * expected
 }
 
+test "the expected error follows the entries to their new labels" (seed: u32) {
+  var rng = random.new(seed)
+  usages = List.filled_by(8, _ => used_once(100.0 * rng.float()))
+  vectors = List.filled_by(8, _ => [100.0 * rng.float()])
+  var entries = List.filled_by(8, entry => u8(entry))
+  rng.shuffle(edit entries)
+  error_rate = rng.float() / 2.0
+  moved = entries.map(entry => usages[entry])
+  expected = total_error(moved, entries.map(entry => vectors[entry]), error_rate)
+  expect (expected_error(usages, vectors, entries, error_rate) - expected).abs() <= 1e-9 * expected
+}
+
 fn used_once(value: F64) -> Usage<1> { Usage { energy: value * value, pull: [value], weight: 1.0 } }
 
 test "static draws each entry toward the audio that's mistaken for it" {

@@ -2,13 +2,15 @@
 //
 // Training takes turns at three things, each of which lowers the expected error while the others
 // stay fixed: choosing labels for the audio, swapping a table's labels, and moving its entries.
+// Relabeling leaves the entries alone, and looks after a quiet channel as well as the audio.
 
 import random
 import ./channel { ErrorRate }
 import ./codebook { Codebook, Shape, shape_unit }
-import ./labeling { Confusion, PairWeights }
+import ./labeling { Confusion, Labeling, PairWeights }
 import ./layout { Layout, max_shape_size }
 import ./moments
+import ./quiet { Exposure, Powers, Quiet }
 import ./survey { Survey, Usage }
 
 pub const default_rounds = 20
@@ -90,14 +92,91 @@ pub fn relabel(take book: Codebook, audio: [i16], error_rate: ErrorRate, rounds:
     fails NoSound {
   claim if succeeds { has_same_entries(result, old book) }
   claim fails == is_silent(old book.layout, audio)
+  claim if succeeds {
+    not quiet.is_louder(quiet.powers(result, error_rate), quiet.powers(old book, error_rate))
+  }
 
   check_has_sound(book.layout, audio)
+  limits = quiet.powers(book, error_rate)
   for _ in 0..rounds {
-    _ = relabel_shapes(edit book, audio, error_rate)
-    _ = relabel_gains(edit book, audio, error_rate)
+    before = copy book
+
+    // Gains go first, since what they save on a quiet channel leaves the shapes room to move.
+    for table in [Table.gains, :shapes] {
+      proposed = with_swaps(book, table, audio, error_rate, limits)
+
+      // A pass assumes that the encoder goes on picking the same entries, but one that allows for
+      // static may not. So the result is checked afresh.
+      if not quiet.is_louder(quiet.powers(proposed, error_rate), limits) { book = proposed }
+    }
+
+    if book.gains == before.gains and book.shapes == before.shapes { break }
   }
 
   book
+}
+
+type Table = gains | shapes
+
+// A quiet channel counts as a silence that lasts for this share of the audio's length. With less,
+// it would end up near its limits, where one crack takes it over. With more, speech would suffer.
+const quiet_share = 0.4
+
+// Makes one pass of swaps in a table, for the audio and a quiet channel together.
+fn with_swaps(
+  take book: Codebook,
+  table: Table,
+  audio: [i16],
+  error_rate: ErrorRate,
+  limits: Powers,
+) -> Codebook {
+  claim has_same_entries(result, old book)
+
+  (spoken, unspoken) = (Survey.of(book, audio), Quiet.of(book, error_rate))
+
+  quiet_weight = quiet_share * F64(whole_frames(book.layout, audio).size) * survey.importance([0])
+  pass = Pass { error_rate, quiet_weight, limits }
+  match table {
+    :gains => {
+      // Of equal gains the encoder picks the first, so they have to stay in order.
+      gains = moments.gain_vectors(book)
+      order = Labeling.new(gains.size).entries.sorted_by(entry => gains[entry][0])
+      pass.run(edit book.gains, gains, spoken.gains, unspoken.gains, entries => {
+        entries.sorted_by(entry => gains[entry][0]) == order
+      })
+    }
+    :shapes => {
+      // At a gain of 0 every shape fits silence. The encoder picks the first, so it has to stay.
+      shapes = moments.shape_vectors(book)
+      pass.run(edit book.shapes, shapes, spoken.shapes, unspoken.shapes, entries => entries[0] == 0)
+    }
+  }
+
+  book
+}
+
+data Pass { error_rate: ErrorRate, quiet_weight: F64, limits: Powers }
+
+// Swaps are judged by the two errors' total. So that neither pays for the other, the quiet channel
+// has to stay within its limits, and the audio has to be no worse off than when the pass began.
+fn Pass.run<T: Plain, n>(
+  self,
+  edit table: [T],
+  vectors: [[F64; n]],
+  usages: [Usage<n>],
+  exposure: Exposure,
+  keeps_ties: pure fn([u8]) -> Bool,
+) {
+  claim is_permutation(table, old table)
+
+  confusion = confusion_of(vectors, exposure.added_to(usages, @quiet_weight), @error_rate)
+  first_error =
+    survey.expected_error(usages, vectors, Labeling.new(table.size).entries, @error_rate)
+  _ = labeling.rearrange(edit table, confusion, entries => {
+    keeps_ties(entries)
+      and not quiet.is_louder(exposure.powers(entries, @error_rate), @limits)
+      and survey.expected_error(usages, vectors, entries, @error_rate) <= first_error
+  })
 }
 
 // Makes one pass of swaps, and returns the shapes' usages under their new labels.
@@ -146,8 +225,11 @@ pub spec fn is_silent(layout: Layout, audio: [i16]) -> Bool {
 fn check_has_sound(layout: Layout, audio: [i16]) fails NoSound {
   claim fails == is_silent(layout, audio)
 
-  whole_frames = audio[..audio.size - audio.size % layout.samples_per_frame()]
-  if not has_sound(whole_frames) { fail NoSound {} }
+  if not has_sound(whole_frames(layout, audio)) { fail NoSound {} }
+}
+
+fn whole_frames(layout: Layout, audio: [i16]) -> [i16] {
+  audio[..audio.size - audio.size % layout.samples_per_frame()]
 }
 
 fn has_sound(samples: [i16]) -> Bool { samples.any(sample => sample != 0) }

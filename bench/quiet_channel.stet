@@ -24,8 +24,12 @@ fn hiss_loudness(book: Codebook, peak: Int, error_rate: ErrorRate) -> F64 {
   (F64(heard(book, hiss, error_rate).sum(sample => Int(sample) * sample)) / F64(hiss.size)).sqrt()
 }
 
+// The worse of two runs of static, one of which is the demo's.
 fn snr(book: Codebook, audio: [i16], error_rate: ErrorRate) -> F64 {
-  Quality.of(audio, heard(book, audio, error_rate)).snr
+  min(
+    Quality.of(audio, heard(book, audio, error_rate)).snr,
+    voicebook.compare([book], audio, [error_rate])[0].qualities[0].snr,
+  )
 }
 
 fn check_no_louder(ordinary: Codebook, relabeled: Codebook, error_rate: ErrorRate) {
@@ -72,6 +76,13 @@ fn main() {
     "  speech on a clear link: {clear.to_fixed(2)} dB",
     clear == snr(ordinary, unheard, 0.0) and clear.to_fixed(1) == "13.0",
   )
+
+  Console.print("Relabeled on speech that has nothing quiet")
+  loud = known.chunks(40).filter(frame => frame.any(sample => sample > 200)).flat_map(f => copy f)
+  loud_ordinary = voicebook.train(loud, 0.0)
+  loud_relabeled = voicebook.relabel(loud_ordinary, loud, 0.02)
+  check_no_louder(loud_ordinary, loud_relabeled, 0.02)
+  check_snr("speech", snr(loud_relabeled, unheard, 0.02), 5.7)
 
   Console.print("Retrained")
   retrained = voicebook.retrain(ordinary, known, 0.02)
