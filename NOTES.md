@@ -1,9 +1,7 @@
 # Notes
 
 ## Open questions
-- SPEC.md gives no sample rate, bit rate or frame size. The caller chooses a layout, and the default takes 9,600 bit/s for 8 kHz audio. Is that the radios' rate?
-- "Static" is taken to flip each bit independently, since a bit error rate is all that's stated. Bursts aren't modeled, and finding where frames start is left to the radio.
-- SPEC.md doesn't say how damage is measured. It's taken to be the waveform's squared error, with no model of hearing. Is that close enough to what dispatchers notice?
+- Should `train` and `retrain` keep a quiet channel quiet too? They move entries toward the audio, so if it has nothing quiet, silence can come out louder than with an ordinary codebook. Ruling that out would fit such audio less closely, so for now only `relabel` promises it.
 
 ## Rules that must always hold
 1. Whatever bits arrive, a frame plays as a full frame of valid samples, and never crashes the receiver.
@@ -12,10 +10,16 @@
 4. Two labels are swapped only if that lowers the calculated expected error.
 5. Every frame takes the same number of bits, whatever is said, and none is spent on repair codes.
 6. Speech roughens gradually as reception fades, and under the stated static it's less damaged than with an ordinary codebook.
+7. Relabeling doesn't make a quiet channel louder under the stated static, whether or not its audio had anything so quiet.
+8. Relabeling only moves labels, and an ordinary codebook loses nothing on a clear link.
 
 ## Other rules
+- Static flips each bit independently, and damage is the waveform's squared error. Finding where frames start is left to the radio.
+- A quiet channel is silence, or hiss with samples from -8 to 8. Its loudness is the expected mean square of what's heard, and is compared with that of the codebook that `relabel` was given.
+- In `relabel`, the calculated expected error also counts all that's heard on a quiet channel, as though the audio had pauses that added 40% to its length.
+- `relabel` refuses a swap that would make a quiet channel louder than it was, or leave the audio's own calculated error higher than at the start of the pass. The first shape keeps its label, and equal gains keep their order.
 - In training, a frame's squared error is divided by its loudness (plus a small floor), so that quiet speech and clicks in pauses count too.
-- The calculated expected error leaves out the decoder's rounding and clipping.
+- The calculated expected error and loudness leave out the decoder's rounding and clipping.
 - Swaps are judged on chances and damages that are rounded to one part in 2^26 of the largest. A tie is refused, so nothing is swapped at a rate of 0 or 0.5, or below about 1e-8.
 - Training ignores a partial frame at the end of the audio, and fails with `NoSound` if the rest is empty or all zeros.
 - An entry that no training audio is sent or received as stays as it was.

@@ -31,7 +31,7 @@ fn main() {
 | Call | What it does |
 |-|-|
 | `train(audio, error_rate, options)` | Learns a codebook. The options choose the layout, the rounds and the seed, and may be left out. A rate of 0 gives an ordinary codebook. |
-| `relabel(book, audio, error_rate)` | Only swaps labels, so an ordinary codebook loses nothing on a clear link. |
+| `relabel(book, audio, error_rate)` | Only swaps labels, so an ordinary codebook loses nothing on a clear link. Under that static, silence and faint hiss play no louder than they did. |
 | `retrain(book, audio, error_rate)` | Swaps labels and moves entries. It gives up a little on a clear link, and gains more under static. |
 | `encoder.encode(audio)`, `book.decode(frames)` | Convert a whole recording. |
 | `encoder.encode_frame(samples, edit frame)`, `book.decode_frame(frame, edit samples)` | Convert one frame in your own buffers, for a live link. Their sizes must be `book.layout.samples_per_frame()` and `book.layout.bytes_per_frame()`. |
@@ -50,26 +50,34 @@ tmp/demo --out tmp/heard
 Signal to noise in dB, overall (and segmental). Higher is better.
 bits flipped     ordinary    relabeled    retrained
         0.0%  13.0 (11.7)  13.0 (11.7)  11.6 (10.0)
-        0.1%  10.8 (11.0)  12.4 (11.3)  11.4 ( 9.8)
-        0.5%   7.8 ( 8.7)  10.2 ( 9.7)  10.9 ( 9.4)
-        1.0%   5.4 ( 6.4)   8.5 ( 8.1)  10.4 ( 8.8)
-        2.0%   2.8 ( 3.6)   6.1 ( 5.5)   9.1 ( 7.7)
-        5.0%  -0.5 (-0.3)   2.9 ( 1.7)   6.4 ( 5.4)
-       10.0%  -2.6 (-3.2)   0.1 (-1.4)   3.7 ( 2.4)
+        0.1%  10.8 (11.0)  12.5 (11.3)  11.4 ( 9.8)
+        0.5%   7.8 ( 8.7)  10.2 ( 9.6)  10.9 ( 9.4)
+        1.0%   5.4 ( 6.4)   8.4 ( 7.8)  10.4 ( 8.8)
+        2.0%   2.8 ( 3.6)   5.9 ( 5.4)   9.1 ( 7.7)
+        5.0%  -0.5 (-0.3)   2.5 ( 1.4)   6.4 ( 5.4)
+       10.0%  -2.6 (-3.2)  -0.1 (-1.8)   3.7 ( 2.4)
 ```
 It trains for a rate of 2% on made-up speech, and scores speech that it hasn't heard. tmp/heard gets each codebook, and a WAV file of how it sounds as reception fades. To use your own recording, pass a 16-bit mono WAV file, and to train for another rate, pass `--error-rate 0.05`.
 
 bench/main.stet times the package. On four cores, training on ten minutes of 8 kHz audio takes about 10 s. Encoding an hour takes 0.45 s, and decoding it 0.08 s on one core.
 
+## A quiet channel
+`relabel` allows for a muted microphone, a noise gate and faint hiss (samples from -8 to 8), even if your audio has none of them. With the demo's speech at 2%, a minute of zeros is heard with a root mean square of 11, against the ordinary codebook's 98. That costs speech about 0.2 dB of the 3 dB that it gains. bench/quiet_channel.stet prints more figures. The limits are:
+- **It holds on average, at the rate that you state.** Static is random, so one stretch can be louder than the ordinary codebook's. That's likeliest with 16 gains or fewer, where there may be little or nothing to spare.
+- **It's calculated for silence and for even, white hiss.** Other faint sounds, such as a steady offset, usually benefit too, but can come out louder.
+- **Speech pays more with few gains, audio that has no pauses, or heavy static.** With the default layout it has cost up to 0.3 dB at 2%, and 0.5 dB at 10%. With 8 to 64 gains and no pauses, it has cost up to 1.3 dB at 2%, and 1.5 dB at 10%, which can be half of what relabeling gains.
+- **`train` and `retrain` don't promise it,** since they move entries toward your audio. With pauses in it they do well, and the demo's retrained codebook plays those zeros at 13. Trained on speech in constant noise, they can play a quiet channel several times as loud as an ordinary codebook, and on a steady tone, far louder.
+
 ## What's proved
 - Every possible frame decodes to a full frame of 16-bit samples, with any codebook. Decoding always ends and never panics, and a sample that's too loud is clipped instead of wrapping around. `decode` refuses only input that stops partway through a frame.
 - A frame that arrives intact plays the same, whatever bits were flipped in the other frames.
 - Each entry has exactly one label, and `relabel` never loses an entry or doubles one. It refuses only audio whose whole frames are all silent.
-- A swap is accepted exactly when it lowers the calculated expected error, so a pass of swaps never raises it. That error adds up chance times damage over every pair of labels, in integers. Working out those chances and damages from the audio and the error rate is only tested.
+- A swap is accepted only when it lowers the calculated expected error, so a pass of swaps never raises it. One that lowers it is accepted unless `relabel`'s own limits refuse it. That error adds up chance times damage over every pair of labels, in integers. Working out those chances and damages from the audio, the quiet channel and the error rate is only tested.
 - The size of what `encode` returns depends only on the layout and the number of samples, and a frame has just as many bits as its labels do.
 - Encoding one frame always ends. The compiler also checks that neither `encode_frame` nor `decode_frame` allocates.
 
 ## What's only tested or checked
+- Every call of `relabel` checks that it hasn't raised the calculated loudness of silence, or of fixed samples of hiss, and drops any pass of swaps that would. It's proved that no result skips that check. The calculation is only tested, as is that other hiss is no louder and that speech still gains.
 - Labels are written to and read from the right bits.
 - The encoder picks the frame with the least expected error, to within rounding. Tests compare it with trying every gain and shape.
 - Training lowers the expected error, does better under static than an ordinary codebook, and fades gradually. The tests use made-up speech, and nothing has been tried on real voices or a real radio.
