@@ -65,7 +65,7 @@ bench/main.stet times the package. On four cores, training on ten minutes of 8 k
 `relabel` allows for a muted microphone, a noise gate and faint hiss (samples from -8 to 8), even if your audio has none of them. With the demo's speech at 2%, a minute of zeros is heard with a root mean square of 11, against the ordinary codebook's 98. That costs speech about 0.2 dB of the 3 dB that it gains. bench/quiet_channel.stet prints more figures. The limits are:
 - **It holds on average, at the rate that you state.** Static is random, so one stretch can be louder than the ordinary codebook's. That's likeliest with 16 gains or fewer, where there may be little or nothing to spare.
 - **It's calculated for silence and for even, white hiss.** Other faint sounds, such as a steady offset, usually benefit too, but can come out louder.
-- **Speech pays more with few gains, audio that has no pauses, or heavy static.** With the default layout it has cost up to 0.3 dB at 2%, and 0.5 dB at 10%. With 8 to 64 gains and no pauses, it has cost up to 1.3 dB at 2%, and 1.5 dB at 10%, which can be half of what relabeling gains.
+- **Speech pays more with few gains, audio that has no pauses, or heavy static.** With the default layout it has cost up to 0.4 dB at 2%, and 0.5 dB at 10%. With 8 to 64 gains and no pauses, it has cost up to 1.3 dB at 2%, and 1.5 dB at 10%, which can be half of what relabeling gains.
 - **`train` and `retrain` don't promise it,** since they move entries toward your audio. With pauses in it they do well, and the demo's retrained codebook plays those zeros at 13. Trained on speech in constant noise, they can play a quiet channel several times as loud as an ordinary codebook, and on a steady tone, far louder.
 
 ## What's proved
