@@ -32,6 +32,47 @@ test "relabeling doesn't change what's heard on a clear link" {
   expect after != before and relabeled.decode(after) == ordinary.decode(before)
 }
 
+fn on_clear_link(book: Codebook, audio: [i16]) -> List<i16> {
+  book.decode(Encoder.new(book).encode(audio))
+}
+
+// Speech that wasn't trained on, at three levels, then silence, faint hiss and the loudest samples.
+fn varied_audio(seed: Int) -> List<i16> {
+  var rng = random.new(seed)
+  spoken = speech.babble(1, seed)
+  spoken
+    + spoken.map(sample => sample / 32)
+    + spoken.map(sample => sample / 1000)
+    + List.filled(512, i16(0))
+    + List.filled_by(512, _ => i16(rng.between(-2, 2)))
+    + List.filled_by(512, _ => if rng.chance(0.5) { i16(32_767) } else { -32_768 })
+}
+
+test "relabeling doesn't change what's heard on a clear link, for any layout or recording" {
+  layout = each(
+    Layout { shape_size: 1, shapes_per_frame: 1, shape_bits: 7, gain_bits: 1 },
+    Layout { shape_size: 1, shapes_per_frame: 2, shape_bits: 6, gain_bits: 4 },
+    Layout { shape_size: 2, shapes_per_frame: 4, shape_bits: 2, gain_bits: 8 },
+    Layout { shape_size: 16, shapes_per_frame: 1, shape_bits: 5, gain_bits: 3 },
+  )
+
+  audio = each(Recording.all).of(speech.babble(1, 1))
+  ordinary = train(audio, 0.0, TrainingOptions { layout, rounds: 3 })
+  relabeled = relabel(ordinary, audio, 0.02, 1)
+  unheard = varied_audio(2)
+  expect relabeled != ordinary
+  expect on_clear_link(relabeled, unheard) == on_clear_link(ordinary, unheard)
+}
+
+test "relabeling doesn't change what's heard on a clear link, even where entries tie" (seed: u32) {
+  var rng = random.new(seed)
+  layout = fixtures.any_layout(edit rng, 4)
+  book = fixtures.tied_book(layout, edit rng)
+  audio = fixtures.tied_audio(layout, edit rng)
+  relabeled = relabel(book, audio, rng.float() / 2.0, 1)
+  expect on_clear_link(relabeled, audio) == on_clear_link(book, audio)
+}
+
 test "relabeling ends where no swap would help" {
   audio = speech.babble(8, 1)
   relabeled = relabel(train(audio, 0.0, small), audio, 0.02)

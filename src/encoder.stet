@@ -8,6 +8,7 @@
 // where a gain's level is E[g²] / E[g], which on a clear link is just the gain. The part in
 // parentheses is a shape's cost at that level, and 2 x·E[s] is its correlation with the block.
 
+import arrays
 import parallel
 import ./codebook { Codebook }
 import ./layout { Labels, Layout, max_entries, max_shapes_per_frame }
@@ -19,14 +20,16 @@ const lanes = 32
 type Groups = Int where 1 <= it <= max_entries / lanes
 type Position = Int where 0 <= it < max_entries
 
-// A number for each label.
+// A number for each position in a table.
 type Row = [F32; max_entries]
 
 pub type Encoder {
   layout: Layout,
 
-  // A small table of shapes is repeated, to fill one group of lanes.
+  // The shapes are in the order that settles ties. A small table is repeated, to fill one group of
+  // lanes.
   groups: Groups,
+  shape_labels: [u8; max_entries],
   shape_points: List<Row>,  // 2 E[s], with a row for each point
   shape_energies: Row,
 
@@ -45,23 +48,30 @@ pub fn Encoder.new(book: Codebook) -> Encoder {
   })
 
   gain_labels = List.filled_by(levels.size, label => u8(label)).sorted_by(label => levels[label])
+  shape_labels = shape_order(book)
   Encoder {
     layout: book.layout,
     groups: book.shapes.size.ceil_div(lanes),
+    shape_labels,
     shape_points: List.filled_by(book.layout.shape_size, i => {
-      repeated_row(shapes.means.map(mean => 2.0 * mean[i]))
+      arrays.map(shape_labels, label => F32(2.0 * shapes.means[label][i]))
     }),
-    shape_energies: repeated_row(shapes.energies),
+    shape_energies: arrays.map(shape_labels, label => F32(shapes.energies[label])),
     gain_means: gain_labels.map(label => F32(gains.means[label][0])),
     gain_levels: gain_labels.map(label => levels[label]),
     gain_labels,
   }
 }
 
-fn repeated_row(values: [F64]) -> Row {
-  var row = [F32(0); max_entries]
-  for label in 0..max_entries { row[label] = F32(values[label % values.size]) }
-  row
+// Of shapes that fit a block equally well, the encoder picks the earliest in this order. It starts
+// with the first shape, which `relabel` never moves, and the rest go by their points. If they went
+// by their labels, relabeling would change what's heard on a clear link.
+fn shape_order(book: Codebook) -> [u8; max_entries] {
+  var labels = List.filled_by(book.shapes.size, label => u8(label))
+  labels[1..].sort_by(label => book.shapes[label][..book.layout.shape_size])
+  var order = [u8(0); max_entries]
+  for at in 0..max_entries { order[at] = labels[at % labels.size] }
+  order
 }
 
 // Encodes one frame. It keeps no state from one call to the next.
@@ -185,7 +195,7 @@ inline fn Encoder.frame_cost(self, correlations: [Row], level: F32) -> F32 {
 }
 
 inline fn Encoder.best_shape(self, correlations: Row, level: F32) -> u8 {
-  u8(position_of_least(@groups, at => level * @shape_energies[at] - correlations[at]))
+  @shape_labels[position_of_least(@groups, at => level * @shape_energies[at] - correlations[at])]
 }
 
 inline fn least(groups: Groups, value_at: fn(Position) -> F32) -> F32 {
@@ -203,7 +213,7 @@ inline fn least(groups: Groups, value_at: fn(Position) -> F32) -> F32 {
   lesser(lesser(four[0], four[1]), lesser(four[2], four[3]))
 }
 
-// Of equal values it picks the first, so it never picks one of a small table's repeats.
+// Of equal values it picks the first.
 inline fn position_of_least(groups: Groups, value_at: fn(Position) -> F32) -> Position {
   wanted = least(groups, value_at)
   for group in 0..groups {

@@ -62,3 +62,33 @@ test "a recording is its frames in order, with silence after its end" {
 
   expect frames == expected
 }
+
+fn on_clear_link(book: Codebook, audio: [i16]) -> List<i16> {
+  book.decode(Encoder.new(book).encode(audio))
+}
+
+// These are all the moves that `relabel` could make, and more.
+test "an ordinary codebook sounds the same however its labels are shuffled" (seed: u32) {
+  var rng = random.new(seed)
+  layout = fixtures.any_layout(edit rng)
+  book = if rng.chance(0.5) {
+    fixtures.tied_book(layout, edit rng)
+  } else {
+    fixtures.any_book(layout, edit rng)
+  }
+
+  var shuffled = copy book
+  rng.shuffle(edit shuffled.gains)
+  rng.shuffle(edit shuffled.shapes[1..])
+  audio = fixtures.tied_audio(layout, edit rng) + any_samples(layout.samples_per_frame(), edit rng)
+  expect on_clear_link(shuffled, audio) == on_clear_link(book, audio)
+}
+
+// These two are equally far from silence, but a half rounds up, so only one of them is silent.
+test "a tie between shapes isn't settled by their labels" {
+  layout = Layout { shape_size: 1, shapes_per_frame: 1, shape_bits: 2, gain_bits: 6 }
+  half: i16 = each(2048, -2048)
+  shapes = [i16(8192), half, -half, 8192].map(point => [point; 16])
+  book = Codebook { layout, error_rate: 0.0, gains: List.filled(64, u16(1)), shapes }
+  expect on_clear_link(book, [0]) == [0]
+}

@@ -28,3 +28,25 @@ pub fn any_book(layout: Layout, edit rng: Rng, error_rate: ErrorRate = 0.0) -> C
 
   Codebook { layout, error_rate, gains, shapes }
 }
+
+// An ordinary codebook with so few values that many gains are equal, and many shapes are equal or
+// opposite. Its products include halves, which round up, and some that are clipped.
+pub fn tied_book(layout: Layout, edit rng: Rng) -> Codebook {
+  lowest = rng.below(3)
+  gains = List.filled_by(layout.gain_count(), _ => [u16(0), 1, 3, 40_000][rng.between(lowest, 3)])
+  var shapes = List.filled(layout.shape_count(), [i16(0); max_shape_size])
+  for edit shape in shapes {
+    for edit point in shape { point = [i16(-4096), -2048, 2048, 4096][rng.below(4)] }
+  }
+
+  Codebook { layout, error_rate: 0.0, gains, shapes }
+}
+
+// A frame at each of several peaks, from silence up, whose samples are zero or at the peak.
+pub fn tied_audio(layout: Layout, edit rng: Rng) -> List<i16> {
+  [0, 1, 2, 30_000].flat_map(peak => {
+    List.filled_by(layout.samples_per_frame(), at => {
+      i16(peak * if at == 0 { 1 } else { rng.between(-1, 1) })
+    })
+  })
+}
