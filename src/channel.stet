@@ -1,7 +1,7 @@
 // The radio link, which flips each bit independently and with the same probability.
 
 import random { Rng }
-import ./layout { LabelBits }
+import ./layout { LabelBits, max_entries, max_label_bits, max_shape_size }
 
 // The probability that a bit is flipped. At one half, what arrives says nothing about what was
 // sent.
@@ -35,16 +35,56 @@ pub fn flip_chances(bits: LabelBits, error_rate: ErrorRate) -> List<F64> {
 // take a pass for each label.
 pub fn average_over_flips<n>(edit rows: [[F64; n]], error_rate: ErrorRate) {
   require rows.size.is_power_of_two()
+  claim never panics
+
+  // Averages stay finite. Rounding is allowed a generous 1 for each step.
+  claim grows_at_most(old rows, rows, max_drift)
 
   for bit in 0..rows.size.trailing_zeros() {
+    invariant grows_at_most(old rows, rows, bit * max_entries * max_shape_size)
+
     for label in 0..rows.size {
+      invariant grows_at_most(old rows, rows, (bit * max_entries + label) * max_shape_size)
+
       neighbor = label ^ (1 << bit)
       if neighbor < label { continue }
       for i in 0..n {
-        moved = error_rate * (rows[neighbor][i] - rows[label][i])
-        rows[label][i] += moved
-        rows[neighbor][i] -= moved
+        invariant grows_at_most(old rows, rows, (bit * max_entries + label) * max_shape_size + i)
+
+        (rows[label][i], rows[neighbor][i]) = mixed(rows[label][i], rows[neighbor][i], error_rate)
       }
     }
   }
+}
+
+// The averages of two numbers, each of which is mistaken for the other at this rate.
+inline fn mixed(a: F64, b: F64, error_rate: ErrorRate) -> (F64, F64) {
+  claim every limit in 0..1 << 41 {
+    if is_near(a, limit) and is_near(b, limit) {
+      is_near(result.0, limit + 1) and is_near(result.1, limit + 1)
+    }
+  }
+
+  moved = error_rate * (b - a)
+  (a + moved, b - moved)
+}
+
+const max_drift = max_label_bits * max_entries * max_shape_size
+
+spec fn grows_at_most<n>(before: [[F64; n]], after: [[F64; n]], drift: Int) -> Bool {
+  every limit in 0..1 << 40 {
+    if before.size <= max_entries and n <= max_shape_size and is_within(before, limit) {
+      is_within(after, limit + drift)
+    }
+  }
+}
+
+pub spec fn is_within<n>(rows: [[F64; n]], limit: Int) -> Bool {
+  every row in rows {
+    every value in row { is_near(value, limit) }
+  }
+}
+
+pub spec fn is_near(value: F64, limit: Int) -> Bool {
+  0 <= limit <= 1 << 41 and value.abs() <= F64(limit)
 }

@@ -1,14 +1,20 @@
 // A codebook's entries as real numbers, and what they average to after static.
 
-import ./channel { ErrorRate, average_over_flips }
+import ./channel { ErrorRate, average_over_flips, is_near, is_within }
 import ./codebook { Codebook, shape_unit }
-import ./layout { max_shape_size }
+import ./layout { max_entries, max_shape_size }
 
 // A gain is treated as a vector with one point, so that the same code serves both tables.
-pub fn gain_vectors(book: Codebook) -> List<[F64; 1]> { book.gains.map(gain => [F64(gain)]) }
+pub fn gain_vectors(book: Codebook) -> List<[F64; 1]> {
+  claim result.size == book.gains.size and is_within(result, 65_535)
+
+  book.gains.map(gain => [F64(gain)])
+}
 
 // The points that the layout doesn't use are zero.
 pub fn shape_vectors(book: Codebook) -> List<[F64; max_shape_size]> {
+  claim result.size == book.shapes.size and is_within(result, 65_535)
+
   book.shapes.map(shape => {
     var points = [0.0; max_shape_size]
     for i in 0..book.layout.shape_size { points[i] = F64(shape[i]) / F64(shape_unit) }
@@ -20,14 +26,35 @@ pub fn shape_vectors(book: Codebook) -> List<[F64; max_shape_size]> {
 pub data Moments<n> { means: List<[F64; n]>, energies: List<F64> }
 
 pub fn after_static<n>(take entries: List<[F64; n]>, error_rate: ErrorRate) -> Moments<n> {
+  spec is_table =
+    old entries.size <= max_entries and n <= max_shape_size and is_within(old entries, 65_535)
+
+  claim result.means.size == old entries.size and result.energies.size == old entries.size
+
+  // A codebook's moments are finite, which the encoder relies on.
+  claim if is_table { is_within(result.means, 100_000) }
+  claim if is_table {
+    every energy in result.energies { is_near(energy, 100_000_000_000) }
+  }
+
   var energies = entries.map(entry => [dot(entry, entry)])
+  prove if is_table { is_within(energies, 80_000_000_000) }
   average_over_flips(edit energies, error_rate)
   average_over_flips(edit entries, error_rate)
   Moments { means: entries, energies: energies.map(row => row[0]) }
 }
 
 pub inline fn dot<n>(a: [F64; n], b: [F64; n]) -> F64 {
+  spec is_entry = n <= max_shape_size
+    and every i in 0..n { is_near(a[i], 65_535) and is_near(b[i], 65_535) }
+  claim if is_entry { is_near(result, 80_000_000_000) }
+
   var sum = 0.0
-  for i in 0..n { sum += a[i] * b[i] }
+  for i in 0..n {
+    invariant if is_entry { sum.abs() <= F64(i) * 5e9 }
+
+    sum += a[i] * b[i]
+  }
+
   sum
 }
