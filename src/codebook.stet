@@ -74,6 +74,8 @@ pub fn Codebook.decode(self, frames: [u8]) -> List<i16> fails PartialFrame {
   count = frames.size / bytes_each
   var audio = List.filled(count * samples_each, i16(0))
   for number in 0..count {
+    invariant every at in 0..number * samples_each { audio[at] == @sample_of_series(frames, at) }
+
     @decode_frame(frames.chunk(number, bytes_each), edit audio.chunk(number, samples_each))
   }
 
@@ -92,8 +94,8 @@ inline fn scaled(point: i16, gain: u16) -> i16 {
 }
 
 spec fn Codebook.sample_of(self, frame: [u8], at: Int) -> i16 {
-  shape = @shapes[@layout.shape_label(frame, at / @layout.shape_size)]
-  scaled(shape[at % @layout.shape_size], @gains[@layout.gain_label(frame)])
+  shape = @shapes[@layout.shape_in(frame, at / @layout.shape_size)]
+  scaled(shape[at % @layout.shape_size], @gains[@layout.gain_in(frame)])
 }
 
 spec fn Codebook.sample_of_series(self, frames: [u8], at: Int) -> i16 {

@@ -127,6 +127,7 @@ pub fn Encoder.encode_frame(self, samples: [i16], edit frame: [u8]) {
   claim never panics
   claim never allocates
   claim terminates
+  claim @layout.says(frame, @best_labels(samples))
 
   @layout.pack(@best_labels(samples), edit frame)
 }
@@ -136,6 +137,14 @@ pub fn Encoder.encode(self, audio: [i16]) -> List<u8> {
   claim never panics
   claim terminates
   claim result.size == audio.size.ceil_div(@layout.samples_per_frame()) * @layout.bytes_per_frame()
+
+  // Each whole frame of audio is sent as its own labels, in its own place.
+  claim every number in 0..audio.size / @layout.samples_per_frame() {
+    @layout.says(
+      result.chunk(number, @layout.bytes_per_frame()),
+      @best_labels(audio.chunk(number, @layout.samples_per_frame())),
+    )
+  }
 
   samples_each = @layout.samples_per_frame()
   bytes_each = @layout.bytes_per_frame()
@@ -158,6 +167,7 @@ pub fn Encoder.encode(self, audio: [i16]) -> List<u8> {
 internal simd fn Encoder.best_labels(self, samples: [i16]) -> Labels {
   require samples.size == @layout.samples_per_frame()
   claim never panics
+  claim @layout.can_hold(result)
 
   var rows = [[F32(0); max_entries]; max_shapes_per_frame]
   for block in 0..@layout.shapes_per_frame {

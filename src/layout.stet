@@ -5,6 +5,8 @@
 
 must not panic
 
+part layout_proofs
+
 // These limits let a label fit in a byte, and the encoder's working tables fit on the stack.
 pub const max_label_bits = 8
 pub const max_entries = 1 << max_label_bits
@@ -44,6 +46,7 @@ pub fn Layout.shape_count(self) -> Size { 1 << @shape_bits }
 internal inline fn Layout.gain_label(self, frame: [u8]) -> u8 {
   require frame.size == @bytes_per_frame()
   claim result < @gain_count()
+  claim result == @gain_in(frame)
 
   read_label(frame, 0, @gain_bits)
 }
@@ -51,6 +54,7 @@ internal inline fn Layout.gain_label(self, frame: [u8]) -> u8 {
 internal inline fn Layout.shape_label(self, frame: [u8], block: Size) -> u8 {
   require frame.size == @bytes_per_frame(), block < @shapes_per_frame
   claim result < @shape_count()
+  claim result == @shape_in(frame, block)
 
   read_label(frame, @gain_bits + block * @shape_bits, @shape_bits)
 }
@@ -58,10 +62,12 @@ internal inline fn Layout.shape_label(self, frame: [u8], block: Size) -> u8 {
 inline fn read_label(frame: [u8], first_bit: Size, bits: LabelBits) -> u8 {
   require first_bit + bits <= 8 * frame.size
   claim Int(result) < 1 << bits
+  claim result == number_at(frame, first_bit, bits)
 
   // A label spans at most two bytes. If it's all in one, the mask drops that byte's upper copy.
   last_bit = first_bit + bits - 1
   window = Int(frame[first_bit / 8]) * 256 + frame[last_bit / 8]
+  proof window_holds_label(frame, first_bit, bits)
   u8((window >> (7 - last_bit % 8)) & ((1 << bits) - 1))
 }
 
@@ -70,20 +76,71 @@ pub data Labels { gain: u8, shapes: [u8; max_shapes_per_frame] }
 
 internal fn Layout.pack(self, labels: Labels, edit frame: [u8]) {
   require frame.size == @bytes_per_frame()
+  proved require @can_hold(labels)
+
+  // Whatever the buffer held, the frame reads back as these labels.
+  claim @says(frame, labels)
 
   frame.fill(0)
   write_label(edit frame, 0, @gain_bits, labels.gain)
   for block in 0..@shapes_per_frame {
+    invariant @gain_in(frame) == labels.gain
+    invariant every done in 0..block { @shape_in(frame, done) == labels.shapes[done] }
+    invariant every at in @gain_bits + block * @shape_bits..8 * frame.size {
+      bit_at(frame, at) == 0
+    }
+
     write_label(edit frame, @gain_bits + block * @shape_bits, @shape_bits, labels.shapes[block])
   }
 }
 
-// The label has to fit in its bits, and those bits of the frame have to be zero.
 inline fn write_label(edit frame: [u8], first_bit: Size, bits: LabelBits, label: u8) {
   require first_bit + bits <= 8 * frame.size
+  proved require Int(label) < 1 << bits
+  proved require every at in first_bit..first_bit + bits { bit_at(frame, at) == 0 }
+  claim number_at(frame, first_bit, bits) == label
+  claim every at in 0..8 * frame.size {
+    if not (first_bit <= at < first_bit + bits) { bit_at(frame, at) == bit_at(old frame, at) }
+  }
 
   last_bit = first_bit + bits - 1
   window = Int(label) << (7 - last_bit % 8)
   frame[first_bit / 8] |= u8(window >> 8)
   frame[last_bit / 8] |= u8(window & 0xff)
+  proof window_writes_label(old frame, frame, first_bit, bits, label)
+}
+
+// The rest states the format one bit at a time, for claims. It shares nothing with the code above.
+
+// Bit 0 is the highest bit of the first byte.
+spec fn bit_at(frame: [u8], at: Int) -> Int {
+  if 0 <= at < 8 * frame.size { digit(frame[at / 8], 7 - at % 8) } else { 0 }
+}
+
+// The number that some bits spell, highest first.
+spec fn number_at(frame: [u8], first_bit: Int, bits: Int) -> Int {
+  claim if 0 <= bits <= max_label_bits { 0 <= result < 1 << bits }
+
+  if bits <= 0 { return 0 }
+  2 * number_at(frame, first_bit, bits - 1) + bit_at(frame, first_bit + bits - 1)
+}
+
+internal spec fn Layout.gain_in(self, frame: [u8]) -> Int { number_at(frame, 0, @gain_bits) }
+
+internal spec fn Layout.shape_in(self, frame: [u8], block: Int) -> Int {
+  number_at(frame, @gain_bits + block * @shape_bits, @shape_bits)
+}
+
+internal spec fn Layout.can_hold(self, labels: Labels) -> Bool {
+  labels.gain < @gain_count()
+    and every block in 0..@shapes_per_frame { labels.shapes[block] < @shape_count() }
+}
+
+internal spec fn Layout.says(self, frame: [u8], labels: Labels) -> Bool {
+  @gain_in(frame) == labels.gain
+    and every block in 0..@shapes_per_frame { @shape_in(frame, block) == labels.shapes[block] }
+}
+
+spec fn digit(byte: u8, place: Int) -> Int {
+  if 0 <= place < 8 { Int((byte >> place) & 1) } else { 0 }
 }
