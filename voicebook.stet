@@ -42,6 +42,11 @@ pub fn train(
   error_rate: ErrorRate,
   options: TrainingOptions = TrainingOptions {},
 ) -> Codebook fails NoSound {
+  claim fails == training.is_silent(options.layout, audio)
+  claim if succeeds {
+    result.layout == options.layout and result.error_rate == error_rate
+  }
+
   training.train(audio, error_rate, options)
 }
 
@@ -52,6 +57,11 @@ pub fn retrain(
   error_rate: ErrorRate,
   rounds: Size = training.default_rounds,
 ) -> Codebook fails NoSound {
+  claim fails == training.is_silent(book.layout, audio)
+  claim if succeeds {
+    result.layout == book.layout and result.error_rate == error_rate
+  }
+
   training.retrain(book, audio, error_rate, rounds)
 }
 
@@ -65,6 +75,7 @@ pub fn relabel(
 ) -> Codebook fails NoSound {
   // No sound is lost or doubled.
   claim if succeeds { training.has_same_entries(result, book) }
+  claim if succeeds { training.has_same_rate_and_first_shape(result, book) }
   claim fails == training.is_silent(book.layout, audio)
 
   // A quiet channel is no louder under this static than it was.

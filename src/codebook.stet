@@ -130,8 +130,15 @@ pub fn Codebook.to_bytes(self) -> List<u8> {
 }
 
 pub fn Codebook.from_bytes(saved: [u8]) -> Codebook fails BadCodebook {
+  claim never panics
+  claim terminates
+
   checksum = saved.le32(saved.size - 4) else fail BadCodebook {}
   body = saved[..saved.size - 4]
   if crc.crc32(0, body) != checksum { fail BadCodebook {} }
   bytes.try_decode<Codebook>(body) else fail BadCodebook {}
+}
+
+pub proof fn saved_codebook_loads_as_it_was(book: Codebook) {
+  claim identical(Codebook.from_bytes(book.to_bytes()), book)
 }

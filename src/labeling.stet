@@ -77,6 +77,7 @@ pub fn rearrange<T: Plain>(
   claim is_permutation(table, old table)
   claim result.entries.size == table.size
   claim every label, entry in result.entries { identical(table[label], (old table)[entry]) }
+  claim result.entries == Labeling.new(table.size).entries or allows(result.entries)
 
   // However many swaps it makes, the table is never left worse off.
   spec first_error = confusion.expected_error(Labeling.new(table.size).entries)
@@ -87,6 +88,7 @@ pub fn rearrange<T: Plain>(
   for a in 0..table.size {
     invariant confusion.expected_error(labeling.entries) <= first_error
     invariant is_permutation(table, old table)
+    invariant labeling.entries == Labeling.new(table.size).entries or allows(labeling.entries)
 
     for b in 0..a {
       if labeling.try_swap(a, b, confusion, allows) { table.swap(a, b) }

@@ -30,6 +30,11 @@ NoSound is Shown {
 
 pub fn train(audio: [i16], error_rate: ErrorRate, options: TrainingOptions) -> Codebook
     fails NoSound {
+  claim fails == is_silent(options.layout, audio)
+  claim if succeeds {
+    result.layout == options.layout and result.error_rate == error_rate
+  }
+
   layout = options.layout
   check_has_sound(layout, audio)
   size = layout.samples_per_frame()
@@ -69,6 +74,11 @@ fn first_shapes(layout: Layout, frames: [[i16]], seed: Int) -> List<Shape> {
 
 pub fn retrain(take book: Codebook, audio: [i16], error_rate: ErrorRate, rounds: Size) -> Codebook
     fails NoSound {
+  claim fails == is_silent(old book.layout, audio)
+  claim if succeeds {
+    result.layout == old book.layout and result.error_rate == error_rate
+  }
+
   check_has_sound(book.layout, audio)
   book.error_rate = error_rate
   for _ in 0..rounds {
@@ -91,6 +101,7 @@ pub fn retrain(take book: Codebook, audio: [i16], error_rate: ErrorRate, rounds:
 pub fn relabel(take book: Codebook, audio: [i16], error_rate: ErrorRate, rounds: Size) -> Codebook
     fails NoSound {
   claim if succeeds { has_same_entries(result, old book) }
+  claim if succeeds { has_same_rate_and_first_shape(result, old book) }
   claim fails == is_silent(old book.layout, audio)
   claim if succeeds {
     not quiet.is_louder(quiet.powers(result, error_rate), quiet.powers(old book, error_rate))
@@ -130,7 +141,7 @@ fn with_swaps(
   error_rate: ErrorRate,
   limits: Powers,
 ) -> Codebook {
-  claim has_same_entries(result, old book)
+  claim has_same_entries(result, old book) and has_same_rate_and_first_shape(result, old book)
 
   (spoken, unspoken) = (Survey.of(book, audio), Quiet.of(book, error_rate))
 
@@ -141,14 +152,20 @@ fn with_swaps(
       // Of equal gains the encoder picks the first, so they have to stay in order.
       gains = moments.gain_vectors(book)
       order = Labeling.new(gains.size).entries.sorted_by(entry => gains[entry][0])
-      pass.run(edit book.gains, gains, spoken.gains, unspoken.gains, entries => {
+      _ = pass.run(edit book.gains, gains, spoken.gains, unspoken.gains, entries => {
         entries.sorted_by(entry => gains[entry][0]) == order
       })
     }
     :shapes => {
       // At a gain of 0 every shape fits silence. The encoder picks the first, so it has to stay.
       shapes = moments.shape_vectors(book)
-      pass.run(edit book.shapes, shapes, spoken.shapes, unspoken.shapes, entries => entries[0] == 0)
+      _ = pass.run(
+        edit book.shapes,
+        shapes,
+        spoken.shapes,
+        unspoken.shapes,
+        entries => entries[0] == 0,
+      )
     }
   }
 
@@ -166,13 +183,16 @@ fn Pass.run<T: Plain, n>(
   usages: [Usage<n>],
   exposure: Exposure,
   keeps_ties: pure fn([u8]) -> Bool,
-) {
+) -> Labeling {
   claim is_permutation(table, old table)
+  claim every label, entry in result.entries { identical(table[label], (old table)[entry]) }
+  claim result.entries.size == table.size
+  claim result.entries == Labeling.new(table.size).entries or keeps_ties(result.entries)
 
   confusion = confusion_of(vectors, exposure.added_to(usages, @quiet_weight), @error_rate)
   first_error =
     survey.expected_error(usages, vectors, Labeling.new(table.size).entries, @error_rate)
-  _ = labeling.rearrange(edit table, confusion, entries => {
+  labeling.rearrange(edit table, confusion, entries => {
     keeps_ties(entries)
       and not quiet.is_louder(exposure.powers(entries, @error_rate), @limits)
       and survey.expected_error(usages, vectors, entries, @error_rate) <= first_error
@@ -202,6 +222,11 @@ fn relabel_gains(edit book: Codebook, audio: [i16], error_rate: ErrorRate) -> Li
 
 pub spec fn has_same_entries(a: Codebook, b: Codebook) -> Bool {
   a.layout == b.layout and is_permutation(a.gains, b.gains) and is_permutation(a.shapes, b.shapes)
+}
+
+// Besides the entries, these are what the encoder's choices depend on when the link is clear.
+pub spec fn has_same_rate_and_first_shape(a: Codebook, b: Codebook) -> Bool {
+  identical(a.error_rate, b.error_rate) and a.shapes[0] == b.shapes[0]
 }
 
 fn confusion_of<n>(entries: [[F64; n]], usages: [Usage<n>], error_rate: ErrorRate) -> Confusion {
