@@ -24,7 +24,10 @@ pub type PairWeights { rows: List<List<Weight>> }
 
 // Adds each pair's two directions, and rounds the sums on a scale where the largest is
 // `max_weight`.
-pub fn PairWeights.of(count: Count, weight: fn(Size, Size) -> F64) -> PairWeights {
+pub fn PairWeights.of(count: Count, weight: pure fn(Size, Size) -> F64) -> PairWeights {
+  // All the weights are on one scale, and each is off by no more than its rounding.
+  claim any unit: F64 { result.rounds(count, weight, unit) }
+
   one_way = List.filled_by(count, a => List.filled_by(count, b => weight(a, b)))
   var largest = 0.0
   for a in 0..count {
@@ -37,10 +40,34 @@ pub fn PairWeights.of(count: Count, weight: fn(Size, Size) -> F64) -> PairWeight
     rounded((one_way[a][b] + one_way[b][a]) / unit * F64(max_weight))
   }))
 
-  PairWeights { rows }
+  weights = PairWeights { rows }
+  prove every a in 0..count {
+    every b in 0..count { identical(one_way[a][b], weight(a, b)) }
+  }
+
+  prove every a in 0..count {
+    every b in 0..count {
+      is_rounded(weights.rows[a][b], (one_way[a][b] + one_way[b][a]) / unit * F64(max_weight))
+    }
+  }
+
+  prove weights.rounds(count, weight, unit)
+  weights
 }
 
+spec fn PairWeights.rounds(self, count: Count, weight: fn(Size, Size) -> F64, unit: F64) -> Bool {
+  unit > 0.0 and @rows.size == count and every a in 0..count {
+    every b in 0..count {
+      is_rounded(@rows[a][b], (weight(a, b) + weight(b, a)) / unit * F64(max_weight))
+    }
+  }
+}
+
+spec fn is_rounded(whole: Weight, exact: F64) -> Bool { (F64(whole) - exact).abs() <= 0.500001 }
+
 fn rounded(weight: F64) -> Weight {
+  claim is_rounded(result, weight)
+
   i32(weight.round().to_int(0, max_weight) else panic("weights are finite, and not negative"))
 }
 

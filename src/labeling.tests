@@ -48,7 +48,9 @@ test "it makes the swaps that recalculating the whole error would" (seed: u32, b
   var rng = random.new(seed)
   bits = rng.between(1, 4)
   chances = link(bits, rng.float() / 2.0)
-  confusion = Confusion { chances, damages: PairWeights.of(1 << bits, (_, _) => rng.float()) }
+  drawn = List.filled_by(1 << (2 * bits), _ => rng.float())
+  damages = PairWeights.of(1 << bits, (meant, heard) => drawn[(meant << bits) + heard])
+  confusion = Confusion { chances, damages }
   var table = List.filled_by(1 << bits, entry => u8(entry)), expected = copy table
   for a in 0..table.size {
     for b in 0..a {

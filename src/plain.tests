@@ -90,3 +90,61 @@ fn dot(block: [i16], shape: [i16]) -> F64 {
   for i, sample in block { sum += Int(sample) * shape[i] }
   F64(sum)
 }
+
+// What it costs when each entry of a table is heard as each other one, while static goes on hitting
+// the other table. The entry that was meant comes first.
+pub data Damages { gains: List<List<F64>>, shapes: List<List<F64>> }
+
+// Goes through every gain and shape that each block could be heard as. `share` says how much a
+// frame's squared error counts.
+pub fn damages(book: Codebook, audio: [i16], share: fn([i16]) -> F64) -> Damages {
+  (layout, rate) = (book.layout, book.error_rate)
+  var gains = List.filled(book.gains.size, List.filled(book.gains.size, 0.0))
+  var shapes = List.filled(book.shapes.size, List.filled(book.shapes.size, 0.0))
+  frames = Encoder.new(book).encode(audio)
+  for number in 0..audio.size / layout.samples_per_frame() {
+    samples = audio.chunk(number, layout.samples_per_frame())
+    frame = frames.chunk(number, layout.bytes_per_frame())
+    (weight, sent_gain) = (share(samples), layout.gain_label(frame))
+    gain_chances = List.filled_by(book.gains.size, received => {
+      chance_of_receiving(sent_gain, received, layout.gain_bits, rate)
+    })
+
+    for block in 0..layout.shapes_per_frame {
+      sent_shape = layout.shape_label(frame, block)
+      for shape_label, shape in book.shapes {
+        shape_chance = chance_of_receiving(sent_shape, shape_label, layout.shape_bits, rate)
+        for gain_label, gain in book.gains {
+          error = weight * squared_error(samples.chunk(block, layout.shape_size), gain, shape)
+          gains[sent_gain][gain_label] += shape_chance * error
+          shapes[sent_shape][shape_label] += gain_chances[gain_label] * error
+        }
+      }
+    }
+  }
+
+  Damages { gains, shapes }
+}
+
+fn squared_error(block: [i16], gain: u16, shape: [i16]) -> F64 {
+  var error = 0.0
+  for i, sample in block {
+    miss = F64(sample) - F64(gain) * F64(shape[i]) / 4096.0
+    error += miss * miss
+  }
+
+  error
+}
+
+// The expected error if a table with these damages had its entries in this order.
+pub fn error_in_order(costs: [List<F64>], entries: [u8], error_rate: F64) -> F64 {
+  var error = 0.0
+  for sent, meant in entries {
+    for received, heard in entries {
+      error += chance_of_receiving(sent, received, entries.size.trailing_zeros(), error_rate)
+        * costs[meant][heard]
+    }
+  }
+
+  error
+}
