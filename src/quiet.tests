@@ -16,3 +16,44 @@ test "each hiss reaches its peak, and no further" {
   samples = hiss(Layout {}, peak)
   expect samples.min() == i16(-peak) and samples.max() == i16(peak)
 }
+
+// Swaps are refused on these powers, while the encoder is taken to pick the same entries.
+test "either table's powers follow its entries to their new labels" (seed: u32) {
+  var rng = random.new(seed)
+  layout = Layout { shape_size: 2, shapes_per_frame: 2, shape_bits: 3, gain_bits: 2 }
+  (error_rate, peak) = (rng.float() / 2.0, rng.between(0, loudest_peak))
+
+  // An ordinary codebook's encoder does pick the same entries, unless two are equal.
+  var book = fixtures.any_book(layout, edit rng)
+  book.gains = List.filled_by(4, step => u16(3 * step + rng.between(1, 3)))
+  var gain_order = copy Labeling.new(4).entries, shape_order = copy Labeling.new(8).entries
+  rng.shuffle(edit gain_order)
+  rng.shuffle(edit shape_order[1..])
+
+  quiet = Quiet.of(book, error_rate)
+  (moved, power) = if rng.chance(0.5) {
+    (
+      Codebook { ..book, gains: gain_order.map(entry => book.gains[entry]) },
+      quiet.gains.powers(gain_order, error_rate)[peak],
+    )
+  } else {
+    (
+      Codebook { ..book, shapes: shape_order.map(entry => book.shapes[entry]) },
+      quiet.shapes.powers(shape_order, error_rate)[peak],
+    )
+  }
+
+  expected = plain.power_heard(moved, hiss(layout, peak), error_rate)
+  expect (power - expected).abs() <= 1e-9 * expected
+}
+
+test "a quiet channel adds weight to the entries that it's sent with, and to those near them" {
+  var exposure = Exposure.new([[0.0], [10.0], [14.0], [15.0]])
+  exposure.shares[1] = [3.0; loudest_peak + 1]
+  spoken = Usage<1> { energy: 7.0, pull: [5.0], weight: 1.0 }
+  usages = exposure.added_to(List.filled(4, spoken), 100.0)
+  for entry, weight in [1.006, 301.006, 1.006, 1.0] {
+    expect (usages[entry].weight - weight).abs() < 1e-9
+    expect usages[entry].energy == 7.0 and usages[entry].pull == [5.0]
+  }
+}
