@@ -1,6 +1,7 @@
 # Notes
 
 ## Open questions
+- Should `relabel` look after sounds between a quiet channel and ordinary speech? Today it breaks rule 6 for very faint speech, and hiss just above rule 7's range plays several times as loud as with an ordinary codebook. README.md has the figures. Widening the range would probably cost ordinary speech some of its gain.
 - Should `train` and `retrain` keep a quiet channel quiet too? They move entries toward the audio, so if it has nothing quiet, silence can come out louder than with an ordinary codebook. Ruling that out would fit such audio less closely, so for now only `relabel` promises it.
 
 ## Rules that must always hold

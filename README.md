@@ -31,7 +31,7 @@ fn main() {
 | Call | What it does |
 |-|-|
 | `train(audio, error_rate, options)` | Learns a codebook. The options choose the layout, the rounds and the seed, and may be left out. A rate of 0 gives an ordinary codebook. |
-| `relabel(book, audio, error_rate)` | Only swaps labels, so an ordinary codebook loses nothing on a clear link. Under that static, silence and faint hiss play no louder than they did. |
+| `relabel(book, audio, error_rate)` | Only swaps labels, so an ordinary codebook loses nothing on a clear link. Under that static, silence and faint hiss play no louder than they did, but slightly louder sounds can get worse (see below). |
 | `retrain(book, audio, error_rate)` | Swaps labels and moves entries. It gives up a little on a clear link, and gains more under static. |
 | `encoder.encode(audio)`, `book.decode(frames)` | Convert a whole recording. |
 | `encoder.encode_frame(samples, edit frame)`, `book.decode_frame(frame, edit samples)` | Convert one frame in your own buffers, for a live link. Their sizes must be `book.layout.samples_per_frame()` and `book.layout.bytes_per_frame()`. |
@@ -64,9 +64,26 @@ bench/main.stet times the package. On four cores, training on ten minutes of 8 k
 ## A quiet channel
 `relabel` allows for a muted microphone, a noise gate and faint hiss (samples from -8 to 8), even if your audio has none of them. With the demo's speech at 2%, a minute of zeros is heard with a root mean square of 11, against the ordinary codebook's 98. That costs speech about 0.2 dB of the 3 dB that it gains. bench/quiet_channel.stet prints more figures. The limits are:
 - **It holds on average, at the rate that you state.** Static is random, so one stretch can be louder than the ordinary codebook's. That's likeliest with 16 gains or fewer, where there may be little or nothing to spare.
-- **It's calculated for silence and for even, white hiss.** Other faint sounds, such as a steady offset, usually benefit too, but can come out louder.
+- **It's calculated only for silence and for even, white hiss.** Sounds just above that range come out worse than with an ordinary codebook, as the next section shows.
 - **Speech pays more with few gains, audio that has no pauses, or heavy static.** With the default layout it has cost up to 0.4 dB at 2%, and 0.5 dB at 10%. With 8 to 64 gains and no pauses, it has cost up to 1.3 dB at 2%, and 1.5 dB at 10%, which can be half of what relabeling gains.
 - **`train` and `retrain` don't promise it,** since they move entries toward your audio. With pauses in it they do well, and the demo's retrained codebook plays those zeros at 13. Trained on speech in constant noise, they can play a quiet channel several times as loud as an ordinary codebook, and on a steady tone, far louder.
+
+## Faint sounds that relabeling makes worse
+`relabel` weighs your audio and a quiet channel, and the levels between those two pay for it: **hiss from about 12 to 64 plays louder under static, and very faint speech is more damaged, than with the ordinary codebook.** These are the demo's codebooks at 2%:
+
+| Sent | Ordinary | Relabeled | Retrained |
+|-|-:|-:|-:|
+| Hiss from -10 to 10 (root mean square heard) | 77 | 27 | 13 |
+| Hiss from -16 to 16 | 87 | **217** | 13 |
+| Hiss from -32 to 32 | 118 | **495** | 15 |
+| Hiss from -64 to 64 | 168 | **324** | 25 |
+| Hiss from -128 to 128 | 263 | 130 | 51 |
+| A steady 20 | 170 | **827** | 27 |
+| Speech divided by 16 (signal to noise, in dB) | -10.2 | -8.7 | 7.1 |
+| Speech divided by 32 | -12.3 | **-14.0** | 5.0 |
+| Speech divided by 128 | -18.1 | **-24.9** | -1.6 |
+
+Over five recordings, hiss from 14 to 64 was louder every time, by up to 7 times. A steady 20 was up to 10 times as loud, and faint speech lost up to 10 dB. Those are the worst that were seen, and not guarantees. `retrain` beat the ordinary codebook on all of these, so prefer it if your link carries such sounds.
 
 ## What's proved
 - Every possible frame decodes to a full frame of 16-bit samples, with any codebook. Decoding always ends and never panics, and a sample that's too loud is clipped instead of wrapping around. `decode` refuses only input that stops partway through a frame.

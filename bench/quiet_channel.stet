@@ -1,4 +1,4 @@
-// Sends silence, faint hiss and speech through full-size codebooks, and checks what's heard.
+// Sends silence, faint sounds and speech through full-size codebooks, and checks what's heard.
 
 import random
 import voicebook { Codebook, Encoder, ErrorRate, Quality }
@@ -17,11 +17,17 @@ fn heard(book: Codebook, audio: [i16], error_rate: ErrorRate) -> List<i16> {
   book.decode(frames)
 }
 
-// The root mean square that's heard from a minute of samples between -peak and peak.
-fn hiss_loudness(book: Codebook, peak: Int, error_rate: ErrorRate) -> F64 {
+// The root mean square of what's heard.
+fn loudness(book: Codebook, audio: [i16], error_rate: ErrorRate) -> F64 {
+  (F64(heard(book, audio, error_rate).sum(sample => Int(sample) * sample)) / F64(audio.size)).sqrt()
+}
+
+const minute = 60 * speech.sample_rate
+
+// A minute of samples between -peak and peak.
+fn hiss(peak: Int) -> List<i16> {
   var rng = random.new(100)
-  hiss = List.filled_by(480_000, _ => i16(rng.between(-peak, peak)))
-  (F64(heard(book, hiss, error_rate).sum(sample => Int(sample) * sample)) / F64(hiss.size)).sqrt()
+  List.filled_by(minute, _ => i16(rng.between(-peak, peak)))
 }
 
 // The worse of two runs of static, one of which is the demo's.
@@ -34,8 +40,8 @@ fn snr(book: Codebook, audio: [i16], error_rate: ErrorRate) -> F64 {
 
 fn check_no_louder(ordinary: Codebook, relabeled: Codebook, error_rate: ErrorRate) {
   for peak in [0, 1, 2, 4, 8] {
-    before = hiss_loudness(ordinary, peak, error_rate)
-    after = hiss_loudness(relabeled, peak, error_rate)
+    before = loudness(ordinary, hiss(peak), error_rate)
+    after = loudness(relabeled, hiss(peak), error_rate)
     check(
       "  hiss up to {peak} at {error_rate}: {after.to_fixed(0)} against {before.to_fixed(0)}",
       after <= before,
@@ -57,6 +63,43 @@ fn gated(audio: [i16]) -> List<i16> {
   }
 
   passed
+}
+
+// Relabeling makes some sounds just above a quiet channel worse, and retraining doesn't. These
+// checks hold each to what README.md says of it.
+data Books { ordinary: Codebook, relabeled: Codebook, retrained: Codebook }
+
+fn Books.check_sound(self, what: Str, audio: [i16], most_times_as_loud: F64) {
+  before = loudness(@ordinary, audio, 0.02)
+  relabeled = loudness(@relabeled, audio, 0.02)
+  retrained = loudness(@retrained, audio, 0.02)
+  check(
+    "  {what}: {before.to_fixed(0)}, {relabeled.to_fixed(0)}, {retrained.to_fixed(0)}",
+    relabeled <= most_times_as_loud * before and retrained <= before,
+  )
+}
+
+fn Books.check_speech(self, audio: [i16], divisor: i16, least_gain: F64) {
+  faint = audio.map(sample => sample / divisor)
+  before = Quality.of(faint, heard(@ordinary, faint, 0.02)).snr
+  relabeled = Quality.of(faint, heard(@relabeled, faint, 0.02)).snr
+  retrained = Quality.of(faint, heard(@retrained, faint, 0.02)).snr
+  scores = [before, relabeled, retrained].map(score => score.to_fixed(1)).join(", ")
+  check(
+    "  speech divided by {divisor}: {scores} dB",
+    relabeled >= before + least_gain and retrained >= before + 6.0,
+  )
+}
+
+fn Books.check_faint_sounds(self, spoken: [i16]) {
+  for peak in [9, 10, 128, 256] { @check_sound("hiss up to {peak}", hiss(peak), 1.0) }
+  for peak in [12, 16, 24, 32, 64] { @check_sound("hiss up to {peak}", hiss(peak), 7.0) }
+  for level in [i16(20), 50] {
+    @check_sound("a steady {level}", List.filled(minute, level), 10.0)
+  }
+
+  for divisor in [i16(2), 4, 8, 16] { @check_speech(spoken, divisor, 0.0) }
+  for divisor in [i16(32), 64, 128] { @check_speech(spoken, divisor, -10.0) }
 }
 
 fn main() {
@@ -86,7 +129,10 @@ fn main() {
 
   Console.print("Retrained")
   retrained = voicebook.retrain(ordinary, known, 0.02)
-  silence = hiss_loudness(retrained, 0, 0.02)
+  silence = loudness(retrained, hiss(0), 0.02)
   check("  silence: {silence.to_fixed(0)}", silence < 32.0)
   check_snr("speech", snr(retrained, unheard, 0.02), 8.9)
+
+  Console.print("Above a quiet channel's range, at 0.02: ordinary, relabeled, retrained")
+  Books { ordinary, relabeled, retrained }.check_faint_sounds(unheard)
 }
