@@ -16,6 +16,11 @@ test "each bit of a byte flips at the stated rate" {
   }
 }
 
+test "static as a whole is within 1% of the stated rate" {
+  // The mean is 160,000, and the standard deviation 390.
+  expect 158_400 < static_on_zeros(400_000, 0.05, 1).sum(byte => byte.count_ones()) < 161_600
+}
+
 test "worse static from the same seed only adds flips" (seed: u32) {
   light = static_on_zeros(100, 0.02, seed)
   heavy = static_on_zeros(100, 0.1, seed)

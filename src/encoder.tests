@@ -36,6 +36,15 @@ test "in any layout, the search finds what trying every gain would" (seed: u32) 
   expect_least_error(book, samples, plain.least_expected_error(book, samples))
 }
 
+test "the search tells apart gains that are close together" (seed: u32) {
+  var rng = random.new(seed)
+  layout = Layout { shape_size: 4, shapes_per_frame: 2, shape_bits: 2, gain_bits: 4 }
+  var book = fixtures.any_book(layout, edit rng, [0.0, 0.001, 0.05][rng.below(3)])
+  for edit gain in book.gains { gain = u16(rng.below(6)) }
+  samples = List.filled_by(8, _ => i16(rng.between(-8, 8)))
+  expect_least_error(book, samples, plain.least_expected_error(book, samples))
+}
+
 test "flat tables and extreme samples are encoded" {
   var rng = random.new(1)
   layout = Layout { shape_size: 16, shapes_per_frame: 2, shape_bits: 2, gain_bits: 4 }

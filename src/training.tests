@@ -95,3 +95,83 @@ fn expect_lower(confusion: Confusion, damages: [List<F64>], error_rate: ErrorRat
   expect plain.error_in_order(damages, table, error_rate)
     < plain.error_in_order(damages, start, error_rate)
 }
+
+// One pass of `relabel` over a table, as NOTES.md describes it, with the audio's part worked out
+// the plain way. It returns the entries in their new order.
+fn plain_pass<n>(
+  vectors: [[F64; n]],
+  damages: [List<F64>],
+  exposure: Exposure,
+  limits: Powers,
+  pause_size: F64,
+  error_rate: ErrorRate,
+  keeps_ties: pure fn([u8]) -> Bool,
+) -> List<u8> {
+  count = vectors.size
+  paused = exposure.added_to(List.filled(count, Usage<n> {}), pause_size * share_of([0]))
+  confusion = Confusion {
+    chances: PairWeights.of(count, (sent, received) => {
+      plain.chance_of_receiving(sent, received, count.trailing_zeros(), error_rate)
+    }),
+    damages: PairWeights.of(count, (meant, heard) => {
+      damages[meant][heard] + paused[meant].error_if_heard_as(vectors[heard])
+    }),
+  }
+
+  start = Labeling.new(count).entries
+  var order = copy start
+  _ = labeling.rearrange(edit order, confusion, entries => {
+    keeps_ties(entries)
+      and not quiet.is_louder(exposure.powers(entries, error_rate), limits)
+      and plain.error_in_order(damages, entries, error_rate)
+        <= plain.error_in_order(damages, start, error_rate)
+  })
+
+  order
+}
+
+fn keeps_equal_gains_in_order(gains: [u16], entries: [u8]) -> Bool {
+  for label, entry in entries {
+    if entries[..label].any(other => gains[other] == gains[entry] and other > entry) {
+      return false
+    }
+  }
+
+  true
+}
+
+test "a pass of relabeling makes just the swaps that its rules describe" {
+  error_rate: ErrorRate = each(0.005, 0.1)
+  layout = Layout { shape_size: 4, shapes_per_frame: 1, shape_bits: 4, gain_bits: 4 }
+
+  // The fainter speech leaves some gains equal.
+  divisor: i16 = each(1, 30, 1000)
+  audio = speech.babble(1, each(1, 2, 3))[..4000].map(sample => sample / divisor)
+  book = train(audio, 0.0, TrainingOptions { layout, rounds: 3 })
+  (damages, unspoken) = (plain.damages(book, audio, share_of), Quiet.of(book, error_rate))
+  (limits, pause_size) = (quiet.powers(book, error_rate), 0.4 * F64(audio.size))
+
+  gain_order = plain_pass(
+    moments.gain_vectors(book),
+    damages.gains,
+    unspoken.gains,
+    limits,
+    pause_size,
+    error_rate,
+    entries => keeps_equal_gains_in_order(book.gains, entries),
+  )
+  expect with_swaps(book, :gains, audio, error_rate, limits)
+    == Codebook { ..book, gains: gain_order.map(entry => book.gains[entry]) }
+
+  shape_order = plain_pass(
+    moments.shape_vectors(book),
+    damages.shapes,
+    unspoken.shapes,
+    limits,
+    pause_size,
+    error_rate,
+    entries => entries[0] == 0,
+  )
+  expect with_swaps(book, :shapes, audio, error_rate, limits)
+    == Codebook { ..book, shapes: shape_order.map(entry => book.shapes[entry]) }
+}
