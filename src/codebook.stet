@@ -74,6 +74,7 @@ pub fn Codebook.decode(self, frames: [u8]) -> List<i16> fails PartialFrame {
   count = frames.size / bytes_each
   var audio = List.filled(count * samples_each, i16(0))
   for number in 0..count {
+    // Playing a frame leaves the samples of those before it alone.
     invariant every at in 0..number * samples_each { audio[at] == @sample_of_series(frames, at) }
 
     @decode_frame(frames.chunk(number, bytes_each), edit audio.chunk(number, samples_each))

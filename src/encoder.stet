@@ -313,19 +313,7 @@ inline fn least(groups: Groups, value_at: pure fn(Position) -> F32) -> F32 {
 
     invariant every at in 0..group * lanes { lows[at % lanes] <= value_at(at) }
 
-    for k in 0..lanes {
-      invariant every j in 0..lanes {
-        if group == 0 and j >= k {
-          lows[j] == F32.infinity()
-        } else {
-          is_among(lows[j], groups, value_at)
-        }
-      }
-
-      invariant every at in 0..group * lanes + k { lows[at % lanes] <= value_at(at) }
-
-      lows[k] = lesser(lows[k], value_at(group * lanes + k))
-    }
+    for k in 0..lanes { lows[k] = lesser(lows[k], value_at(group * lanes + k)) }
   }
 
   var eight = [F32(0); 8], four = [F32(0); 4]

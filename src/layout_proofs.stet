@@ -87,9 +87,5 @@ proof fn digits_spell_number(frame: [u8], first_bit: Int, bits: Int, label: u8) 
   decreases bits
   claim number_at(frame, first_bit, bits) == label
 
-  if bits > 0 {
-    prove every place in 0..7 { digit(label / 2, place) == digit(label, place + 1) } by bits
-    prove digit(label, 0) == label % 2
-    digits_spell_number(frame, first_bit, bits - 1, label / 2)
-  }
+  if bits > 0 { digits_spell_number(frame, first_bit, bits - 1, label / 2) }
 }
