@@ -86,17 +86,36 @@ bench/main.stet times the package. On four cores, training on ten minutes of 8 k
 Over five recordings, hiss from 14 to 64 was louder every time, by up to 7 times. A steady 20 was up to 10 times as loud, and faint speech lost up to 10 dB. Those are the worst that were seen, and not guarantees. `retrain` beat the ordinary codebook on all of these, so prefer it if your link carries such sounds.
 
 ## What's proved
-- Every possible frame decodes to a full frame of 16-bit samples, with any codebook. Decoding always ends and never panics, and a sample that's too loud is clipped instead of wrapping around. `decode` refuses only input that stops partway through a frame.
+The proofs assume that memory doesn't run out, and that Stet's library, including its sort, works as documented.
+
+**Frames**
+- A frame's bits are the gain's label and then each shape's, highest bit first, with none left over. That's stated one bit at a time, apart from the code that reads and writes them. The labels that the encoder chooses always fit, and read back from its frame as they were.
+- The size of what `encode` returns depends only on the layout and the number of samples, and each whole frame of audio is encoded by itself. Filling out a last, partial frame with silence is only tested.
+
+**Decoding**
+- Every possible frame decodes to a full frame of 16-bit samples, with any codebook. Each sample is the gain that those bits name times a point of the shape that they name, rounded, and one that's too loud is clipped instead of wrapping around.
+- Decoding always ends and never panics. `decode` refuses only input that stops partway through a frame.
 - A frame that arrives intact plays the same, whatever bits were flipped in the other frames.
-- Each entry has exactly one label, and `relabel` never loses an entry or doubles one. It refuses only audio whose whole frames are all silent.
-- A swap is accepted only when it lowers the calculated expected error, so a pass of swaps never raises it. One that lowers it is accepted unless `relabel`'s own limits refuse it. That error adds up chance times damage over every pair of labels, in integers. Working out those chances and damages from the audio, the quiet channel and the error rate is only tested.
-- The size of what `encode` returns depends only on the layout and the number of samples, and a frame has just as many bits as its labels do.
-- Encoding one frame always ends. The compiler also checks that neither `encode_frame` nor `decode_frame` allocates.
+
+**Encoding**
+- `Encoder.new`, `encode` and `encode_frame` always end and never panic, for any codebook and any samples. That the labels they choose are good ones is only tested.
+- The compiler also checks that neither `encode_frame` nor `decode_frame` allocates. Both need buffers of the right sizes, and panic otherwise.
+
+**Labels**
+- Each entry has exactly one label. `relabel` never loses an entry or doubles one, and leaves the layout, the error rate and the first shape as they were.
+- A swap is accepted only when it lowers the calculated expected error, so a pass of swaps never raises it. One that lowers it is accepted unless `relabel`'s own limits refuse it. That error adds up chance times damage over every pair of labels, in integers, which are the calculated chances and damages, scaled alike and rounded to the nearest. Working those out from the audio, the quiet channel and the error rate, and choosing a scale that keeps their detail, is only tested.
+- `train`, `retrain` and `relabel` refuse only audio whose whole frames are all silent. `train` and `retrain` return the layout and the error rate that were asked for.
+
+**Saving**
+- A codebook that's saved loads exactly as it was, in the same release. `from_bytes` ends and never panics, whatever it's given.
 
 ## What's only tested or checked
-- Every call of `relabel` checks that it hasn't raised the calculated loudness of silence, or of fixed samples of hiss, and drops any pass of swaps that would. It's proved that no result skips that check. The calculation is only tested, as is that other hiss is no louder and that speech still gains.
-- Labels are written to and read from the right bits.
+- Every call of `relabel` checks that it hasn't raised the calculated loudness of silence, or of fixed samples of hiss, and drops any pass of swaps that would. It's proved that no result skips that check. The calculation is only tested, as is that other hiss from -8 to 8 is no louder and that speech still gains.
+- Relabeling an ordinary codebook changes no sample on a clear link. Tests try generated layouts and several recordings, with silence, equal gains and shapes that tie.
+- The weights that judge swaps are the audio's own. Tests compare every one with going through all that the audio could be heard as, in generated layouts and at full size, and compare a pass of `relabel` with a model of its rules.
 - The encoder picks the frame with the least expected error, to within rounding. Tests compare it with trying every gain and shape.
-- Training lowers the expected error, does better under static than an ordinary codebook, and fades gradually. The tests use made-up speech, and nothing has been tried on real voices or a real radio.
-- Saving and loading, the simulated static and the scores.
-- The encoder, training and comparisons aren't proved never to panic, and keep their checks at run time. A buffer of the wrong size, or a layout or an error rate that's out of range, panics. `from_bytes` fails instead, if a saved codebook is damaged or impossible.
+- Codebooks and frames that radios already have still load and play the same, and a codebook is saved in the same bytes. fielded/ has the two that are tried.
+- A saved codebook that's damaged or impossible is refused.
+- Training lowers the expected error, does better under static than an ordinary codebook, and fades gradually. With the demo's codebooks, relabeling harms faint sounds no more than is said above. The tests use made-up speech, and nothing has been tried on real voices or a real radio.
+- The simulated static and the scores.
+- Training, relabeling and comparisons aren't proved never to panic, and keep their checks at run time. A layout or an error rate that's out of range panics.
