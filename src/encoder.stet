@@ -8,7 +8,6 @@
 // where a gain's level is E[g²] / E[g], which on a clear link is just the gain. The part in
 // parentheses is a shape's cost at that level, and 2 x·E[s] is its correlation with the block.
 
-import arrays
 import parallel
 import ./codebook { Codebook }
 import ./layout { Labels, Layout, max_entries, max_shapes_per_frame }
@@ -84,18 +83,31 @@ pub fn Encoder.new(book: Codebook) -> Encoder {
   shape_labels = shape_order(book)
   prove every label in 0..book.gains.size { gains.means[label][0].abs() <= 1e5 }
   prove every label in 0..book.gains.size { -max_mean <= F32(gains.means[label][0]) <= max_mean }
+  prove every mean in shapes.means {
+    every point in mean { -max_point <= F32(2.0 * point) <= max_point }
+  }
+
+  prove every energy in shapes.energies { -max_energy <= F32(energy) <= max_energy }
   Encoder {
     layout: book.layout,
     groups: book.shapes.size.ceil_div(lanes),
     shape_labels,
     shape_points: List.filled_by(book.layout.shape_size, i => {
-      arrays.map(shape_labels, label => F32(2.0 * shapes.means[label][i]))
+      row_of(shape_labels, label => F32(2.0 * shapes.means[label][i]))
     }),
-    shape_energies: arrays.map(shape_labels, label => F32(shapes.energies[label])),
+    shape_energies: row_of(shape_labels, label => F32(shapes.energies[label])),
     gain_means: gain_labels.map(label => F32(gains.means[label][0])),
     gain_levels: gain_labels.map(label => levels[label]),
     gain_labels,
   }
+}
+
+fn row_of(labels: [u8; max_entries], value_of: pure fn(u8) -> F32) -> Row {
+  claim every at in 0..max_entries { identical(result[at], value_of(labels[at])) }
+
+  var row = [F32(0); max_entries]
+  for at, label in labels { row[at] = value_of(label) }
+  row
 }
 
 // A level is a weighted mean of gains, so only rounding could take it out of their range, and only
