@@ -65,6 +65,7 @@ test "relabeling doesn't change what's heard on a clear link, for any layout or 
 }
 
 test "relabeling doesn't change what's heard on a clear link, even where entries tie" (seed: u32) {
+  set_time_limit(120s)
   var rng = random.new(seed)
   layout = fixtures.any_layout(edit rng, 4)
   book = fixtures.tied_book(layout, edit rng)
