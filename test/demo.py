@@ -42,3 +42,8 @@ with tempfile.TemporaryDirectory() as temporary:
         demo("heard/original.wav", "--error-rate", "0.05", "--out", cores, STET_CORES=cores)
     one, three = [(folder / cores / "retrained.codebook").read_bytes() for cores in ["1", "3"]]
     assert one == three
+
+    # The demo never writes over the recording that it was given.
+    recording = (folder / "heard" / "original.wav").read_bytes()
+    subprocess.run([folder / "demo", "heard/original.wav", "--out", "heard"], cwd=folder)
+    assert (folder / "heard" / "original.wav").read_bytes() == recording
