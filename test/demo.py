@@ -43,7 +43,26 @@ with tempfile.TemporaryDirectory() as temporary:
     one, three = [(folder / cores / "retrained.codebook").read_bytes() for cores in ["1", "3"]]
     assert one == three
 
-    # The demo never writes over the recording that it was given.
+    # The demo never writes over its recording, whichever of its files that is and however it's
+    # reached. It refuses before it has written anything.
     recording = (folder / "heard" / "original.wav").read_bytes()
-    subprocess.run([folder / "demo", "heard/original.wav", "--out", "heard"], cwd=folder)
-    assert (folder / "heard" / "original.wav").read_bytes() == recording
+    for name in sorted(os.listdir(folder / "heard")):
+        for way in ["it's named", "input is a link", "output is a link", "folder is a link"]:
+            place = folder / f"{name} {way}"
+            (place / "out").mkdir(parents=True)
+            given, out = place / "out" / name, place / "out"
+            if way == "output is a link":
+                given = place / "speech.wav"
+                (out / name).symlink_to(given)
+            given.write_bytes(recording)
+            if way == "input is a link":
+                given = place / "speech.wav"
+                given.symlink_to(out / name)
+            if way == "folder is a link":
+                out = place / "link"
+                out.symlink_to(place / "out")
+
+            run = subprocess.run([folder / "demo", given, "--out", out], capture_output=True)
+            assert given.read_bytes() == recording, f"{name} is lost when {way}"
+            assert run.returncode == 1 and b"overwrite" in run.stderr
+            assert os.listdir(out) == [name]
