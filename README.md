@@ -57,7 +57,7 @@ bits flipped     ordinary    relabeled    retrained
         5.0%  -0.5 (-0.3)   2.5 ( 1.4)   6.4 ( 5.4)
        10.0%  -2.6 (-3.2)  -0.1 (-1.8)   3.7 ( 2.4)
 ```
-It trains for a rate of 2% on made-up speech, and scores speech that it hasn't heard. tmp/heard gets each codebook, and a WAV file of how it sounds as reception fades. To use your own recording, pass a 16-bit mono WAV file, and to train for another rate, pass `--error-rate 0.05`.
+It trains for a rate of 2% on made-up speech, and scores speech that it hasn't heard. tmp/heard gets each codebook, and a WAV file of how it sounds as reception fades. To use your own recording, pass a 16-bit mono WAV file, and to train for another rate, pass `--error-rate 0.05`. If one of its files would overwrite your recording, it saves nothing and fails.
 
 bench/main.stet times the package. On four cores, training on ten minutes of 8 kHz audio takes about 10 s. Encoding an hour takes 0.45 s, and decoding it 0.08 s on one core.
 

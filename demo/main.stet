@@ -24,6 +24,7 @@ const names: List<Text> = ["ordinary", "relabeled", "retrained"]
 
 fn main() -> u8 {
   options = cli.read<Options>("demo") catch e { return cli.report(e) }
+  if options.recording is some(file) and options.out is some(folder) { check_is_safe(file, folder) }
   recording = if options.recording is some(file) {
     wav.decode(io.read(file.path()))
   } else {
@@ -49,6 +50,21 @@ fn main() -> u8 {
   }
 
   0
+}
+
+data WouldOverwrite { name: Text }
+
+WouldOverwrite is Shown {
+  fn text(self) -> Text {
+    "{@name} would overwrite the recording, so choose another folder"
+  }
+}
+
+// Fails if the recording, which may be the only copy, is one of the files that the demo saves.
+fn check_is_safe(recording: cli.File, out: cli.File) {
+  for name in ["original.wav"] + names.flat_map(book => ["{book}.wav", "{book}.codebook"]) {
+    if io.is_same_file(recording.path(), "{out.path()}/{name}") { fail WouldOverwrite { name } }
+  }
 }
 
 fn print_table(comparisons: [Comparison]) {

@@ -46,23 +46,31 @@ with tempfile.TemporaryDirectory() as temporary:
     # The demo never writes over its recording, whichever of its files that is and however it's
     # reached. It refuses before it has written anything.
     recording = (folder / "heard" / "original.wav").read_bytes()
+    ways = {
+        "it's named": b"overwrite",
+        "the input is a link": b"overwrite",
+        "the folder is a link": b"overwrite",
+        "the output is a link": b"overwrite",
+        "the output is a link that leaves its folder": b"denied",  # Stet won't follow this one.
+    }
+
     for name in sorted(os.listdir(folder / "heard")):
-        for way in ["it's named", "input is a link", "output is a link", "folder is a link"]:
+        for way, reason in ways.items():
             place = folder / f"{name} {way}"
-            (place / "out").mkdir(parents=True)
             given, out = place / "out" / name, place / "out"
-            if way == "output is a link":
-                given = place / "speech.wav"
-                (out / name).symlink_to(given)
+            out.mkdir(parents=True)
+            if way.startswith("the output"):
+                given = (place if "leaves" in way else out) / "speech.wav"
+                (out / name).symlink_to(os.path.relpath(given, out))
             given.write_bytes(recording)
-            if way == "input is a link":
+            if way.startswith("the input"):
                 given = place / "speech.wav"
                 given.symlink_to(out / name)
-            if way == "folder is a link":
+            if way.startswith("the folder"):
                 out = place / "link"
                 out.symlink_to(place / "out")
 
+            before = os.listdir(out)
             run = subprocess.run([folder / "demo", given, "--out", out], capture_output=True)
             assert given.read_bytes() == recording, f"{name} is lost when {way}"
-            assert run.returncode == 1 and b"overwrite" in run.stderr
-            assert os.listdir(out) == [name]
+            assert run.returncode == 1 and reason in run.stderr and os.listdir(out) == before
