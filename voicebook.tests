@@ -194,6 +194,15 @@ test "each round of training lowers the expected error" {
   }
 }
 
+test "long pauses at a steady level don't cost speech its shapes" {
+  spoken = speech.babble(2, 1)
+  options = TrainingOptions { ..small, rounds: 3 }
+  paused = spoken + List.filled(9 * spoken.size, i16(-1))
+  books = [train(spoken, 0.0, options), train(paused, 0.0, options)]
+  scores = compare(books, speech.babble(2, 2), [0.0])[0].qualities
+  expect scores[1].snr > scores[0].snr - 1.0
+}
+
 test "silence stays 60 dB below full scale on a clear link" {
   book = train(speech.babble(8, 1), each(0.0, 0.02, 0.1), small)
   heard = book.decode(Encoder.new(book).encode(List.filled(160, i16(0))))
