@@ -203,6 +203,20 @@ test "long pauses at a steady level don't cost speech its shapes" {
   expect scores[1].snr > scores[0].snr - 1.0
 }
 
+// The encoder only ever sends one of two equal shapes, so the other's label is wasted.
+test "varied audio gets all different shapes, however much of the rest repeats" (seed: u32) {
+  var rng = random.new(seed)
+  drawn = fixtures.any_layout(edit rng, 4)
+  layout = Layout { ..drawn, shape_size: max(drawn.shape_size, 4) }
+  size = layout.samples_per_frame()
+  varied = List.filled_by(layout.shape_count() * size, _ => i16(rng.between(-9000, 9000)))
+  pattern = List.filled_by(rng.between(1, 4), _ => i16(rng.between(-8, 8)))
+  repeated = List.filled_by(rng.below(100) * size, at => pattern[at % pattern.size])
+  audio = if rng.chance(0.5) { varied + repeated } else { repeated + varied }
+  book = train(audio, 0.0, TrainingOptions { layout, rounds: rng.below(3), seed })
+  expect Set.of(book.shapes).size == layout.shape_count()
+}
+
 test "silence stays 60 dB below full scale on a clear link" {
   book = train(speech.babble(8, 1), each(0.0, 0.02, 0.1), small)
   heard = book.decode(Encoder.new(book).encode(List.filled(160, i16(0))))
