@@ -24,6 +24,7 @@
 - The calculated expected error and loudness leave out the decoder's rounding and clipping.
 - Swaps are judged on chances and damages that are rounded to one part in 2^26 of the largest. A tie is refused, so nothing is swapped at a rate of 0 or 0.5, or below about 1e-8.
 - Training ignores a partial frame at the end of the audio, and fails with `NoSound` if the rest is empty or all zeros.
+- `train` starts from shapes that are all different, unless the audio has too few different blocks.
 - An entry that no training audio is sent or received as stays as it was.
 - A codebook records the error rate that its encoder allows for. `train` and `retrain` set it, and `relabel` leaves it.
 - The same audio, rate and options give the same codebook, on any number of cores.

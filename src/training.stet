@@ -59,17 +59,34 @@ fn first_gains(layout: Layout, frames: [[i16]]) -> List<u16> {
   List.filled_by(layout.gain_count(), step => to_gain(knee * (ratio.powi(step) - 1.0)))
 }
 
-// Random blocks of the audio, each divided by its frame's loudness.
+// Random blocks of the audio, which are all different if it has enough that are. The encoder sends
+// only one of two equal shapes, so on a clear link training would never move the other.
 fn first_shapes(layout: Layout, frames: [[i16]], seed: Int) -> List<Shape> {
-  var rng = random.new(seed)
-  List.filled_by(layout.shape_count(), _ => {
-    frame = frames[rng.below(frames.size)]
-    loudness = survey.loudness(frame)
-    block = frame.chunk(rng.below(layout.shapes_per_frame), layout.shape_size)
-    var points = survey.to_vector(block)
-    for edit point in points { point /= loudness }
-    to_shape(points)
-  })
+  (count, blocks_each) = (layout.shape_count(), layout.shapes_per_frame)
+  var rng = random.new(seed), shapes = Set<Shape>()
+  for _ in 0..count {
+    shapes.add(shape_of_block(layout, frames[rng.below(frames.size)], rng.below(blocks_each)))
+  }
+
+  // Most of a recording can be one steady level or tone, so it may take a search to find the rest.
+  if shapes.size < count {
+    var blocks = List.filled_by(frames.size * blocks_each, at => at)
+    rng.shuffle(edit blocks)
+    for at in blocks {
+      shapes.add(shape_of_block(layout, frames[at / blocks_each], at % blocks_each))
+      if shapes.size == count { break }
+    }
+  }
+
+  List.filled_by(count, label => shapes.key_at(label % shapes.size))
+}
+
+// The block divided by its frame's loudness.
+fn shape_of_block(layout: Layout, frame: [i16], block: Size) -> Shape {
+  loudness = survey.loudness(frame)
+  var points = survey.to_vector(frame.chunk(block, layout.shape_size))
+  for edit point in points { point /= loudness }
+  to_shape(points)
 }
 
 pub fn retrain(take book: Codebook, audio: [i16], error_rate: ErrorRate, rounds: Size) -> Codebook
