@@ -1,3 +1,4 @@
+import math { tau }
 import ./demo/speech
 import ./src/fixtures
 import ./src/plain
@@ -144,15 +145,37 @@ test "speech still gains from relabeling when many gains are equal" {
   expect scores[1].snr > scores[0].snr + 1.3
 }
 
-fn weighted_error(book: Codebook, audio: [i16]) -> F64 {
-  sender = Encoder.new(book)
+// The audio's expected error on a link with this rate, whatever rate the encoder allows for.
+fn error_under(book: Codebook, audio: [i16], error_rate: ErrorRate) -> F64 {
+  (sender, receiver) = (Encoder.new(book), Codebook { ..book, error_rate })
   var error = 0.0
   for samples in audio.chunks(book.layout.samples_per_frame()) {
     error += survey.importance(samples)
-      * plain.expected_error(book, samples, sender.encode(samples))
+      * plain.expected_error(receiver, samples, sender.encode(samples))
   }
 
   error
+}
+
+fn weighted_error(book: Codebook, audio: [i16]) -> F64 { error_under(book, audio, book.error_rate) }
+
+// These have only four different blocks, so most shapes are copies.
+test "signaling tones gain from relabeling" {
+  layout = Layout { shape_size: 8, shapes_per_frame: 1, shape_bits: 5, gain_bits: 3 }
+  audio = [500.0, 1000.0, 2000.0].flat_map(pitch => List.filled_by(160, at => {
+    i16((9000.0 * (tau * pitch * F64(at) / 8000.0).sin()).round().to_int_clamped(-9000, 9000))
+  }))
+
+  book = train(audio, 0.0, TrainingOptions { layout, rounds: 3, seed: 1 })
+  expect error_under(relabel(book, audio, 0.02, 3), audio, 0.02) < error_under(book, audio, 0.02)
+}
+
+test "a codebook that was trained for heavy static isn't made worse by relabeling for light" {
+  layout = Layout { shape_size: 4, shapes_per_frame: 1, shape_bits: 4, gain_bits: 4 }
+  audio = speech.babble(1, 2)[1000..1048]
+  book = train(audio, 0.1, TrainingOptions { layout, rounds: 3 })
+  relabeled = relabel(book, audio, 0.002, 3)
+  expect error_under(relabeled, audio, 0.002) <= error_under(book, audio, 0.002)
 }
 
 // The proofs take the swaps' integer weights as given. This checks them against the audio itself.
