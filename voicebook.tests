@@ -178,6 +178,19 @@ test "a codebook that was trained for heavy static isn't made worse by relabelin
   expect error_under(relabeled, audio, 0.002) <= error_under(book, audio, 0.002)
 }
 
+test "relabeling any codebook for any static leaves its audio no more damaged" (seed: u32) {
+  set_time_limit(120s)
+  var rng = random.new(seed)
+  layout = fixtures.any_layout(edit rng, 4)
+  var book =
+    fixtures.any_book(layout, edit rng, if rng.chance(0.5) { 0.0 } else { rng.float() / 2.0 })
+  if rng.chance(0.5) { book.shapes = fixtures.with_copies(book.shapes, edit rng) }
+  audio = fixtures.tied_audio(layout, edit rng)
+  error_rate = rng.float().powi(3) / 2.0
+  after = error_under(relabel(book, audio, error_rate, 1), audio, error_rate)
+  expect after <= (1.0 + 1e-9) * error_under(book, audio, error_rate)
+}
+
 // The proofs take the swaps' integer weights as given. This checks them against the audio itself.
 test "swaps alone lower the expected error that's calculated from the audio" {
   error_rate: ErrorRate = each(0.001, 0.02, 0.3)
