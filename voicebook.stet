@@ -12,6 +12,7 @@ import ./src/comparison
 import ./src/encoder
 import ./src/layout as layouts
 import ./src/quiet
+import ./src/survey
 import ./src/training
 
 // How many samples and bits a frame has. `Layout {}` takes 9,600 bit/s for 8 kHz audio.
@@ -81,6 +82,12 @@ pub fn relabel(
   // A quiet channel is no louder under this static than it was.
   claim if succeeds {
     not quiet.is_louder(quiet.powers(result, error_rate), quiet.powers(book, error_rate))
+  }
+
+  // Nor is the audio more damaged.
+  claim if succeeds {
+    not (survey.audio_error(result, audio, error_rate)
+      > survey.audio_error(book, audio, error_rate))
   }
 
   training.relabel(book, audio, error_rate, rounds)

@@ -2,7 +2,6 @@ import math { tau }
 import ./demo/speech
 import ./src/fixtures
 import ./src/plain
-import ./src/survey
 
 // Small tables keep training quick.
 const small = TrainingOptions {

@@ -97,8 +97,8 @@ pub data Damages { gains: List<List<F64>>, shapes: List<List<F64>> }
 
 // Goes through every gain and shape that each block could be heard as. `share` says how much a
 // frame's squared error counts.
-pub fn damages(book: Codebook, audio: [i16], share: fn([i16]) -> F64) -> Damages {
-  (layout, rate) = (book.layout, book.error_rate)
+pub fn damages(book: Codebook, audio: [i16], rate: ErrorRate, share: fn([i16]) -> F64) -> Damages {
+  layout = book.layout
   var gains = List.filled(book.gains.size, List.filled(book.gains.size, 0.0))
   var shapes = List.filled(book.shapes.size, List.filled(book.shapes.size, 0.0))
   frames = Encoder.new(book).encode(audio)

@@ -4,6 +4,7 @@ import parallel
 import ./channel { ErrorRate, average_over_flips }
 import ./codebook { Codebook }
 import ./encoder { Encoder }
+import ./labeling { Labeling }
 import ./layout { max_shape_size }
 import ./moments { dot }
 
@@ -60,11 +61,12 @@ pub data Survey { gains: List<Usage<1>>, shapes: List<Usage<max_shape_size>> }
 // A fixed number of parts gives the same sums on any number of cores.
 const parts = 16
 
-pub fn Survey.of(book: Codebook, audio: [i16]) -> Survey {
+// The error rate is the link's, which needn't be the one that the codebook's encoder allows for.
+pub fn Survey.of(book: Codebook, audio: [i16], error_rate: ErrorRate) -> Survey {
   layout = book.layout
   encoder = Encoder.new(book)
-  gains = moments.after_static(moments.gain_vectors(book), book.error_rate)
-  shapes = moments.after_static(moments.shape_vectors(book), book.error_rate)
+  gains = moments.after_static(moments.gain_vectors(book), error_rate)
+  shapes = moments.after_static(moments.shape_vectors(book), error_rate)
   empty = Survey {
     gains: List.filled(book.gains.size, Usage<1> {}),
     shapes: List.filled(book.shapes.size, Usage<max_shape_size> {}),
@@ -93,6 +95,12 @@ pub fn Survey.of(book: Codebook, audio: [i16]) -> Survey {
       add_all(edit survey.shapes, part.shapes)
     },
   )
+}
+
+// The audio's expected error on a link with this rate, from what the codebook's encoder sends.
+pub fn audio_error(book: Codebook, audio: [i16], error_rate: ErrorRate) -> F64 {
+  usages = Survey.of(book, audio, error_rate).gains
+  expected_error(usages, moments.gain_vectors(book), Labeling.new(usages.size).entries, error_rate)
 }
 
 fn add_all<n>(edit totals: [Usage<n>], usages: [Usage<n>]) {

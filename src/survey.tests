@@ -25,11 +25,12 @@ test "either table's sums give the audio's expected error" (seed: u32) {
     expected += importance(samples) * plain.expected_error(book, samples, encoder.encode(samples))
   }
 
-  survey = Survey.of(book, audio)
+  survey = Survey.of(book, audio, book.error_rate)
   by_gains = total_error(survey.gains, moments.gain_vectors(book), book.error_rate)
   by_shapes = total_error(survey.shapes, moments.shape_vectors(book), book.error_rate)
   expect (by_gains - expected).abs() <= 1e-9 * expected
   expect (by_shapes - expected).abs() <= 1e-9 * expected
+  expect (audio_error(book, audio, book.error_rate) - expected).abs() <= 1e-9 * expected
 }
 
 test "the expected error follows the entries to their new labels" (seed: u32) {

@@ -8,7 +8,7 @@ import random
 import ./channel { ErrorRate }
 import ./codebook { Codebook, Shape, shape_unit }
 import ./labeling { Confusion, Labeling, PairWeights }
-import ./layout { Layout, max_shape_size }
+import ./layout { Layout, max_entries, max_shape_size }
 import ./moments
 import ./quiet { Exposure, Powers, Quiet }
 import ./survey { Survey, Usage }
@@ -124,9 +124,18 @@ pub fn relabel(take book: Codebook, audio: [i16], error_rate: ErrorRate, rounds:
     not quiet.is_louder(quiet.powers(result, error_rate), quiet.powers(old book, error_rate))
   }
 
+  claim if succeeds {
+    not (survey.audio_error(result, audio, error_rate)
+      > survey.audio_error(old book, audio, error_rate))
+  }
+
   check_has_sound(book.layout, audio)
   limits = quiet.powers(book, error_rate)
+  var error = survey.audio_error(book, audio, error_rate)
   for _ in 0..rounds {
+    invariant not (error > survey.audio_error(old book, audio, error_rate))
+    invariant identical(error, survey.audio_error(book, audio, error_rate))
+
     before = copy book
 
     // Gains go first, since what they save on a quiet channel leaves the shapes room to move.
@@ -135,7 +144,9 @@ pub fn relabel(take book: Codebook, audio: [i16], error_rate: ErrorRate, rounds:
 
       // A pass assumes that the encoder goes on picking the same entries, but one that allows for
       // static may not. So the result is checked afresh.
-      if not quiet.is_louder(quiet.powers(proposed, error_rate), limits) { book = proposed }
+      if quiet.is_louder(quiet.powers(proposed, error_rate), limits) { continue }
+      proposed_error = survey.audio_error(proposed, audio, error_rate)
+      if proposed_error <= error { (book, error) = (proposed, proposed_error) }
     }
 
     if book.gains == before.gains and book.shapes == before.shapes { break }
@@ -160,7 +171,7 @@ fn with_swaps(
 ) -> Codebook {
   claim has_same_entries(result, old book) and has_same_rate_and_first_shape(result, old book)
 
-  (spoken, unspoken) = (Survey.of(book, audio), Quiet.of(book, error_rate))
+  (spoken, unspoken) = (Survey.of(book, audio, error_rate), Quiet.of(book, error_rate))
 
   quiet_weight = quiet_share * F64(whole_frames(book.layout, audio).size) * survey.importance([0])
   pass = Pass { error_rate, quiet_weight, limits }
@@ -175,18 +186,31 @@ fn with_swaps(
     }
     :shapes => {
       // At a gain of 0 every shape fits silence. The encoder picks the first, so it has to stay.
+      // Of equal shapes it picks the first too, so no copy can get ahead of that one.
       shapes = moments.shape_vectors(book)
+      originals = shapes.map(shape => shapes.find(shape) else panic("it's in the list"))
       _ = pass.run(
         edit book.shapes,
         shapes,
         spoken.shapes,
         unspoken.shapes,
-        entries => entries[0] == 0,
+        entries => entries[0] == 0 and has_originals_first(entries, originals),
       )
     }
   }
 
   book
+}
+
+// `originals` has, for each entry, the first that's equal to it.
+fn has_originals_first(entries: [u8], originals: [Int]) -> Bool {
+  var is_seen = [false; max_entries]
+  for entry in entries {
+    is_seen[entry] = true
+    if not is_seen[originals[entry]] { return false }
+  }
+
+  true
 }
 
 data Pass { error_rate: ErrorRate, quiet_weight: F64, limits: Powers }
@@ -224,7 +248,7 @@ fn relabel_shapes(
 ) -> List<Usage<max_shape_size>> {
   claim has_same_entries(book, old book)
 
-  usages = Survey.of(book, audio).shapes
+  usages = Survey.of(book, audio, error_rate).shapes
   confusion = confusion_of(moments.shape_vectors(book), usages, error_rate)
   labeling.rearrange(edit book.shapes, confusion, _ => true).entries.map(entry => usages[entry])
 }
@@ -232,7 +256,7 @@ fn relabel_shapes(
 fn relabel_gains(edit book: Codebook, audio: [i16], error_rate: ErrorRate) -> List<Usage<1>> {
   claim has_same_entries(book, old book)
 
-  usages = Survey.of(book, audio).gains
+  usages = Survey.of(book, audio, error_rate).gains
   confusion = confusion_of(moments.gain_vectors(book), usages, error_rate)
   labeling.rearrange(edit book.gains, confusion, _ => true).entries.map(entry => usages[entry])
 }

@@ -36,7 +36,8 @@ fn expect_true_weights(confusion: Confusion, damages: [List<F64>], error_rate: E
 }
 
 fn expect_true_confusions(book: Codebook, audio: [i16], error_rate: ErrorRate) {
-  (damages, usages) = (plain.damages(book, audio, share_of), Survey.of(book, audio))
+  (damages, usages) =
+    (plain.damages(book, audio, error_rate, share_of), Survey.of(book, audio, error_rate))
   gains = confusion_of(moments.gain_vectors(book), usages.gains, error_rate)
   shapes = confusion_of(moments.shape_vectors(book), usages.shapes, error_rate)
   expect_true_weights(gains, damages.gains, error_rate)
@@ -74,8 +75,8 @@ test "a pass of swaps in a full-size table lowers the audio's unrounded error" {
   audio = speech.babble(1, 1)
   book = Codebook { ..train(audio, 0.0, TrainingOptions { layout, rounds: 1 }), error_rate }
   spoken = audio[..800]
-  damages = plain.damages(book, spoken, share_of)
-  usages = Survey.of(book, spoken)
+  damages = plain.damages(book, spoken, error_rate, share_of)
+  usages = Survey.of(book, spoken, error_rate)
   expect_lower(
     confusion_of(moments.gain_vectors(book), usages.gains, error_rate),
     damages.gains,
@@ -140,6 +141,13 @@ fn keeps_equal_gains_in_order(gains: [u16], entries: [u8]) -> Bool {
   true
 }
 
+fn keeps_first_of_equal_shapes(shapes: [Shape], entries: [u8]) -> Bool {
+  shapes.all(
+    shape => entries.first_where(entry => shapes[entry] == shape).map(at => Int(at))
+      == shapes.find(shape)
+  )
+}
+
 test "a pass of relabeling makes just the swaps that its rules describe" {
   error_rate: ErrorRate = each(0.005, 0.1)
   layout = Layout { shape_size: 4, shapes_per_frame: 1, shape_bits: 4, gain_bits: 4 }
@@ -148,7 +156,8 @@ test "a pass of relabeling makes just the swaps that its rules describe" {
   divisor: i16 = each(1, 30, 1000)
   audio = speech.babble(1, each(1, 2, 3))[..4000].map(sample => sample / divisor)
   book = train(audio, 0.0, TrainingOptions { layout, rounds: 3 })
-  (damages, unspoken) = (plain.damages(book, audio, share_of), Quiet.of(book, error_rate))
+  (damages, unspoken) =
+    (plain.damages(book, audio, error_rate, share_of), Quiet.of(book, error_rate))
   (limits, pause_size) = (quiet.powers(book, error_rate), 0.4 * F64(audio.size))
 
   gain_order = plain_pass(
@@ -170,8 +179,22 @@ test "a pass of relabeling makes just the swaps that its rules describe" {
     limits,
     pause_size,
     error_rate,
-    entries => entries[0] == 0,
+    entries => entries[0] == 0 and keeps_first_of_equal_shapes(book.shapes, entries),
   )
   expect with_swaps(book, :shapes, audio, error_rate, limits)
     == Codebook { ..book, shapes: shape_order.map(entry => book.shapes[entry]) }
+}
+
+// If it were, `relabel` would drop the whole pass, and gain nothing from it.
+test "after a pass of swaps among equal shapes, the audio is no worse" (seed: u32) {
+  var rng = random.new(seed)
+  layout = fixtures.any_layout(edit rng, 3)
+  var book = fixtures.any_book(layout, edit rng)
+  book.shapes = fixtures.with_copies(book.shapes, edit rng)
+  (audio, error_rate) = (fixtures.tied_audio(layout, edit rng), rng.float() / 2.0)
+  limits = quiet.powers(book, error_rate)
+  proposed =
+    with_swaps(book, if rng.chance(0.5) { :gains } else { :shapes }, audio, error_rate, limits)
+  expect survey.audio_error(proposed, audio, error_rate)
+    <= (1.0 + 1e-9) * survey.audio_error(book, audio, error_rate)
 }
