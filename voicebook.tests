@@ -135,6 +135,22 @@ test "speech still gains from relabeling in a layout that has few gains" {
   expect scores[1].snr > scores[0].snr + 1.4
 }
 
+// No swap of these shapes can change how loud a quiet channel is, and two gains leave it no room.
+test "speech still gains from relabeling when the shapes are equally loud" {
+  layout = Layout { shape_size: 8, shapes_per_frame: 1, shape_bits: 7, gain_bits: 1 }
+  audio = speech.babble(1, 1)[..4000]
+  var book = train(audio, 0.0, TrainingOptions { layout, rounds: 3 })
+  for edit shape in book.shapes {
+    for edit point in shape {
+      point = if point > 0 { 4096 } else { -4096 }
+    }
+  }
+
+  error_rate: ErrorRate = each(0.01, 0.02, 0.05)
+  relabeled = relabel(book, audio, error_rate, 1)
+  expect error_under(relabeled, audio, error_rate) < 0.98 * error_under(book, audio, error_rate)
+}
+
 // Faint speech leaves many gains equal, and the encoder tells those apart only by their labels.
 test "speech still gains from relabeling when many gains are equal" {
   layout = Layout { shape_size: 2, shapes_per_frame: 4, shape_bits: 2, gain_bits: 8 }
