@@ -198,3 +198,21 @@ test "after a pass of swaps among equal shapes, the audio is no worse" (seed: u3
   expect survey.audio_error(proposed, audio, error_rate)
     <= (1.0 + 1e-9) * survey.audio_error(book, audio, error_rate)
 }
+
+test "a quiet channel's limits refuse no swap that leaves it as loud as it was" (seed: u32) {
+  var rng = random.new(seed)
+  layout = fixtures.any_layout(edit rng, 3)
+  var book = fixtures.any_book(layout, edit rng)
+  for edit shape in book.shapes {
+    for edit point in shape {
+      point = if point > 0 { 4096 } else { -4096 }
+    }
+  }
+
+  (audio, error_rate) = (fixtures.tied_audio(layout, edit rng), rng.float() / 2.0)
+  var limits = quiet.powers(book, error_rate)
+  limited = with_swaps(book, :shapes, audio, error_rate, limits)
+  expect not quiet.is_louder(quiet.powers(limited, error_rate), limits)
+  limits.fill(F64.infinity())
+  expect limited == with_swaps(book, :shapes, audio, error_rate, limits)
+}
