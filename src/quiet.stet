@@ -33,11 +33,17 @@ pub fn powers(book: Codebook, error_rate: ErrorRate) -> Powers {
   Quiet.of(book, error_rate).gains.powers(Labeling.new(book.gains.size).entries, error_rate)
 }
 
-pub fn is_louder(heard: Powers, limits: Powers) -> Bool {
-  claim result == any peak in 0..heard.size { heard[peak] > limits[peak] }
+// Many swaps leave a power exactly as it was, but change the order of its sums. So a rise of this
+// share of a limit is put down to rounding.
+const rounding = 1e-10
 
-  for peak, power in heard {
-    if power > limits[peak] { return true }
+pub fn is_louder(heard: Powers, limits: Powers) -> Bool {
+  claim result == any at in 0..heard.size {
+    heard[at] > limits[at] and heard[at] - limits[at] > 1e-10 * limits[at]
+  }
+
+  for at, limit in limits {
+    if heard[at] > limit and heard[at] - limit > rounding * limit { return true }
   }
 
   false

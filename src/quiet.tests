@@ -57,3 +57,20 @@ test "a quiet channel adds weight to the entries that it's sent with, and to tho
     expect usages[entry].energy == 7.0 and usages[entry].pull == [5.0]
   }
 }
+
+// Every label keeps its neighbors, so only the order of the sums changes.
+test "reversing the bits of every label isn't taken to be louder" (seed: u32) {
+  var rng = random.new(seed)
+  layout = Layout { shape_size: 2, shapes_per_frame: 2, shape_bits: 3, gain_bits: 2 }
+  (book, error_rate) = (fixtures.any_book(layout, edit rng), rng.float() / 2.0)
+  reversed = Quiet.of(book, error_rate).shapes.powers([0, 4, 2, 6, 1, 5, 3, 7], error_rate)
+  expect not is_louder(reversed, powers(book, error_rate))
+}
+
+test "one part in a billion is louder" {
+  var limits = no_power
+  limits.fill(each(1e-6, 1.0, 1e9))
+  var heard = copy limits
+  heard[each(0..heard.size)] *= 1.0 + 1e-9
+  expect is_louder(heard, limits) and not is_louder(limits, heard)
+}
