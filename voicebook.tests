@@ -124,6 +124,15 @@ test "relabeling helps speech and leaves faint hiss no louder, however the speec
   expect scores[1].snr > scores[0].snr + 1.0
 }
 
+test "relabeling leaves a muted microphone no louder when it has an offset" {
+  layout = Layout { shape_size: 4, shapes_per_frame: 2, shape_bits: 5, gain_bits: 6 }
+  audio = speech.babble(8, 1)
+  ordinary = train(audio, 0.0, TrainingOptions { layout, rounds: 6 })
+  muted = List.filled(8, i16(7))
+  expect plain.power_heard(relabel(ordinary, audio, 0.02, 6), muted, 0.02)
+    <= plain.power_heard(ordinary, muted, 0.02)
+}
+
 // With so few gains, moving them can't make room, and each swap of shapes has to be weighed.
 test "speech still gains from relabeling in a layout that has few gains" {
   layout = Layout { shape_size: 4, shapes_per_frame: 1, shape_bits: 6, gain_bits: 2 }
