@@ -80,7 +80,7 @@ test "relabeling ends where no swap would help" {
   expect relabel(relabeled, audio, 0.02, 1) == relabeled
 }
 
-test "relabeling any codebook on any audio leaves silence no louder" (
+test "relabeling any codebook on any audio leaves every quiet, steady level no louder" (
   start: List<i16>,
   error_rate: ErrorRate,
   seed: u32,
@@ -91,9 +91,12 @@ test "relabeling any codebook on any audio leaves silence no louder" (
   book = fixtures.any_book(layout, edit rng, if rng.chance(0.5) { 0.0 } else { error_rate })
   var audio = start + [1]
   audio.grow_to(audio.size.round_up(layout.samples_per_frame()), 0)
-  silence = List.filled(layout.samples_per_frame(), i16(0))
-  after = plain.power_heard(relabel(book, audio, error_rate, 2), silence, error_rate)
-  expect after <= (1.0 + 1e-9) * plain.power_heard(book, silence, error_rate)
+  relabeled = relabel(book, audio, error_rate, 2)
+  for level in -8..=8 {
+    steady = List.filled(layout.samples_per_frame(), i16(level))
+    after = plain.power_heard(relabeled, steady, error_rate)
+    expect after <= (1.0 + 1e-9) * plain.power_heard(book, steady, error_rate)
+  }
 }
 
 type Recording = with_pauses | gated | without_pauses | in_noise | clipped

@@ -1,5 +1,6 @@
 // Sends silence, faint sounds and speech through full-size codebooks, and checks what's heard.
 
+import math { tau }
 import random
 import voicebook { Codebook, Encoder, ErrorRate, Quality }
 import ../demo/speech
@@ -38,12 +39,41 @@ fn snr(book: Codebook, audio: [i16], error_rate: ErrorRate) -> F64 {
   )
 }
 
+// Sounds that stay from -8 to 8. None is made by the package's own code for a quiet channel.
+fn quiet_sounds() -> List<(Text, List<i16>)> {
+  var sounds = [0, 1, 2, 4, 8].map(peak => ("hiss up to {peak}", hiss(peak)))
+  for level in [i16(-8), -4, -1, 1, 4, 8] {
+    sounds.push(("a steady {level}", List.filled(minute, level)))
+  }
+
+  white = hiss(8)
+  sounds.push(("hiss from 6 to 8", hiss(1).map(sample => sample + 7)))
+  sounds.push(("hiss from -1 to 0", white.map(sample => if sample < 0 { i16(-1) } else { 0 })))
+  sounds.push(("an idle A-law line", white.map(sample => if sample < 0 { i16(-8) } else { 8 })))
+  sounds.push(
+    ("low hiss", List.filled_by(minute, at => i16(white[..at].last_items(4).sum().clamp(-8, 8))))
+  )
+  sounds.push(
+    (
+      "mains hum",
+      List.filled_by(minute, at => {
+        i16(
+          (8.0 * (tau * 60.0 * F64(at) / F64(speech.sample_rate)).sin()).round()
+            .to_int_clamped(-8, 8)
+        )
+      }),
+    )
+  )
+
+  sounds
+}
+
 fn check_no_louder(ordinary: Codebook, relabeled: Codebook, error_rate: ErrorRate) {
-  for peak in [0, 1, 2, 4, 8] {
-    before = loudness(ordinary, hiss(peak), error_rate)
-    after = loudness(relabeled, hiss(peak), error_rate)
+  for (what, audio) in quiet_sounds() {
+    before = loudness(ordinary, audio, error_rate)
+    after = loudness(relabeled, audio, error_rate)
     check(
-      "  hiss up to {peak} at {error_rate}: {after.to_fixed(0)} against {before.to_fixed(0)}",
+      "  {what} at {error_rate}: {after.to_fixed(0)} against {before.to_fixed(0)}",
       after <= before,
     )
   }
