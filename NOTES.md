@@ -16,10 +16,11 @@
 
 ## Other rules
 - Static flips each bit independently, and damage is the waveform's squared error. Finding where frames start is left to the radio.
-- A quiet channel is silence, or hiss with samples from -8 to 8. Its loudness is the expected mean square of what's heard, and is compared with that of the codebook that `relabel` was given, to within one part in 10^10.
+- A quiet channel is a steady level from -8 to 8, which includes silence, or hiss with samples in that range. Its loudness is the expected mean square of what's heard, and is compared with that of the codebook that `relabel` was given, to within one part in 10^10.
 - In `relabel`, the calculated expected error also counts all that's heard on a quiet channel, as though the audio had pauses that added 40% to its length.
 - `relabel` refuses a swap that would make a quiet channel louder than it was, or leave the audio's own calculated error higher than at the start of the pass. The first shape keeps its label, the first of equal shapes stays first, and equal gains keep their order.
 - Of shapes that fit a block equally well, the encoder picks the first shape if that's one of them, and otherwise the one whose points sort first. So relabeling an ordinary codebook changes no sample on a clear link.
+- If those limits refuse every swap in a table, `relabel` tries the pass up to 16 more times, and applies the quiet channel's limits only at its end. A sound that was too loud counts three times as much in the next try.
 - `relabel` calculates errors under the static that it's given, from what the codebook's own encoder sends. It never returns a codebook whose error on that audio is higher than it was.
 - In training, a frame's squared error is divided by its loudness (plus a small floor), so that quiet speech and clicks in pauses count too.
 - The calculated expected error and loudness leave out the decoder's rounding and clipping.

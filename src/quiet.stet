@@ -1,9 +1,10 @@
 // Calculates how loud a codebook plays a quiet channel under static.
 //
-// A quiet channel is silence or faint hiss, which the training audio needn't have. Static hits a
-// block's two labels independently, so the mean energy of what's heard is the product of the two
-// tables' mean energies.
+// A quiet channel is silence, a slight offset or faint noise, which the training audio needn't
+// have. Static hits a block's two labels independently, so the mean energy of what's heard is the
+// product of the two tables' mean energies.
 
+import math { pi }
 import random
 import ./channel { ErrorRate, average_over_flips }
 import ./codebook { Codebook }
@@ -13,21 +14,66 @@ import ./layout { Layout }
 import ./moments { dot }
 import ./survey { Usage }
 
-// Faint hiss goes up to 8. A little more takes in the louder gains that such hiss only seldom
-// picks.
-const loudest_peak = 10
-const frames_per_hiss = 256
+// Each of these has a limit of its own. A noise's samples reach its peak on both sides of zero.
+type Sound =
+  | steady(i16)        // silence, or a muted microphone's offset
+  | hiss(Size)         // white noise, drawn evenly
+  | flicker(i16, i16)  // noise between two levels, as on an idle line
+  | rumble(Size, F64)  // low noise, whose samples each keep this much of the one before
+  | sweep(Size)        // a tone that rises from a hum to the highest pitch
 
-// Samples that are drawn evenly from -peak to peak. A peak of 0 gives silence.
-fn hiss(layout: Layout, peak: Size) -> List<i16> {
-  var rng = random.new(peak)
-  List.filled_by(frames_per_hiss * layout.samples_per_frame(), _ => i16(rng.between(-peak, peak)))
+// A quiet channel goes up to 8. A little more takes in the louder gains that its noise only seldom
+// picks.
+const sounds: List<Sound> = List.filled_by(17, at => Sound.steady(i16(at - 8)))
+  + List.filled_by(10, at => Sound.hiss(at + 1))
+  + [Sound.flicker(-1, 0), :flicker(0, 1), :flicker(-8, 8), :flicker(-10, 10)]
+  + [Sound.rumble(2, 0.9), :rumble(5, 0.9), :rumble(10, 0.7), :rumble(10, 0.95)]
+  + [Sound.sweep(5), :sweep(10)]
+
+const sound_count = 37
+claim sounds.size == sound_count
+
+const frames_per_sound = 256
+
+fn Sound.samples(self, layout: Layout) -> List<i16> {
+  size = frames_per_sound * layout.samples_per_frame()
+  var rng = random.new(1)
+  match self {
+    :steady(level) => List.filled(layout.samples_per_frame(), level)
+    :hiss(peak) => List.filled_by(size, _ => i16(rng.between(-peak, peak)))
+    :flicker(low, high) => List.filled_by(size, _ => if rng.chance(0.5) { low } else { high })
+    :rumble(peak, kept) => {
+      var value = 0.0
+      List.filled_by(size, _ => {
+        value = kept * value + (1.0 - kept * kept).sqrt() * rng.normal()
+        scaled(value, peak)
+      })
+    }
+    :sweep(peak) => List.filled_by(size, at => {
+      scaled((pi / 4.0 * F64(size) * (F64(at) / F64(size)).powi(4)).sin(), peak)
+    })
+  }
 }
 
-// For the hiss of each peak, the mean square of the samples that are heard.
-pub type Powers = [F64; loudest_peak + 1]
+// Takes 1 to the peak, and clips there.
+fn scaled(value: F64, peak: Size) -> i16 {
+  i16((F64(peak) * value).round().to_int_clamped(-peak, peak))
+}
 
-const no_power: Powers = [0.0; loudest_peak + 1]
+// How much a sound counts in judging swaps. The fainter hisses count for more, and silence most,
+// since they're sent with so few labels that one bad neighbor is heard again and again.
+fn Sound.weight(self) -> F64 {
+  match self {
+    :steady(level) => if level == 0 { 1.0 } else { 0.05 }
+    :hiss(peak) => 1.0 / F64(peak + 1)
+    :flicker(_, _) | :rumble(_, _) | :sweep(_) => 0.15
+  }
+}
+
+// For each sound, the mean square of the samples that are heard.
+pub type Powers = [F64; sound_count]
+
+const no_power: Powers = [0.0; sound_count]
 
 pub fn powers(book: Codebook, error_rate: ErrorRate) -> Powers {
   Quiet.of(book, error_rate).gains.powers(Labeling.new(book.gains.size).entries, error_rate)
@@ -50,7 +96,7 @@ pub fn is_louder(heard: Powers, limits: Powers) -> Bool {
 }
 
 // What a quiet channel asks of one table, while the other stays as it is. For each entry it has its
-// energy, and the power that each hiss gets from every unit of energy that's heard in its place.
+// energy, and the power that each sound gets from every unit of energy that's heard in its place.
 pub type Exposure { energies: List<F64>, shares: List<Powers> }
 
 fn Exposure.new<n>(entries: [[F64; n]]) -> Exposure {
@@ -65,20 +111,31 @@ pub fn Exposure.powers(self, entries: [u8], error_rate: ErrorRate) -> Powers {
   var heard = entries.map(entry => [@energies[entry]]), totals = no_power
   average_over_flips(edit heard, error_rate)
   for label, entry in entries {
-    for peak, share in @shares[entry] { totals[peak] += share * heard[label][0] }
+    for at, share in @shares[entry] { totals[at] += share * heard[label][0] }
   }
 
   totals
 }
 
-// Other hiss now and then picks an entry that this hiss didn't. So every entry with up to twice the
-// energy of a picked one gets this much of the total as well, which keeps it away from the loudest.
+// For each sound, how many times its usual weight it has.
+pub type Emphasis = [F64; sound_count]
+
+pub const no_emphasis: Emphasis = [1.0; sound_count]
+
+// Other noise now and then picks an entry that these sounds didn't. So every entry with up to twice
+// the energy of a picked one gets this much of the total as well, which keeps it away from the
+// loudest.
 const rare_share = 2e-5
 
 // Adds the quiet channel to the audio's usages. All that's heard on it counts as error, and a power
-// of 1 adds `weight`.
-pub fn Exposure.added_to<n>(self, take usages: List<Usage<n>>, weight: F64) -> List<Usage<n>> {
-  shares = @shares.map(mixed)
+// of 1 adds `weight`, times the emphasis on its sound.
+pub fn Exposure.added_to<n>(
+  self,
+  take usages: List<Usage<n>>,
+  weight: F64,
+  emphasis: Emphasis = no_emphasis,
+) -> List<Usage<n>> {
+  shares = @shares.map(by_sound => mixed(by_sound, emphasis))
   var total = 0.0, loudest = 0.0
   for entry, share in shares {
     total += share
@@ -94,13 +151,12 @@ pub fn Exposure.added_to<n>(self, take usages: List<Usage<n>>, weight: F64) -> L
   usages
 }
 
-// The mean over the hisses. The fainter ones count for more, and silence most, since they're sent
-// with so few labels that one bad neighbor is heard again and again.
-fn mixed(shares: Powers) -> F64 {
+// The weighted mean over the sounds.
+fn mixed(shares: Powers, emphasis: Emphasis) -> F64 {
   var total = 0.0, parts = 0.0
-  for peak, share in shares {
-    total += share / F64(peak + 1)
-    parts += 1.0 / F64(peak + 1)
+  for at, sound in sounds {
+    total += emphasis[at] * sound.weight() * shares[at]
+    parts += sound.weight()
   }
 
   total / parts
@@ -115,13 +171,13 @@ pub fn Quiet.of(book: Codebook, error_rate: ErrorRate) -> Quiet {
   var quiet = Quiet { gains: Exposure.new(gains), shapes: Exposure.new(shapes) }
   gains_heard = moments.after_static(gains, error_rate).energies
   shapes_heard = moments.after_static(shapes, error_rate).energies
-  for peak in 0..=loudest_peak {
-    audio = hiss(layout, peak)
+  for at, sound in sounds {
+    audio = sound.samples(layout)
     for samples in audio.chunks(layout.samples_per_frame()) {
       labels = encoder.best_labels(samples)
       for shape in labels.shapes[..layout.shapes_per_frame] {
-        quiet.gains.shares[labels.gain][peak] += shapes_heard[shape] / F64(audio.size)
-        quiet.shapes.shares[shape][peak] += gains_heard[labels.gain] / F64(audio.size)
+        quiet.gains.shares[labels.gain][at] += shapes_heard[shape] / F64(audio.size)
+        quiet.shapes.shares[shape][at] += gains_heard[labels.gain] / F64(audio.size)
       }
     }
   }

@@ -6,22 +6,28 @@ test "the powers are what every frame that could be received averages to" (seed:
   layout = Layout { shape_size: 2, shapes_per_frame: 2, shape_bits: 3, gain_bits: 2 }
   book = fixtures.any_book(layout, edit rng, if rng.chance(0.5) { 0.0 } else { 0.01 })
   error_rate = rng.float() / 2.0
-  peak = rng.between(0, loudest_peak)
-  expected = plain.power_heard(book, hiss(layout, peak), error_rate)
-  expect (powers(book, error_rate)[peak] - expected).abs() <= 1e-9 * expected
+  at = rng.below(sound_count)
+  expected = plain.power_heard(book, sounds[at].samples(layout), error_rate)
+  expect (powers(book, error_rate)[at] - expected).abs() <= 1e-9 * expected
 }
 
-test "each hiss reaches its peak, and no further" {
-  peak: Size = each(0..=loudest_peak)
-  samples = hiss(Layout {}, peak)
-  expect samples.min() == i16(-peak) and samples.max() == i16(peak)
+test "each sound reaches its peaks, and no further" {
+  sound = sounds[each(0..sound_count)]
+  (low, high) = match sound {
+    :steady(level) => (level, level)
+    :flicker(lower, higher) => (lower, higher)
+    :hiss(peak) | :rumble(peak, _) | :sweep(peak) => (i16(-peak), i16(peak))
+  }
+
+  samples = sound.samples(Layout {})
+  expect samples.min() == low and samples.max() == high
 }
 
 // Swaps are refused on these powers, while the encoder is taken to pick the same entries.
 test "either table's powers follow its entries to their new labels" (seed: u32) {
   var rng = random.new(seed)
   layout = Layout { shape_size: 2, shapes_per_frame: 2, shape_bits: 3, gain_bits: 2 }
-  (error_rate, peak) = (rng.float() / 2.0, rng.between(0, loudest_peak))
+  (error_rate, at) = (rng.float() / 2.0, rng.below(sound_count))
 
   // An ordinary codebook's encoder does pick the same entries, unless two are equal.
   var book = fixtures.any_book(layout, edit rng)
@@ -34,22 +40,22 @@ test "either table's powers follow its entries to their new labels" (seed: u32) 
   (moved, power) = if rng.chance(0.5) {
     (
       Codebook { ..book, gains: gain_order.map(entry => book.gains[entry]) },
-      quiet.gains.powers(gain_order, error_rate)[peak],
+      quiet.gains.powers(gain_order, error_rate)[at],
     )
   } else {
     (
       Codebook { ..book, shapes: shape_order.map(entry => book.shapes[entry]) },
-      quiet.shapes.powers(shape_order, error_rate)[peak],
+      quiet.shapes.powers(shape_order, error_rate)[at],
     )
   }
 
-  expected = plain.power_heard(moved, hiss(layout, peak), error_rate)
+  expected = plain.power_heard(moved, sounds[at].samples(layout), error_rate)
   expect (power - expected).abs() <= 1e-9 * expected
 }
 
 test "a quiet channel adds weight to the entries that it's sent with, and to those near them" {
   var exposure = Exposure.new([[0.0], [10.0], [14.0], [15.0]])
-  exposure.shares[1] = [3.0; loudest_peak + 1]
+  exposure.shares[1] = [3.0; sound_count]
   spoken = Usage<1> { energy: 7.0, pull: [5.0], weight: 1.0 }
   usages = exposure.added_to(List.filled(4, spoken), 100.0)
   for entry, weight in [1.006, 301.006, 1.006, 1.0] {

@@ -213,10 +213,17 @@ fn has_originals_first(entries: [u8], originals: [Int]) -> Bool {
   true
 }
 
+const max_retries = 16
+const added_emphasis = 3.0
+
 data Pass { error_rate: ErrorRate, quiet_weight: F64, limits: Powers }
 
 // Swaps are judged by the two errors' total. So that neither pays for the other, the quiet channel
 // has to stay within its limits, and the audio has to be no worse off than when the pass began.
+//
+// In a small table, every single swap may take one quiet sound or another over its limit. So if
+// none is made, the pass is tried again with the limits applied only at its end, and each time it
+// misses, the sounds that were too loud count for more.
 fn Pass.run<T: Plain, n>(
   self,
   edit table: [T],
@@ -230,14 +237,35 @@ fn Pass.run<T: Plain, n>(
   claim result.entries.size == table.size
   claim result.entries == Labeling.new(table.size).entries or keeps_ties(result.entries)
 
-  confusion = confusion_of(vectors, exposure.added_to(usages, @quiet_weight), @error_rate)
-  first_error =
-    survey.expected_error(usages, vectors, Labeling.new(table.size).entries, @error_rate)
-  labeling.rearrange(edit table, confusion, entries => {
-    keeps_ties(entries)
-      and not quiet.is_louder(exposure.powers(entries, @error_rate), @limits)
-      and survey.expected_error(usages, vectors, entries, @error_rate) <= first_error
-  })
+  unmoved = Labeling.new(table.size)
+  first_error = survey.expected_error(usages, vectors, unmoved.entries, @error_rate)
+  var emphasis = quiet.no_emphasis
+  for retry in 0..=max_retries {
+    all_usages = exposure.added_to(copy usages, @quiet_weight, emphasis)
+    var moved = copy table
+    tried = labeling.rearrange(
+      edit moved,
+      confusion_of(vectors, all_usages, @error_rate),
+      entries => {
+        keeps_ties(entries)
+          and (retry > 0 or not quiet.is_louder(exposure.powers(entries, @error_rate), @limits))
+          and survey.expected_error(usages, vectors, entries, @error_rate) <= first_error
+      },
+    )
+
+    if retry == 0 and tried.entries == unmoved.entries { continue }
+    heard = exposure.powers(tried.entries, @error_rate)
+    if not quiet.is_louder(heard, @limits) {
+      table.copy_from(moved)
+      return tried
+    }
+
+    for at, power in heard {
+      if power > @limits[at] { emphasis[at] *= added_emphasis }
+    }
+  }
+
+  unmoved
 }
 
 // Makes one pass of swaps, and returns the shapes' usages under their new labels.

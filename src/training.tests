@@ -108,8 +108,45 @@ fn plain_pass<n>(
   error_rate: ErrorRate,
   keeps_ties: pure fn([u8]) -> Bool,
 ) -> List<u8> {
+  start = Labeling.new(vectors.size).entries
+  one_by_one = plain_swaps(
+    vectors,
+    damages,
+    exposure,
+    pause_size,
+    quiet.no_emphasis,
+    error_rate,
+    entries => {
+      keeps_ties(entries) and not quiet.is_louder(exposure.powers(entries, error_rate), limits)
+    },
+  )
+
+  if one_by_one != start { return one_by_one }
+  var emphasis = quiet.no_emphasis
+  for _ in 0..16 {
+    order = plain_swaps(vectors, damages, exposure, pause_size, emphasis, error_rate, keeps_ties)
+    heard = exposure.powers(order, error_rate)
+    if not quiet.is_louder(heard, limits) { return order }
+    for at, limit in limits {
+      emphasis[at] *= if heard[at] > limit { 3.0 } else { 1.0 }
+    }
+  }
+
+  start
+}
+
+// Makes each swap that's allowed and lowers the total, unless it leaves the audio worse off.
+fn plain_swaps<n>(
+  vectors: [[F64; n]],
+  damages: [List<F64>],
+  exposure: Exposure,
+  pause_size: F64,
+  emphasis: quiet.Emphasis,
+  error_rate: ErrorRate,
+  allows: pure fn([u8]) -> Bool,
+) -> List<u8> {
   count = vectors.size
-  paused = exposure.added_to(List.filled(count, Usage<n> {}), pause_size * share_of([0]))
+  paused = exposure.added_to(List.filled(count, Usage<n> {}), pause_size * share_of([0]), emphasis)
   confusion = Confusion {
     chances: PairWeights.of(count, (sent, received) => {
       plain.chance_of_receiving(sent, received, count.trailing_zeros(), error_rate)
@@ -122,8 +159,7 @@ fn plain_pass<n>(
   start = Labeling.new(count).entries
   var order = copy start
   _ = labeling.rearrange(edit order, confusion, entries => {
-    keeps_ties(entries)
-      and not quiet.is_louder(exposure.powers(entries, error_rate), limits)
+    allows(entries)
       and plain.error_in_order(damages, entries, error_rate)
         <= plain.error_in_order(damages, start, error_rate)
   })
@@ -187,6 +223,7 @@ test "a pass of relabeling makes just the swaps that its rules describe" {
 
 // If it were, `relabel` would drop the whole pass, and gain nothing from it.
 test "after a pass of swaps among equal shapes, the audio is no worse" (seed: u32) {
+  set_time_limit(120s)
   var rng = random.new(seed)
   layout = fixtures.any_layout(edit rng, 3)
   var book = fixtures.any_book(layout, edit rng)
@@ -200,6 +237,7 @@ test "after a pass of swaps among equal shapes, the audio is no worse" (seed: u3
 }
 
 test "a quiet channel's limits refuse no swap that leaves it as loud as it was" (seed: u32) {
+  set_time_limit(120s)
   var rng = random.new(seed)
   layout = fixtures.any_layout(edit rng, 3)
   var book = fixtures.any_book(layout, edit rng)
