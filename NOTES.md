@@ -1,8 +1,10 @@
 # Notes
 
 ## Open questions
-- Should `relabel` look after sounds between a quiet channel and ordinary speech? Today it breaks rule 6 for very faint speech, and hiss just above rule 7's range plays several times as loud as with an ordinary codebook. README.md has the figures. Widening the range would probably cost ordinary speech some of its gain.
+- Should `relabel` look after sounds between a quiet channel and ordinary speech? Today it breaks rule 6 for very faint speech, and hiss from about 24 to 100 plays up to 4 times as loud as with an ordinary codebook. README.md has the figures. Giving those levels more weight cost speech about 0.5 dB, which takes the demo under the 5.7 dB that was asked for, and only moved the harm to louder hiss.
+- Does rule 7 cover a faint tone of one pitch? Only a rising tone is calculated, and one pitch has played up to twice as loud. The same added weight kept those quiet on the demo's kind of speech.
 - Should `train` and `retrain` keep a quiet channel quiet too? They move entries toward the audio, so if it has nothing quiet, silence can come out louder than with an ordinary codebook. Ruling that out would fit such audio less closely, so for now only `relabel` promises it.
+- Should `retrain` start afresh when its codebook doesn't suit the audio? Today it only refines. Retrained on speech for 2%, a codebook from a steady 1 kHz tone scores 0 dB, with no error, where `train` gives 9. On a clear link, one from speech a hundred times fainter scores 9 dB and not 13. Trying both would about triple its time, and could replace every entry.
 
 ## Rules that must always hold
 1. Whatever bits arrive, a frame plays as a full frame of valid samples, and never crashes the receiver.
@@ -19,8 +21,8 @@
 - A quiet channel is a steady level from -8 to 8, which includes silence, or hiss with samples in that range. Its loudness is the expected mean square of what's heard, and is compared with that of the codebook that `relabel` was given, to within one part in 10^10.
 - In `relabel`, the calculated expected error also counts all that's heard on a quiet channel, as though the audio had pauses that added 40% to its length.
 - `relabel` refuses a swap that would make a quiet channel louder than it was, or leave the audio's own calculated error higher than at the start of the pass. The first shape keeps its label, the first of equal shapes stays first, and equal gains keep their order.
-- Of shapes that fit a block equally well, the encoder picks the first shape if that's one of them, and otherwise the one whose points sort first. So relabeling an ordinary codebook changes no sample on a clear link.
 - If those limits refuse every swap in a table, `relabel` tries the pass up to 16 more times, and applies the quiet channel's limits only at its end. A sound that was too loud counts three times as much in the next try.
+- Of shapes that fit a block equally well, the encoder picks the first shape if that's one of them, and otherwise the one whose points sort first. So relabeling an ordinary codebook changes no sample on a clear link.
 - `relabel` calculates errors under the static that it's given, from what the codebook's own encoder sends. It never returns a codebook whose error on that audio is higher than it was.
 - In training, a frame's squared error is divided by its loudness (plus a small floor), so that quiet speech and clicks in pauses count too.
 - The calculated expected error and loudness leave out the decoder's rounding and clipping.

@@ -122,14 +122,14 @@ fn Books.check_speech(self, audio: [i16], divisor: i16, least_gain: F64) {
 }
 
 fn Books.check_faint_sounds(self, spoken: [i16]) {
-  for peak in [9, 10, 128, 256] { @check_sound("hiss up to {peak}", hiss(peak), 1.0) }
-  for peak in [12, 16, 24, 32, 64] { @check_sound("hiss up to {peak}", hiss(peak), 7.0) }
-  for level in [i16(20), 50] {
-    @check_sound("a steady {level}", List.filled(minute, level), 10.0)
+  for peak in [9, 10, 12, 16, 128, 256] { @check_sound("hiss up to {peak}", hiss(peak), 1.0) }
+  for peak in [24, 32, 48, 64] { @check_sound("hiss up to {peak}", hiss(peak), 4.0) }
+  for level in [i16(20), 32, 50] {
+    @check_sound("a steady {level}", List.filled(minute, level), 7.0)
   }
 
   for divisor in [i16(2), 4, 8, 16] { @check_speech(spoken, divisor, 0.0) }
-  for divisor in [i16(32), 64, 128] { @check_speech(spoken, divisor, -10.0) }
+  for divisor in [i16(32), 64, 128] { @check_speech(spoken, divisor, -8.0) }
 }
 
 fn main() {
