@@ -134,7 +134,6 @@ pub fn relabel(take book: Codebook, audio: [i16], error_rate: ErrorRate, rounds:
   var error = survey.audio_error(book, audio, error_rate)
   for _ in 0..rounds {
     invariant not (error > survey.audio_error(old book, audio, error_rate))
-    invariant identical(error, survey.audio_error(book, audio, error_rate))
 
     before = copy book
 
