@@ -1,43 +1,9 @@
 // Sends silence, faint sounds and speech through full-size codebooks, and checks what's heard.
 
 import math { tau }
-import random
 import voicebook { Codebook, Encoder, ErrorRate, Quality }
 import ../demo/speech
-
-data Missed { what: Text }
-
-fn check(what: Str, is_met: Bool) {
-  Console.print(what)
-  if not is_met { fail Missed { what } }
-}
-
-fn heard(book: Codebook, audio: [i16], error_rate: ErrorRate) -> List<i16> {
-  var frames = Encoder.new(book).encode(audio), rng = random.new(1)
-  _ = voicebook.add_static(edit frames, error_rate, edit rng)
-  book.decode(frames)
-}
-
-// The root mean square of what's heard.
-fn loudness(book: Codebook, audio: [i16], error_rate: ErrorRate) -> F64 {
-  (F64(heard(book, audio, error_rate).sum(sample => Int(sample) * sample)) / F64(audio.size)).sqrt()
-}
-
-const minute = 60 * speech.sample_rate
-
-// A minute of samples between -peak and peak.
-fn hiss(peak: Int) -> List<i16> {
-  var rng = random.new(100)
-  List.filled_by(minute, _ => i16(rng.between(-peak, peak)))
-}
-
-// The worse of two runs of static, one of which is the demo's.
-fn snr(book: Codebook, audio: [i16], error_rate: ErrorRate) -> F64 {
-  min(
-    Quality.of(audio, heard(book, audio, error_rate)).snr,
-    voicebook.compare([book], audio, [error_rate])[0].qualities[0].snr,
-  )
-}
+import ./checks { check, check_snr, heard, hiss, loudness, minute, snr }
 
 // Sounds that stay from -8 to 8. None is made by the package's own code for a quiet channel.
 fn quiet_sounds() -> List<(Text, List<i16>)> {
@@ -77,10 +43,6 @@ fn check_no_louder(ordinary: Codebook, relabeled: Codebook, error_rate: ErrorRat
       after <= before,
     )
   }
-}
-
-fn check_snr(what: Str, measured: F64, least: F64) {
-  check("  {what}: {measured.to_fixed(2)} dB, and at least {least.to_fixed(2)}", measured >= least)
 }
 
 fn is_pause(frame: [i16]) -> Bool { frame.all(sample => -8 <= sample <= 8) }
