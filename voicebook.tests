@@ -286,6 +286,11 @@ test "silence stays 60 dB below full scale on a clear link" {
   expect survey.loudness(heard) < 32.0
 }
 
+test "a muted microphone doesn't whine after training on speech in constant noise" {
+  book = train(Recording.in_noise.of(speech.babble(2, 1)), 0.02, small)
+  expect survey.loudness(on_clear_link(book, List.filled(160, i16(0)))) <= 8.0
+}
+
 test "the seed decides the codebook" {
   audio = speech.babble(1, 1)
   book = train(audio, 0.02, small)

@@ -1,0 +1,61 @@
+// Trains full-size codebooks on awkward audio, and checks what's heard.
+
+import math { tau }
+import random
+import voicebook { Codebook, ErrorRate }
+import ../demo/speech
+import ./checks { check, check_snr, hiss, loudness, snr }
+
+const split = 90 * speech.sample_rate
+
+fn sine(pitch: F64, peak: F64, at: Size) -> F64 {
+  peak * (tau * pitch * F64(at) / F64(speech.sample_rate)).sin()
+}
+
+fn to_sample(value: F64) -> i16 { i16(value.round().to_int_clamped(-32_768, 32_767)) }
+
+fn tone(pitch: F64) -> List<i16> {
+  List.filled_by(16_000, at => to_sample(sine(pitch, 9000.0, at)))
+}
+
+fn check_is_quiet(book: Codebook) {
+  for peak in [0, 8] {
+    level = loudness(book, hiss(peak), 0.0)
+    check("  hiss up to {peak} on a clear link: {level.to_fixed(1)}", level <= 8.0)
+  }
+}
+
+fn check_muted(book: Codebook, ordinary: Codebook) {
+  check_is_quiet(book)
+  level = loudness(book, hiss(0), book.error_rate)
+  limit = loudness(ordinary, hiss(0), book.error_rate)
+  check("  zeros under static: {level.to_fixed(0)} against {limit.to_fixed(0)}", level <= limit)
+}
+
+fn check_noisy_speech(what: Str, audio: [i16], error_rate: ErrorRate, least_snr: F64) {
+  (known, unheard) = (audio[..split], audio[split..])
+  ordinary = voicebook.train(known, 0.0)
+  trained = voicebook.train(known, error_rate)
+  retrained = voicebook.retrain(ordinary, known, error_rate)
+  for (how, book) in [("Trained", trained), ("Retrained", retrained)] {
+    Console.print("{how} for {error_rate} on speech with {what}")
+    check_muted(book, ordinary)
+    check_snr("speech", snr(book, unheard, error_rate), least_snr)
+  }
+}
+
+fn main() {
+  spoken = speech.babble(120, 1)
+  var rng = random.new(7)
+  noisy = spoken.map(sample => to_sample(F64(sample) + F64(rng.between(-2000, 2000))))
+  check_noisy_speech("noise", noisy, 0.02, 5.5)
+  check_noisy_speech("noise", noisy, 0.1, 3.0)
+  humming = List.filled_by(spoken.size, at => to_sample(F64(spoken[at]) + sine(100.0, 1500.0, at)))
+  check_noisy_speech("a hum", humming, 0.02, 9.2)
+
+  Console.print("Trained for 0.02 on a tone")
+  line_up = tone(1000.0)
+  book = voicebook.train(line_up, 0.02)
+  check_muted(book, voicebook.train(line_up, 0.0))
+  check_snr("the tone on a clear link", snr(book, line_up, 0.0), 20.0)
+}
