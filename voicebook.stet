@@ -11,6 +11,7 @@ import ./src/codebook
 import ./src/comparison
 import ./src/encoder
 import ./src/layout as layouts
+import ./src/muting
 import ./src/quiet
 import ./src/survey
 import ./src/training
@@ -48,6 +49,9 @@ pub fn train(
     result.layout == options.layout and result.error_rate == error_rate
   }
 
+  // A muted microphone is quiet on a clear link.
+  claim if succeeds { muting.is_quiet(result) }
+
   training.train(audio, error_rate, options)
 }
 
@@ -62,6 +66,9 @@ pub fn retrain(
   claim if succeeds {
     result.layout == book.layout and result.error_rate == error_rate
   }
+
+  // A muted microphone is quiet on a clear link.
+  claim if succeeds { muting.is_quiet(result) }
 
   training.retrain(book, audio, error_rate, rounds)
 }

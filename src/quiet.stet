@@ -55,6 +55,15 @@ fn Sound.samples(self, layout: Layout) -> List<i16> {
   }
 }
 
+// Frames of what a muted microphone sends. Noise that's always at its peak stands in for the rarest
+// frames of other hiss, since it pulls the encoder furthest from its choice for silence.
+pub fn muted_frames(layout: Layout) -> List<List<i16>> {
+  muted = List.filled_by(17, at => Sound.steady(i16(at - 8)))
+    + [Sound.hiss(2), :hiss(8), :flicker(-8, 8), :rumble(8, 0.9)]
+  audio = muted.flat_map(sound => sound.samples(layout))
+  audio.chunks(layout.samples_per_frame()).map(frame => copy frame)
+}
+
 // Takes 1 to the peak, and clips there.
 fn scaled(value: F64, peak: Size) -> i16 {
   i16((F64(peak) * value).round().to_int_clamped(-peak, peak))
