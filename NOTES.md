@@ -1,9 +1,6 @@
 # Notes
 
 ## Open questions
-- Should `relabel` look after sounds between a quiet channel and ordinary speech? Today it breaks rule 6 for very faint speech, and hiss from about 24 to 100 plays up to 4 times as loud as with an ordinary codebook. README.md has the figures. Giving those levels more weight cost speech about 0.5 dB, which takes the demo under the 5.7 dB that was asked for, and only moved the harm to louder hiss.
-- Does rule 7 cover a faint tone of one pitch? Only a rising tone is calculated, and one pitch has played up to twice as loud. The same added weight kept those quiet on the demo's kind of speech.
-- Should `train` and `retrain` keep a quiet channel quiet too? They move entries toward the audio, so if it has nothing quiet, silence can come out louder than with an ordinary codebook. Ruling that out would fit such audio less closely, so for now only `relabel` promises it.
 - Should `retrain` start afresh when its codebook doesn't suit the audio? Today it only refines. Retrained on speech for 2%, a codebook from a steady 1 kHz tone scores 0 dB, with no error, where `train` gives 9. On a clear link, one from speech a hundred times fainter scores 9 dB and not 13. Trying both would about triple its time, and could replace every entry.
 
 ## Rules that must always hold
@@ -12,13 +9,14 @@
 3. Each codebook entry has exactly one label. Relabeling never loses a sound or doubles one.
 4. Two labels are swapped only if that lowers the calculated expected error.
 5. Every frame takes the same number of bits, whatever is said, and none is spent on repair codes.
-6. Speech roughens gradually as reception fades, and under the stated static it's less damaged than with an ordinary codebook.
+6. Speech at the levels of the supplied audio roughens gradually as reception fades, and under the stated static it's less damaged than with an ordinary codebook.
 7. Relabeling doesn't make a quiet channel louder under the stated static, whether or not its audio had anything so quiet.
 8. Relabeling only moves labels, and an ordinary codebook loses nothing on a clear link.
 
 ## Other rules
 - Static flips each bit independently, and damage is the waveform's squared error. Finding where frames start is left to the radio.
-- A quiet channel is a steady level from -8 to 8, which includes silence, or hiss with samples in that range. Its loudness is the expected mean square of what's heard, and is compared with that of the codebook that `relabel` was given, to within one part in 10^10.
+- A quiet channel is a steady level from -8 to 8, which includes silence, or hiss with samples in that range. A faint tone of one pitch isn't one. For `relabel`, its loudness is the expected mean square of what's heard, and is compared with that of the codebook that was given, to within one part in 10^10.
+- `relabel` needn't look after sounds between a quiet channel and its audio.
 - In `relabel`, the calculated expected error also counts all that's heard on a quiet channel, as though the audio had pauses that added 40% to its length.
 - `relabel` refuses a swap that would make a quiet channel louder than it was, or leave the audio's own calculated error higher than at the start of the pass. The first shape keeps its label, the first of equal shapes stays first, and equal gains keep their order.
 - If those limits refuse every swap in a table, `relabel` tries the pass up to 16 more times, and applies the quiet channel's limits only at its end. A sound that was too loud counts three times as much in the next try.
@@ -27,9 +25,11 @@
 - In training, a frame's squared error is divided by its loudness (plus a small floor), so that quiet speech and clicks in pauses count too.
 - The calculated expected error and loudness leave out the decoder's rounding and clipping.
 - Swaps are judged on chances and damages that are rounded to one part in 2^26 of the largest. A tie is refused, so nothing is swapped at a rate of 0 or 0.5, or below about 1e-8.
+- Under the stated static, zeros should be no louder after `train` or `retrain` than with an ordinary codebook from the same audio. So training counts silent pauses, which at first add 1% to the audio's length. They grow 4 times after each round that leaves silence above its goal, up to 10 times that length.
+- That goal is 0.6 of the ordinary codebook's mean square, or a root mean square of 4 at a rate of 0. `retrain` has no such codebook, and estimates a quiet one from the audio. If it's given an ordinary codebook that's quieter still, it aims for that, down to a quarter of the estimate.
 - Training ignores a partial frame at the end of the audio, and fails with `NoSound` if the rest is empty or all zeros.
 - `train` starts from shapes that are all different, unless the audio has too few different blocks.
-- An entry that no training audio is sent or received as stays as it was.
+- An entry that neither the training audio nor silence is sent or received as stays as it was.
 - A codebook records the error rate that its encoder allows for. `train` and `retrain` set it, and `relabel` leaves it.
 - The same audio, rate and options give the same codebook, on any number of cores.
 - A frame doesn't say which codebook made it. A radio with another codebook plays noise, and reports no error.

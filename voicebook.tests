@@ -144,7 +144,9 @@ test "speech still gains from relabeling in a layout that has few gains" {
   ordinary = train(audio, 0.0, TrainingOptions { layout, rounds: 6 })
   books = [ordinary, relabel(ordinary, audio, 0.02, 6)]
   scores = compare(books, recording.of(speech.babble(8, 2)), [0.02])[0].qualities
-  expect scores[1].snr > scores[0].snr + 1.4
+
+  // In constant noise, one of the four gains is kept for silence, and has to stay quiet.
+  expect scores[1].snr > scores[0].snr + if recording == :in_noise { 1.0 } else { 1.4 }
 }
 
 // No swap of these shapes can change how loud a quiet channel is, and two gains leave it no room.
@@ -362,11 +364,25 @@ test "audio with nothing to learn from is refused" {
   expect relabel(book, audio, 0.02) fails NoSound {}
 }
 
-test "a single steady frame is learned, at any level and error rate" {
+test "a single steady frame is learned, at any level and any tiny error rate" {
   level: i16 = each(-32_768, 1, 32_767)
   audio = List.filled(16, level)
-  book = train(audio, each(0.0, 1e-320, 1e-40, 0.02, 0.5), small)
+  book = train(audio, each(0.0, 1e-320, 1e-40), small)
   expect book.decode(Encoder.new(book).encode(audio)) == audio
+}
+
+// Silence is now and then mistaken for it, which draws its entries a little toward zero.
+test "under static, a single steady frame is learned to one part in 5,000" {
+  level: i16 = each(-32_768, 1, 32_767)
+  audio = List.filled(16, level)
+  heard = on_clear_link(train(audio, 0.02, small), audio)
+  expect heard.all(sample => 5000 * (Int(sample) - level).abs() <= Int(level).abs())
+}
+
+test "where nothing gets through the static, a single steady frame plays as silence does" {
+  audio = List.filled(16, each(i16(-32_768), 1, 32_767))
+  book = train(audio, 0.5, small)
+  expect on_clear_link(book, audio) == on_clear_link(book, List.filled(16, i16(0)))
 }
 
 test "a codebook that fits its audio perfectly is relabeled at any error rate" {

@@ -97,11 +97,32 @@ pub fn Survey.of(book: Codebook, audio: [i16], error_rate: ErrorRate) -> Survey 
   )
 }
 
+// Surveys the audio under the codebook's own static, as though it had silent pauses that added this
+// share to its length.
+pub fn Survey.with_pauses(book: Codebook, audio: [i16], share: F64) -> Survey {
+  var survey = Survey.of(book, audio, book.error_rate)
+  pause = Survey.of(book, silent_frame(book), book.error_rate)
+  frames = share * F64(audio.size / book.layout.samples_per_frame())
+
+  // Silence has no energy and no pull.
+  for label, usage in pause.gains { survey.gains[label].weight += frames * usage.weight }
+  for label, usage in pause.shapes { survey.shapes[label].weight += frames * usage.weight }
+  survey
+}
+
 // The audio's expected error on a link with this rate, from what the codebook's encoder sends.
 pub fn audio_error(book: Codebook, audio: [i16], error_rate: ErrorRate) -> F64 {
   usages = Survey.of(book, audio, error_rate).gains
   expected_error(usages, moments.gain_vectors(book), Labeling.new(usages.size).entries, error_rate)
 }
+
+// The mean square of what's heard when silence is sent over a link with this rate.
+pub fn silence_power(book: Codebook, error_rate: ErrorRate) -> F64 {
+  silence = silent_frame(book)
+  audio_error(book, silence, error_rate) / (importance(silence) * F64(silence.size))
+}
+
+fn silent_frame(book: Codebook) -> List<i16> { List.filled(book.layout.samples_per_frame(), 0) }
 
 fn add_all<n>(edit totals: [Usage<n>], usages: [Usage<n>]) {
   for label, usage in usages {

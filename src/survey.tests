@@ -58,3 +58,31 @@ test "a label that's never sent has a best entry only if static leads to it" {
   expect best_entries(usages, 0.0) == [some([100.0]), none]
   expect best_entries(usages, 0.25) == [some([100.0]), some([100.0])]
 }
+
+test "pauses count as that much silence in the audio would" (seed: u32) {
+  var rng = random.new(seed)
+  layout = fixtures.any_layout(edit rng, 3)
+  book = fixtures.any_book(layout, edit rng, rng.float() / 2.0)
+  size = layout.samples_per_frame()
+  audio = List.filled_by(4 * size, _ => i16(rng.between(-9000, 9000)))
+  counted = Survey.with_pauses(book, audio, 0.75)
+  real = Survey.of(book, audio + List.filled(3 * size, i16(0)), book.error_rate)
+  expect_same_usages(counted.gains, real.gains)
+  expect_same_usages(counted.shapes, real.shapes)
+}
+
+fn expect_same_usages<n>(counted: [Usage<n>], real: [Usage<n>]) {
+  for label, usage in real {
+    expect counted[label].energy == usage.energy and counted[label].pull == usage.pull
+    expect (counted[label].weight - usage.weight).abs() <= 1e-9 * usage.weight
+  }
+}
+
+test "silence's power is what every frame that could be received averages to" (seed: u32) {
+  var rng = random.new(seed)
+  layout = fixtures.any_layout(edit rng, 3)
+  book = fixtures.any_book(layout, edit rng, rng.float() / 2.0)
+  error_rate = rng.float() / 2.0
+  expected = plain.power_heard(book, List.filled(layout.samples_per_frame(), i16(0)), error_rate)
+  expect (silence_power(book, error_rate) - expected).abs() <= 1e-9 * expected
+}

@@ -2,7 +2,7 @@
 //
 // Training takes turns at three things, each of which lowers the expected error while the others
 // stay fixed: choosing labels for the audio, swapping a table's labels, and moving its entries.
-// Relabeling leaves the entries alone, and looks after a quiet channel as well as the audio.
+// Relabeling leaves the entries alone. Both look after a quiet channel as well as the audio.
 
 import random
 import ./channel { ErrorRate }
@@ -35,19 +35,29 @@ pub fn train(audio: [i16], error_rate: ErrorRate, options: TrainingOptions) -> C
     result.layout == options.layout and result.error_rate == error_rate
   }
 
-  layout = options.layout
-  check_has_sound(layout, audio)
-  size = layout.samples_per_frame()
-  frames = audio.chunks(size).filter(frame => frame.size == size and has_sound(frame))
-  start = Codebook {
+  check_has_sound(options.layout, audio)
+  start = untrained(options.layout, audio, options.seed)
+  ordinary = refined(start, audio, options.rounds, clear_silence)
+  if error_rate == 0.0 { return ordinary }
+  goal = silence_margin * survey.silence_power(ordinary, error_rate)
+  refined(Codebook { ..ordinary, error_rate }, audio, options.rounds, goal)
+}
+
+// The ordinary codebook that training starts from.
+fn untrained(layout: Layout, audio: [i16], seed: Int) -> Codebook {
+  claim result.layout == layout and result.error_rate == 0.0
+
+  frames = sounding_frames(layout, audio)
+  Codebook {
     layout,
     error_rate: 0.0,
     gains: first_gains(layout, frames),
-    shapes: first_shapes(layout, frames, options.seed),
+    shapes: first_shapes(layout, frames, seed),
   }
+}
 
-  ordinary = retrain(start, audio, 0.0, options.rounds)
-  if error_rate == 0.0 { ordinary } else { retrain(ordinary, audio, error_rate, options.rounds) }
+fn sounding_frames(layout: Layout, audio: [i16]) -> List<[i16]> {
+  whole_frames(layout, audio).chunks(layout.samples_per_frame()).filter(frame => has_sound(frame))
 }
 
 // Runs from silence to the loudest frame, in steps that are about equal in decibels above the knee.
@@ -97,18 +107,60 @@ pub fn retrain(take book: Codebook, audio: [i16], error_rate: ErrorRate, rounds:
   }
 
   check_has_sound(book.layout, audio)
+  goal = silence_goal(book, audio, error_rate)
   book.error_rate = error_rate
+  refined(book, audio, rounds, goal)
+}
+
+// On a clear link, training aims to play silence at no more than this mean square.
+const clear_silence = 16.0
+
+// Under static it aims for this share of an ordinary codebook's, since the last round can add a
+// little, and so can chance.
+const silence_margin = 0.6
+
+// The mean square that `retrain` aims to play silence at. Training an ordinary codebook to compare
+// with would double its time, so an untrained one stands in.
+fn silence_goal(book: Codebook, audio: [i16], error_rate: ErrorRate) -> F64 {
+  if error_rate == 0.0 { return clear_silence }
+
+  // An ordinary codebook sends silence with its first shape, which by luck can be very faint.
+  var stand_in = untrained(book.layout, audio, 0)
+  stand_in.shapes[0].fill(0)
+  power = survey.silence_power(stand_in, error_rate)
+  if book.error_rate > 0.0 { return silence_margin * power }
+
+  // The given one may be from this audio. If it's far quieter, it's probably from fainter audio.
+  silence_margin * survey.silence_power(book, error_rate).clamp(power / 4.0, power)
+}
+
+// Training counts pauses that the audio needn't have, or static would draw every entry toward its
+// noise. They start as a small share of its length, since speech pays for them, and grow after each
+// round that leaves silence louder than its goal.
+const first_pause_share = 0.01
+const pause_growth = 4.0
+const max_pause_share = 10.0
+
+// Trains the codebook for its own error rate.
+fn refined(take book: Codebook, audio: [i16], rounds: Size, goal: F64) -> Codebook {
+  claim result.layout == old book.layout and result.error_rate == old book.error_rate
+
+  var pause_share = first_pause_share
   for _ in 0..rounds {
     // Gains go first. Otherwise shapes would shrink to make up for a gain that static has made too
     // loud, and could round to nothing.
-    gain_usages = relabel_gains(edit book, audio, error_rate)
-    for label, best in survey.best_entries(gain_usages, error_rate) {
+    gain_usages = relabel_gains(edit book, audio, pause_share)
+    for label, best in survey.best_entries(gain_usages, book.error_rate) {
       if best is some([gain]) { book.gains[label] = to_gain(gain) }
     }
 
-    shape_usages = relabel_shapes(edit book, audio, error_rate)
-    for label, best in survey.best_entries(shape_usages, error_rate) {
+    shape_usages = relabel_shapes(edit book, audio, pause_share)
+    for label, best in survey.best_entries(shape_usages, book.error_rate) {
       if best is some(points) { book.shapes[label] = to_shape(points) }
+    }
+
+    if survey.silence_power(book, book.error_rate) > goal {
+      pause_share = min(pause_growth * pause_share, max_pause_share)
     }
   }
 
@@ -271,20 +323,20 @@ fn Pass.run<T: Plain, n>(
 fn relabel_shapes(
   edit book: Codebook,
   audio: [i16],
-  error_rate: ErrorRate,
+  pause_share: F64,
 ) -> List<Usage<max_shape_size>> {
   claim has_same_entries(book, old book)
 
-  usages = Survey.of(book, audio, error_rate).shapes
-  confusion = confusion_of(moments.shape_vectors(book), usages, error_rate)
+  usages = Survey.with_pauses(book, audio, pause_share).shapes
+  confusion = confusion_of(moments.shape_vectors(book), usages, book.error_rate)
   labeling.rearrange(edit book.shapes, confusion, _ => true).entries.map(entry => usages[entry])
 }
 
-fn relabel_gains(edit book: Codebook, audio: [i16], error_rate: ErrorRate) -> List<Usage<1>> {
+fn relabel_gains(edit book: Codebook, audio: [i16], pause_share: F64) -> List<Usage<1>> {
   claim has_same_entries(book, old book)
 
-  usages = Survey.of(book, audio, error_rate).gains
-  confusion = confusion_of(moments.gain_vectors(book), usages, error_rate)
+  usages = Survey.with_pauses(book, audio, pause_share).gains
+  confusion = confusion_of(moments.gain_vectors(book), usages, book.error_rate)
   labeling.rearrange(edit book.gains, confusion, _ => true).entries.map(entry => usages[entry])
 }
 
