@@ -12,6 +12,7 @@
 6. Speech at the levels of the supplied audio roughens gradually as reception fades, and under the stated static it's less damaged than with an ordinary codebook.
 7. Relabeling doesn't make a quiet channel louder under the stated static, whether or not its audio had anything so quiet.
 8. Relabeling only moves labels, and an ordinary codebook loses nothing on a clear link.
+9. With a codebook from `train` or `retrain`, a quiet channel is heard on a clear link at a root mean square of 8 or less, whatever the audio was.
 
 ## Other rules
 - Static flips each bit independently, and damage is the waveform's squared error. Finding where frames start is left to the radio.
@@ -27,9 +28,10 @@
 - Swaps are judged on chances and damages that are rounded to one part in 2^26 of the largest. A tie is refused, so nothing is swapped at a rate of 0 or 0.5, or below about 1e-8.
 - Under the stated static, zeros should be no louder after `train` or `retrain` than with an ordinary codebook from the same audio. So training counts silent pauses, which at first add 1% to the audio's length. They grow 4 times after each round that leaves silence above its goal, up to 10 times that length.
 - That goal is 0.6 of the ordinary codebook's mean square, or a root mean square of 4 at a rate of 0. `retrain` has no such codebook, and estimates a quiet one from the audio. If it's given an ordinary codebook that's quieter still, it aims for that, down to a quarter of the estimate.
+- If a quiet channel is still too loud on a clear link after the last round, or there are no rounds, the gains or the shapes that it's sent with are turned down, whichever damages the audio less. That comes before speech, in any layout and at any rate.
 - Training ignores a partial frame at the end of the audio, and fails with `NoSound` if the rest is empty or all zeros.
 - `train` starts from shapes that are all different, unless the audio has too few different blocks.
-- An entry that neither the training audio nor silence is sent or received as stays as it was.
+- An entry that neither the training audio nor silence is sent or received as stays as it was, unless it has to be turned down.
 - A codebook records the error rate that its encoder allows for. `train` and `retrain` set it, and `relabel` leaves it.
 - The same audio, rate and options give the same codebook, on any number of cores.
 - A frame doesn't say which codebook made it. A radio with another codebook plays noise, and reports no error.

@@ -25,6 +25,8 @@ pub data Codebook {
 
 Codebook is Bytes
 
+pub type Table = gains | shapes
+
 // The input ended this many bytes into a frame.
 pub data PartialFrame { extra_bytes: Size }
 

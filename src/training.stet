@@ -6,10 +6,11 @@
 
 import random
 import ./channel { ErrorRate }
-import ./codebook { Codebook, Shape, shape_unit }
+import ./codebook { Codebook, Shape, Table, shape_unit }
 import ./labeling { Confusion, Labeling, PairWeights }
 import ./layout { Layout, max_entries, max_shape_size }
 import ./moments
+import ./muting
 import ./quiet { Exposure, Powers, Quiet }
 import ./survey { Survey, Usage }
 
@@ -34,6 +35,8 @@ pub fn train(audio: [i16], error_rate: ErrorRate, options: TrainingOptions) -> C
   claim if succeeds {
     result.layout == options.layout and result.error_rate == error_rate
   }
+
+  claim if succeeds { muting.is_quiet(result) }
 
   check_has_sound(options.layout, audio)
   start = untrained(options.layout, audio, options.seed)
@@ -106,6 +109,8 @@ pub fn retrain(take book: Codebook, audio: [i16], error_rate: ErrorRate, rounds:
     result.layout == old book.layout and result.error_rate == error_rate
   }
 
+  claim if succeeds { muting.is_quiet(result) }
+
   check_has_sound(book.layout, audio)
   goal = silence_goal(book, audio, error_rate)
   book.error_rate = error_rate
@@ -144,6 +149,7 @@ const max_pause_share = 10.0
 // Trains the codebook for its own error rate.
 fn refined(take book: Codebook, audio: [i16], rounds: Size, goal: F64) -> Codebook {
   claim result.layout == old book.layout and result.error_rate == old book.error_rate
+  claim muting.is_quiet(result)
 
   var pause_share = first_pause_share
   for _ in 0..rounds {
@@ -164,7 +170,7 @@ fn refined(take book: Codebook, audio: [i16], rounds: Size, goal: F64) -> Codebo
     }
   }
 
-  book
+  muting.quieted(book, audio)
 }
 
 pub fn relabel(take book: Codebook, audio: [i16], error_rate: ErrorRate, rounds: Size) -> Codebook
@@ -205,8 +211,6 @@ pub fn relabel(take book: Codebook, audio: [i16], error_rate: ErrorRate, rounds:
 
   book
 }
-
-type Table = gains | shapes
 
 // A quiet channel counts as a silence that lasts for this share of the audio's length. With less,
 // it would end up near its limits, where one crack takes it over. With more, speech would suffer.
