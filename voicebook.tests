@@ -282,6 +282,18 @@ test "varied audio gets all different shapes, however much of the rest repeats" 
   expect Set.of(book.shapes).size == layout.shape_count()
 }
 
+test "a codebook from a line-up tone can be retrained on speech" {
+  options = TrainingOptions { ..small, layout: Layout { ..small.layout, shape_size: 8 } }
+  tone = List.filled_by(640, at => {
+    i16((9000.0 * (tau * F64(at) / 8.0).sin()).round().to_int_clamped(-9000, 9000))
+  })
+
+  audio = speech.babble(2, 1)
+  books = [retrain(train(tone, 0.02, options), audio, 0.02, 6), train(audio, 0.02, options)]
+  scores = compare(books, speech.babble(2, 2), [0.02])[0].qualities
+  expect scores[0].snr > scores[1].snr - 1.0
+}
+
 test "silence stays 60 dB below full scale on a clear link" {
   book = train(speech.babble(8, 1), each(0.0, 0.02, 0.1), small)
   heard = book.decode(Encoder.new(book).encode(List.filled(160, i16(0))))

@@ -44,6 +44,18 @@ fn check_noisy_speech(what: Str, audio: [i16], error_rate: ErrorRate, least_snr:
   }
 }
 
+// A codebook from a steady tone has only a few entries, over and over.
+fn check_retraining(spoken: [i16], pitch: F64, first_rate: ErrorRate, error_rate: ErrorRate) {
+  book = voicebook.retrain(voicebook.train(tone(pitch), first_rate), spoken[..split], error_rate)
+  Console.print("Trained for {first_rate} on {pitch} Hz, and retrained for {error_rate} on speech")
+  check_is_quiet(book)
+  check_snr(
+    "speech",
+    snr(book, spoken[split..], error_rate),
+    if error_rate == 0.0 { 12.0 } else { 8.2 },
+  )
+}
+
 fn main() {
   spoken = speech.babble(120, 1)
   var rng = random.new(7)
@@ -58,4 +70,10 @@ fn main() {
   book = voicebook.train(line_up, 0.02)
   check_muted(book, voicebook.train(line_up, 0.0))
   check_snr("the tone on a clear link", snr(book, line_up, 0.0), 20.0)
+
+  for pitch in [1000.0, 500.0, 700.0] { check_retraining(spoken, pitch, 0.02, 0.02) }
+  for pitch in [1000.0, 500.0] {
+    check_retraining(spoken, pitch, 0.0, 0.02)
+    check_retraining(spoken, pitch, 0.0, 0.0)
+  }
 }
