@@ -294,6 +294,41 @@ test "a codebook from a line-up tone can be retrained on speech" {
   expect scores[0].snr > scores[1].snr - 1.0
 }
 
+test "retraining on varied audio leaves no copies in either table, on a clear link" (seed: u32) {
+  set_time_limit(120s)
+  var rng = random.new(seed)
+  drawn = fixtures.any_layout(edit rng, 4)
+  layout = Layout { ..drawn, shape_size: max(drawn.shape_size, 4) }
+  audio = List.filled_by(64, _ => rng.between(1000, 30_000)).flat_map(peak => {
+    List.filled_by(layout.samples_per_frame(), _ => i16(rng.between(-peak, peak)))
+  })
+
+  var book = fixtures.any_book(layout, edit rng, rng.float() / 2.0)
+  book.gains = List.filled_by(book.gains.size, label => u16(1000 * label))
+  if rng.chance(0.7) { book.gains = fixtures.with_copies(book.gains, edit rng) }
+  if rng.chance(0.7) { book.shapes = fixtures.with_copies(book.shapes, edit rng) }
+  retrained = retrain(book, audio, 0.0, rng.between(1, 3))
+  expect Set.of(retrained.gains).size == layout.gain_count()
+  expect Set.of(retrained.shapes).size == layout.shape_count()
+}
+
+// The error is within 1.5 dB. It gets twice the rounds, as `train` does under static.
+test "a codebook that's mostly copies retrains about as well as a new one trains" (seed: u32) {
+  set_time_limit(120s)
+  var rng = random.new(seed)
+  error_rate: ErrorRate = if rng.chance(0.3) { 0.0 } else { 0.1 * rng.float().powi(2) }
+  audio = speech.babble(2, 1).chunks(160).list().flat_map(stretch => copy stretch[..16])
+  trained = train(audio, error_rate, small)
+  var book = copy trained
+  rng.shuffle(edit book.gains)
+  rng.shuffle(edit book.shapes)
+  if rng.chance(0.7) { book.gains = fixtures.with_copies(book.gains, edit rng) }
+  book.shapes = fixtures.with_copies(book.shapes, edit rng)
+  retrained = retrain(book, audio, error_rate, 2 * small.rounds)
+  expect survey.audio_error(retrained, audio, error_rate)
+    < 1.4 * survey.audio_error(trained, audio, error_rate)
+}
+
 test "silence stays 60 dB below full scale on a clear link" {
   book = train(speech.babble(8, 1), each(0.0, 0.02, 0.1), small)
   heard = book.decode(Encoder.new(book).encode(List.filled(160, i16(0))))

@@ -2,7 +2,7 @@
 
 import random { Rng }
 import ./channel { ErrorRate }
-import ./codebook { Codebook, Shape }
+import ./codebook { Codebook }
 import ./layout { LabelBits, Layout, max_label_bits, max_shape_size, max_shapes_per_frame }
 
 pub fn any_layout(edit rng: Rng, max_bits: LabelBits = max_label_bits) -> Layout {
@@ -42,9 +42,9 @@ pub fn tied_book(layout: Layout, edit rng: Rng) -> Codebook {
   Codebook { layout, error_rate: 0.0, gains, shapes }
 }
 
-// A table of the same size that has only a few of these shapes, over and over.
-pub fn with_copies(shapes: [Shape], edit rng: Rng) -> List<Shape> {
-  shapes.map(_ => shapes[rng.below(min(shapes.size, 4))])
+// A table of the same size that has only a few of these entries, over and over.
+pub fn with_copies<T: Plain>(entries: [T], edit rng: Rng) -> List<T> {
+  entries.map(_ => entries[rng.below(min(entries.size, 4))])
 }
 
 // A frame at each of several peaks, from silence up, whose samples are zero or at the peak.
