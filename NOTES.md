@@ -1,7 +1,7 @@
 # Notes
 
 ## Open questions
-- Should `retrain` start afresh when its codebook doesn't suit the audio? Today it only refines. Retrained on speech for 2%, a codebook from a steady 1 kHz tone scores 0 dB, with no error, where `train` gives 9. On a clear link, one from speech a hundred times fainter scores 9 dB and not 13. Trying both would about triple its time, and could replace every entry.
+None.
 
 ## Rules that must always hold
 1. Whatever bits arrive, a frame plays as a full frame of valid samples, and never crashes the receiver.
@@ -13,6 +13,7 @@
 7. Relabeling doesn't make a quiet channel louder under the stated static, whether or not its audio had anything so quiet.
 8. Relabeling only moves labels, and an ordinary codebook loses nothing on a clear link.
 9. With a codebook from `train` or `retrain`, a quiet channel is heard on a clear link at a root mean square of 8 or less, whatever the audio was.
+10. Retraining doesn't waste labels on copies of an entry when its audio could use them.
 
 ## Other rules
 - Static flips each bit independently, and damage is the waveform's squared error. Finding where frames start is left to the radio.
@@ -31,7 +32,9 @@
 - If a quiet channel is still too loud on a clear link after the last round, or there are no rounds, the gains or the shapes that it's sent with are turned down, whichever damages the audio less. That comes before speech, in any layout and at any rate.
 - Training ignores a partial frame at the end of the audio, and fails with `NoSound` if the rest is empty or all zeros.
 - `train` starts from shapes that are all different, unless the audio has too few different blocks.
-- An entry that neither the training audio nor silence is sent or received as stays as it was, unless it has to be turned down.
+- An entry that neither the training audio nor silence is sent or received as stays as it was, unless it's a spare copy or has to be turned down.
+- Before its first round, `retrain` keeps the first of exactly equal entries, and replaces the rest with loudnesses and blocks from the audio. With no rounds, it replaces none.
+- At a rate of 0 it does that if the audio's error falls at all. Under static a copy can guard against flips, so the error on a clear link has to fall by 5%, and training may make new copies. If the audio ends up more damaged than it began, `retrain` also tries keeping the copies, and returns the better result.
 - A codebook records the error rate that its encoder allows for. `train` and `retrain` set it, and `relabel` leaves it.
 - The same audio, rate and options give the same codebook, on any number of cores.
 - A frame doesn't say which codebook made it. A radio with another codebook plays noise, and reports no error.

@@ -329,6 +329,27 @@ test "a codebook that's mostly copies retrains about as well as a new one trains
     < 1.4 * survey.audio_error(trained, audio, error_rate)
 }
 
+test "an entry that the audio doesn't use stays as it was, unless it's a spare copy" {
+  audio = speech.babble(1, 1).map(sample => i16(sample.abs() / 4 + 100))
+  var book = train(audio, 0.0, small)
+
+  // The audio is too faint for these gains, and has the wrong sign for these shapes.
+  book.gains[14..].fill(60_000)
+  book.shapes[30..].fill([i16(-4096); 16])
+  retrained = retrain(book, audio, 0.0, 2)
+  expect retrained.gains[14] == 60_000 and retrained.gains[15] != 60_000
+  expect retrained.shapes[30] == book.shapes[30] and retrained.shapes[31] != book.shapes[31]
+  expect retrain(book, audio, 0.0, 0) == book
+}
+
+// Static this heavy leaves all the gains equal, so that a flip between them does no harm.
+test "copies that guard against heavy static aren't given up for something worse" {
+  audio = speech.babble(1, 1)[..4000]
+  book = train(audio, 0.3, small)
+  expect Set.of(book.gains).size == 1
+  expect weighted_error(retrain(book, audio, 0.3, 1), audio) <= 1.001 * weighted_error(book, audio)
+}
+
 test "silence stays 60 dB below full scale on a clear link" {
   book = train(speech.babble(8, 1), each(0.0, 0.02, 0.1), small)
   heard = book.decode(Encoder.new(book).encode(List.filled(160, i16(0))))

@@ -114,7 +114,63 @@ pub fn retrain(take book: Codebook, audio: [i16], error_rate: ErrorRate, rounds:
   check_has_sound(book.layout, audio)
   goal = silence_goal(book, audio, error_rate)
   book.error_rate = error_rate
-  refined(book, audio, rounds, goal)
+  if rounds == 0 { return muting.quieted(book, audio) }
+  start = with_copies_replaced(book, audio) else return refined(book, audio, rounds, goal)
+  renewed = refined(start, audio, rounds, goal)
+  error = survey.audio_error(renewed, audio, error_rate)
+  if error <= survey.audio_error(book, audio, error_rate) { return renewed }
+
+  // Under static the copies may have been guarding against flips, and doing more good that way.
+  kept = refined(book, audio, rounds, goal)
+  if survey.audio_error(kept, audio, error_rate) < error { kept } else { renewed }
+}
+
+// Under static, copies make way only if that takes this share off the error on a clear link. The
+// few that training itself leaves are worth more as they are, since a flip between two is harmless.
+const least_saving = 0.05
+
+// Puts entries from the audio in place of the codebook's spare copies, or returns none if the audio
+// has no use for them. Refining can't do this, as it moves equal entries alike or not at all.
+fn with_copies_replaced(book: Codebook, audio: [i16]) -> Codebook? {
+  claim if result is some(replaced) {
+    replaced.layout == book.layout and replaced.error_rate == book.error_rate
+  }
+
+  frames = sounding_frames(book.layout, audio)
+  levels = [u16(0)] + frames.map(frame => to_gain(survey.loudness(frame))).sorted()
+  replaced = Codebook {
+    ..book,
+    gains: without_copies(book.gains, levels),
+    shapes: without_copies(book.shapes, first_shapes(book.layout, frames, 0)),
+  }
+
+  if replaced == book { return none }
+  saving = if book.error_rate == 0.0 { 0.0 } else { least_saving }
+  if clear_error(replaced, audio) < (1.0 - saving) * clear_error(book, audio) {
+    replaced
+  } else {
+    none
+  }
+}
+
+fn clear_error(book: Codebook, audio: [i16]) -> F64 {
+  survey.audio_error(Codebook { ..book, error_rate: 0.0 }, audio, 0.0)
+}
+
+// Keeps the first of equal entries. The rest give way to candidates that the table doesn't have,
+// picked evenly through their list, for as long as there are any.
+fn without_copies<T: Plain + Key>(take table: List<T>, candidates: [T]) -> List<T> {
+  claim result.size == old table.size
+
+  var seen = Set<T>(), spare = List<Size>()
+  for label, entry in table {
+    if not seen.add(entry) { spare.push(label) }
+  }
+
+  fresh = Set.of(candidates).difference(seen).keys()
+  count = min(spare.size, fresh.size)
+  for at in 0..count { table[spare[at]] = fresh[at * fresh.size / count] }
+  table
 }
 
 // On a clear link, training aims to play silence at no more than this mean square.
