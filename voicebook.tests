@@ -312,6 +312,17 @@ test "retraining on varied audio leaves no copies in either table, on a clear li
   expect Set.of(retrained.shapes).size == layout.shape_count()
 }
 
+test "shapes that differ only in points that aren't used count as copies" {
+  audio = speech.babble(1, 1)
+  var book = train(audio, 0.0, small)
+  for label in 0..32 {
+    book.shapes[label] = book.shapes[0]
+    book.shapes[label][15] = i16(label)
+  }
+
+  expect Set.of(retrain(book, audio, 0.0, 1).shapes.map(shape => copy shape[..4])).size == 32
+}
+
 // The error is within 1.5 dB. It gets twice the rounds, as `train` does under static.
 test "a codebook that's mostly copies retrains about as well as a new one trains" (seed: u32) {
   set_time_limit(120s)

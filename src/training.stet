@@ -140,8 +140,10 @@ fn with_copies_replaced(book: Codebook, audio: [i16]) -> Codebook? {
   levels = [u16(0)] + frames.map(frame => to_gain(survey.loudness(frame))).sorted()
   replaced = Codebook {
     ..book,
-    gains: without_copies(book.gains, levels),
-    shapes: without_copies(book.shapes, first_shapes(book.layout, frames, 0)),
+    gains: without_copies(book.gains, levels, gain => gain),
+    shapes: without_copies(book.shapes, first_shapes(book.layout, frames, 0), shape => {
+      used_points(book.layout, shape)
+    }),
   }
 
   if replaced == book { return none }
@@ -153,18 +155,27 @@ fn with_copies_replaced(book: Codebook, audio: [i16]) -> Codebook? {
   }
 }
 
+fn used_points(layout: Layout, take shape: Shape) -> Shape {
+  shape[layout.shape_size..].fill(0)
+  shape
+}
+
 fn clear_error(book: Codebook, audio: [i16]) -> F64 {
   survey.audio_error(Codebook { ..book, error_rate: 0.0 }, audio, 0.0)
 }
 
-// Keeps the first of equal entries. The rest give way to candidates that the table doesn't have,
-// picked evenly through their list, for as long as there are any.
-fn without_copies<T: Plain + Key>(take table: List<T>, candidates: [T]) -> List<T> {
+// Keeps the first of entries that sound the same. The rest give way to candidates that the table
+// doesn't have, picked evenly through their list, for as long as there are any.
+fn without_copies<T: Plain + Key>(
+  take table: List<T>,
+  candidates: [T],
+  sound_of: pure fn(T) -> T,
+) -> List<T> {
   claim result.size == old table.size
 
   var seen = Set<T>(), spare = List<Size>()
   for label, entry in table {
-    if not seen.add(entry) { spare.push(label) }
+    if not seen.add(sound_of(entry)) { spare.push(label) }
   }
 
   fresh = Set.of(candidates).difference(seen).keys()
