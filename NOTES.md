@@ -1,7 +1,7 @@
 # Notes
 
 ## Open questions
-None.
+- Should rule 9 give way to rule 6 in the very smallest layouts? With 2 or 4 entries in each table, speech can't spare one for silence, and can end up more damaged than with an ordinary codebook. Today the microphone stays quiet, and README.md gives the cost.
 
 ## Rules that must always hold
 1. Whatever bits arrive, a frame plays as a full frame of valid samples, and never crashes the receiver.

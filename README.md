@@ -30,9 +30,9 @@ fn main() {
 
 | Call | What it does |
 |-|-|
-| `train(audio, error_rate, options)` | Learns a codebook. The options choose the layout, the rounds and the seed, and may be left out. A rate of 0 gives an ordinary codebook. |
+| `train(audio, error_rate, options)` | Learns a codebook. The options choose the layout, the rounds and the seed, and may be left out. A rate of 0 gives an ordinary codebook. A muted microphone is quiet on a clear link, whatever the audio. |
 | `relabel(book, audio, error_rate)` | Only swaps labels, so an ordinary codebook loses nothing on a clear link. Under that static, silence and faint hiss play no louder than they did, but slightly louder sounds can get worse (see below). |
-| `retrain(book, audio, error_rate)` | Swaps labels and moves entries. It gives up a little on a clear link, and gains more under static. It only refines the codebook, so for very different audio, use `train`. |
+| `retrain(book, audio, error_rate)` | Swaps labels and moves entries. It gives up a little on a clear link, and gains more under static. A muted microphone is quiet, as with `train`. Spare copies of an entry are replaced from the audio, and otherwise it only refines the codebook (see below). |
 | `encoder.encode(audio)`, `book.decode(frames)` | Convert a whole recording. |
 | `encoder.encode_frame(samples, edit frame)`, `book.decode_frame(frame, edit samples)` | Convert one frame in your own buffers, for a live link. Their sizes must be `book.layout.samples_per_frame()` and `book.layout.bytes_per_frame()`. |
 | `book.to_bytes()`, `Codebook.from_bytes(saved)` | Save and load a codebook, with a checksum. The default layout's takes 9 KB. |
@@ -49,39 +49,49 @@ tmp/demo --out tmp/heard
 ```text
 Signal to noise in dB, overall (and segmental). Higher is better.
 bits flipped     ordinary    relabeled    retrained
-        0.0%  13.0 (11.7)  13.0 (11.7)  11.6 (10.0)
-        0.1%  10.8 (11.0)  12.4 (11.3)  11.5 ( 9.9)
-        0.5%   7.8 ( 8.7)  10.0 ( 9.6)  11.0 ( 9.4)
-        1.0%   5.4 ( 6.5)   8.4 ( 7.9)  10.3 ( 8.9)
-        2.0%   2.8 ( 3.6)   6.0 ( 5.5)   9.0 ( 7.7)
-        5.0%  -0.5 (-0.3)   2.6 ( 1.4)   6.4 ( 5.3)
-       10.0%  -2.6 (-3.1)  -0.1 (-1.8)   3.7 ( 2.2)
+        0.0%  13.0 (11.7)  13.0 (11.7)  11.8 (10.0)
+        0.1%  10.8 (11.0)  12.1 (11.3)  11.6 ( 9.9)
+        0.5%   7.8 ( 8.7)   9.7 ( 9.6)  11.0 ( 9.4)
+        1.0%   5.4 ( 6.5)   8.1 ( 7.9)  10.4 ( 8.9)
+        2.0%   2.8 ( 3.6)   5.9 ( 5.4)   9.1 ( 7.8)
+        5.0%  -0.5 (-0.3)   2.7 ( 1.4)   6.6 ( 5.4)
+       10.0%  -2.6 (-3.1)   0.2 (-1.7)   3.6 ( 2.3)
 ```
 It trains for a rate of 2% on made-up speech, and scores speech that it hasn't heard. tmp/heard gets each codebook, and a WAV file of how it sounds as reception fades. To use your own recording, pass a 16-bit mono WAV file, and to train for another rate, pass `--error-rate 0.05`. If one of its files would overwrite your recording, it saves nothing and fails.
 
 bench/main.stet times the package. On four cores, training on ten minutes of 8 kHz audio takes about 10 s. Encoding an hour takes 0.45 s, and decoding it 0.08 s on one core.
 
-## A quiet channel
-`relabel` allows for a muted microphone, with or without an offset, a noise gate and faint hiss (samples from -8 to 8), even if your audio has none of them. With the demo's speech at 2%, a minute of zeros is heard with a root mean square of 15, against the ordinary codebook's 97. That costs speech about 0.2 dB of the 3 dB that it gains. bench/quiet_channel.stet prints more figures. The limits are:
+## A muted microphone
+Your audio needn't have any pauses. On a clear link, a codebook from `train` or `retrain` plays zeros, a steady offset or hiss from -8 to 8 at a root mean square of 8 or less, in any layout, at any rate and after any number of rounds. Under the stated static, training also aims to play zeros no louder than an ordinary codebook from the same audio. With noise from -2,000 to 2,000 added to the demo's speech, `train` for 2% plays them at 0 on a clear link, and at 27 under that static, against the ordinary codebook's 56. bench/training.stet prints more figures. A codebook that you saved earlier plays as it did, so retrain one that whines. The limits are:
+- **Speech pays for it in small layouts.** With the default layout it has cost up to 0.3 dB, and with 16 to 64 gains up to 0.8 dB. With 4 gains and 4 shapes it has cost 1.7 dB. With 2 of each it has cost 3.5 dB, which ruins noisy speech. Tables that small can do worse under static than an ordinary codebook. With 4 gains or fewer, a steady tone can lose most of its score.
+- **Under static it's an aim, and not a guarantee.** With the default layout and rounds, it was met in every trial from 0.1% to 45%. With one or two rounds, zeros have been up to 1.8 times as loud as the ordinary codebook's, and with 16 gains and six rounds, now and then 1.3 times. At rates such as 0.001%, either can be the louder, but both are usually close to silent.
+- **Very heavy static leaves little speech.** At 30% speech scores about 1 dB or less, of which a quiet microphone costs up to 0.2 dB. At 50% every frame plays alike, so all are quiet.
+
+## Retraining on other audio
+A codebook from a steady tone has a few entries many times over. `retrain` keeps one of each, and gives the other labels to your audio, so speech then scores about as well as with `train`. That adds about the time of two rounds. Under static it keeps copies that the audio has little use for, and may make some, since a flip between two of them does no harm. It can take twice as long if it has to try both ways, which is likeliest under heavy static.
+
+Entries that differ are only refined. So **a codebook from audio at a very different level may be refined less well than `train` would do.** With 16 gains and speech a hundred times fainter or louder, it has scored up to 1.9 dB less.
+
+## A quiet channel after relabeling
+`relabel` allows for a muted microphone, with or without an offset, a noise gate and faint hiss (samples from -8 to 8), even if your audio has none of them. With the demo's speech at 2%, a minute of zeros is heard with a root mean square of 16, against the ordinary codebook's 97. That costs speech about 0.2 dB of the 3 dB that it gains. bench/quiet_channel.stet prints more figures. The limits are:
 - **It holds on average, at the rate that you state.** Static is random, so one stretch can be louder than the ordinary codebook's. That's likeliest with 16 gains or fewer, where there may be little or nothing to spare.
 - **It's calculated for every steady level in that range, but only for samples of other sounds:** white hiss, low hiss, noise between two levels, and a rising tone. A tone of one pitch has come out up to twice as loud as with an ordinary codebook. Somewhat louder sounds get worse too, as the next section shows.
 - **Speech pays more with few gains, audio that has no pauses, or heavy static.** With the default layout it has cost up to 0.4 dB at 2%, and 0.8 dB at 10%. With 8 to 64 gains and no pauses, it has cost up to 1.6 dB at 2%, and 2.1 dB at 10%, which can be over half of what relabeling gains. With 16 gains or fewer, it now and then finds no swaps that keep the channel quiet, and returns the codebook as it was.
-- **`train` and `retrain` don't promise it,** since they move entries toward your audio. With pauses in it they do well, and the demo's retrained codebook plays those zeros at 12. Trained on speech in constant noise, they can play a quiet channel several times as loud as an ordinary codebook, and on a steady tone, far louder. That noise is then heard even on a clear link.
 
 ## Faint sounds that relabeling makes worse
 `relabel` weighs your audio and a quiet channel, and the levels between those two pay for it: **hiss from about 24 to 100 plays louder under static, and very faint speech is more damaged, than with the ordinary codebook.** These are the demo's codebooks at 2%:
 
 | Sent | Ordinary | Relabeled | Retrained |
 |-|-:|-:|-:|
-| Hiss from -16 to 16 (root mean square heard) | 89 | 43 | 12 |
-| Hiss from -24 to 24 | 103 | **142** | 12 |
-| Hiss from -48 to 48 | 144 | **524** | 16 |
-| Hiss from -64 to 64 | 169 | **393** | 23 |
-| Hiss from -128 to 128 | 266 | 175 | 51 |
-| A steady 32 | 214 | **1,207** | 12 |
-| Speech divided by 16 (signal to noise, in dB) | -10.2 | -6.6 | 7.0 |
-| Speech divided by 64 | -14.7 | **-17.1** | 2.2 |
-| Speech divided by 128 | -18.0 | **-25.3** | -1.5 |
+| Hiss from -16 to 16 (root mean square heard) | 88 | 39 | 12 |
+| Hiss from -24 to 24 | 103 | **132** | 12 |
+| Hiss from -48 to 48 | 144 | **470** | 16 |
+| Hiss from -64 to 64 | 169 | **352** | 22 |
+| Hiss from -128 to 128 | 266 | 156 | 52 |
+| A steady 32 | 214 | **981** | 36 |
+| Speech divided by 16 (signal to noise, in dB) | -10.2 | -5.4 | 6.7 |
+| Speech divided by 64 | -14.7 | **-16.7** | 1.7 |
+| Speech divided by 128 | -18.0 | **-25.1** | -1.8 |
 
 Over five recordings, hiss from 32 to 64 was louder every time, by up to 4 times. Steady levels up to 64 were up to 7 times as loud, and faint speech lost up to 8 dB. Those are the worst that were seen, and not guarantees. `retrain` beat the ordinary codebook on all of these, so prefer it if your link carries such sounds.
 
@@ -110,12 +120,13 @@ The proofs assume that memory doesn't run out, and that Stet's library, includin
 - A codebook that's saved loads exactly as it was, in the same release. `from_bytes` ends and never panics, whatever it's given.
 
 ## What's only tested or checked
+- Every call of `train` and `retrain` checks that a muted microphone is quiet on a clear link, and turns entries down until it is. The check plays every steady level from -8 to 8, and 1,024 frames of hiss, through the real encoder and decoder. It's proved that no result skips or fails that check. That other hiss is quiet too, that zeros are no louder under static, and that speech keeps its score are only tested.
 - Every call of `relabel` checks that it hasn't raised the calculated loudness of its quiet sounds, or the calculated error of your audio under that static, and drops any pass of swaps that would. It's proved that no result skips those checks. The calculations are only tested, as is that other hiss from -8 to 8 is no louder and that speech still gains. That error counts quiet frames for more than signal to noise does, so with very heavy static or few labels, that score has dropped by up to 0.4 dB.
 - Relabeling an ordinary codebook changes no sample on a clear link. Tests try generated layouts and several recordings, with silence, equal gains and shapes that tie.
 - The weights that judge swaps are the audio's own. Tests compare every one with going through all that the audio could be heard as, in generated layouts and at full size, and compare a pass of `relabel` with a model of its rules.
 - The encoder picks the frame with the least expected error, to within rounding. Tests compare it with trying every gain and shape.
 - Codebooks and frames that radios already have still load and play the same, and a codebook is saved in the same bytes. fielded/ has the two that are tried.
 - A saved codebook that's damaged or impossible is refused.
-- Training wastes no labels on equal shapes when much of the audio repeats. It lowers the expected error, does better under static than an ordinary codebook, and fades gradually. With the demo's codebooks, relabeling harms faint sounds no more than is said above. The tests use made-up speech, and nothing has been tried on real voices or a real radio.
+- Training wastes no labels on equal shapes when much of the audio repeats, and retraining puts copies to use. Training lowers the expected error, does better under static than an ordinary codebook, and fades gradually. With the demo's codebooks, relabeling harms faint sounds no more than is said above. The tests use made-up speech, and nothing has been tried on real voices or a real radio.
 - The simulated static and the scores.
 - Training, relabeling and comparisons aren't proved never to panic, and keep their checks at run time. A layout or an error rate that's out of range panics.

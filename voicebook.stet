@@ -56,6 +56,7 @@ pub fn train(
 }
 
 // Adapts a codebook to other audio or another error rate, by swapping labels and moving entries.
+// Spare copies of an entry are replaced from the audio, if it has a use for them.
 pub fn retrain(
   book: Codebook,
   audio: [i16],
