@@ -1,7 +1,7 @@
 # Notes
 
 ## Open questions
-- Should rule 9 give way to rule 6 in the very smallest layouts? With 2 or 4 entries in each table, speech can't spare one for silence, and can end up more damaged than with an ordinary codebook. Today the microphone stays quiet, and README.md gives the cost.
+- Should a frame whose doubts are just under 0.5 be faded to silence? The average of every sound isn't silent, so the two rules for a lost frame clash. Today it's exact silence when every doubt is 0.5, and otherwise the average, which keeps a little of any offset or steady tone that the audio had.
 
 ## Rules that must always hold
 1. Whatever bits arrive, a frame plays as a full frame of valid samples, and never crashes the receiver.
@@ -12,8 +12,12 @@
 6. Speech at the levels of the supplied audio roughens gradually as reception fades, and under the stated static it's less damaged than with an ordinary codebook.
 7. Relabeling doesn't make a quiet channel louder under the stated static, whether or not its audio had anything so quiet.
 8. Relabeling only moves labels, and an ordinary codebook loses nothing on a clear link.
-9. With a codebook from `train` or `retrain`, a quiet channel is heard on a clear link at a root mean square of 8 or less, whatever the audio was.
+9. With a codebook from `train` or `retrain`, a quiet channel is heard on a clear link at a root mean square of 8 or less, whatever the audio was. In the very smallest layouts, that comes before rule 6.
 10. Retraining doesn't waste labels on copies of an entry when its audio could use them.
+11. A frame with no doubt plays exactly as with plain decoding, and one whose doubts are all 0.5 is silent.
+12. Rules 1 and 2 hold whatever doubts arrive, too. The value of a bit whose doubt is 0.5 makes no difference.
+13. With a true doubt for each bit, speech under static is less damaged than with plain decoding.
+14. What a receiver has learned is only ever used with the codebook that it was prepared from.
 
 ## Other rules
 - Static flips each bit independently, and damage is the waveform's squared error. Finding where frames start is left to the radio.
@@ -38,3 +42,11 @@
 - A codebook records the error rate that its encoder allows for. `train` and `retrain` set it, and `relabel` leaves it.
 - The same audio, rate and options give the same codebook, on any number of cores.
 - A frame doesn't say which codebook made it. A radio with another codebook plays noise, and reports no error.
+- A receiver plays the average of the sounds that could have been sent, and rounds and clips only that average.
+- It knows two kinds of frame, quiet ones and the rest, and how often each kind sends each label. Within a kind, a frame's labels count as independent. A frame is quiet if it plays at a root mean square of 8 or less.
+- So that every label is possible, a receiver counts frames of random labels that add 10% to its audio's length, and 128 more. It then counts as much again of a muted microphone: a third silence, a third steady levels and a third hiss.
+- With a codebook that was trained for static, a receiver should play a muted microphone no louder than plain decoding of the same bits, and a little doubt on a clear link shouldn't make it whine.
+- Preparing a receiver ignores a partial frame at the end of the audio, and fails with `NoSound` as training does.
+- Doubts come in the order of the bits, highest first. A recording has one for every bit or one for every frame, and never a mixture. One doubt that's out of range or isn't a number refuses the whole call, which leaves the caller's buffer as it was.
+- A codebook that differs in any entry, label, layout or error rate is another codebook, and a saved receiver is refused with it.
+- On the link that reports doubts, one frame's error rate doesn't change the noise that the other frames get from a seed.
