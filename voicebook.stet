@@ -12,6 +12,7 @@ import ./src/comparison
 import ./src/encoder
 import ./src/layout as layouts
 import ./src/muting
+import ./src/noisy_link
 import ./src/quiet
 import ./src/survey
 import ./src/training
@@ -104,6 +105,19 @@ pub fn relabel(
 // Simulates the link by flipping bits at random, and returns how many it flipped.
 pub fn add_static(edit frames: [u8], error_rate: ErrorRate, edit rng: random.Rng) -> Int {
   channel.add_static(edit frames, error_rate, edit rng)
+}
+
+// Simulates a link whose radio reports doubts. It takes an error rate for each frame, flips bits at
+// that rate, and returns the true chance that each bit is wrong.
+pub fn add_noise(
+  layout: Layout,
+  edit frames: [u8],
+  error_rates: [ErrorRate],
+  edit rng: random.Rng,
+) -> List<F64> {
+  require frames.size == error_rates.size * layout.bytes_per_frame()
+
+  noisy_link.add_noise(layout, edit frames, error_rates, edit rng)
 }
 
 // How close what was heard is to the original. `Quality.of(original, heard)` measures it.
