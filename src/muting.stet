@@ -9,7 +9,7 @@ import ./quiet
 import ./survey { loudness }
 
 // The most that a frame may be heard at, as a root mean square.
-const limit = 8.0
+pub const limit = 8.0
 
 // An entry that's too loud is turned down to this, which leaves room for rounding.
 const target = 7.0
@@ -81,6 +81,6 @@ fn lowered(value: Int, heard_at: F64) -> Int {
   (F64(value) * target / heard_at).trunc().to_int() else panic("it was heard above the limit")
 }
 
-fn played(book: Codebook, frame: [u8]) -> List<i16> {
+pub fn played(book: Codebook, frame: [u8]) -> List<i16> {
   book.decode(frame) catch _ { panic("the encoder writes whole frames") }
 }

@@ -1,0 +1,93 @@
+// Learns how often a codebook's encoder sends each label.
+//
+// Quiet frames are counted apart from the rest. Their few labels go together, so a receiver can
+// tell a muted microphone from all the bits of its frame. With one count for all frames, it would
+// mix louder gains and shapes into it, and it would whine.
+
+import math
+import ./codebook { Codebook }
+import ./encoder { Encoder }
+import ./layout { Layout }
+import ./muting
+import ./quiet
+import ./survey { loudness }
+
+// No label is impossible. This is large enough that the chance of a whole frame, which is a product
+// for up to 17 labels, can't round to zero.
+const least_chance = 1e-12
+
+pub type Chance = F64 where least_chance <= it <= 1.0
+
+// How often a kind of frame is sent, and how often such a frame has each label.
+pub data Kind { share: Chance, gains: List<Chance>, shapes: List<Chance> }
+
+pub fn Kind.fits(self, layout: Layout) -> Bool {
+  @gains.size == layout.gain_count() and @shapes.size == layout.shape_count()
+}
+
+// The audio is counted as though it also had frames of random labels: this share of its length, in
+// case talkers sound different, and this many more, in case it's too short to go by.
+const random_share = 0.1
+const random_frames = 128.0
+
+// Returns the frames that have sound, and then the quiet ones. The audio has whole frames.
+pub fn kinds_of(book: Codebook, audio: [i16]) -> [Kind; 2] {
+  (layout, encoder) = (book.layout, Encoder.new(book))
+  audio_frames = F64(audio.size / layout.samples_per_frame())
+  added_frames = random_share * audio_frames + random_frames
+  var sounding = Tally.even(layout, added_frames), pauses = Tally.even(layout, 0.0)
+  for frame in encoder.encode(audio).chunks(layout.bytes_per_frame()) {
+    is_pause = loudness(muting.played(book, frame)) <= muting.limit
+    if is_pause { pauses.add(frame, 1.0) } else { sounding.add(frame, 1.0) }
+  }
+
+  // The audio needn't have any pauses, so a muted microphone counts for as much as all of that.
+  muted_frames = audio_frames + added_frames
+  sounds = muted_sounds(layout)
+  for sound in sounds {
+    frames = encoder.encode(sound)
+    weight = muted_frames / F64(sounds.size * frames.size / layout.bytes_per_frame())
+    for frame in frames.chunks(layout.bytes_per_frame()) { pauses.add(frame, weight) }
+  }
+
+  total = sounding.frames + pauses.frames
+  [sounding.kind(total), pauses.kind(total)]
+}
+
+// Silence, every steady level, and what training checks, which is nearly all hiss.
+fn muted_sounds(layout: Layout) -> List<List<i16>> {
+  size = layout.samples_per_frame()
+  [
+    List.filled(size, i16(0)),
+    List.filled_by(17 * size, at => i16(at / size - 8)),
+    quiet.muted_frames(layout).flat_map(samples => samples),
+  ]
+}
+
+type Tally { layout: Layout, frames: F64, gains: List<F64>, shapes: List<F64> }
+
+// Starts with this many frames, spread evenly over the labels.
+fn Tally.even(layout: Layout, frames: F64) -> Tally {
+  blocks = frames * F64(layout.shapes_per_frame)
+  Tally {
+    layout,
+    frames,
+    gains: List.filled(layout.gain_count(), frames / F64(layout.gain_count())),
+    shapes: List.filled(layout.shape_count(), blocks / F64(layout.shape_count())),
+  }
+}
+
+fn Tally.add(edit self, frame: [u8], weight: F64) {
+  @frames += weight
+  @gains[@layout.gain_label(frame)] += weight
+  for block in 0..@layout.shapes_per_frame { @shapes[@layout.shape_label(frame, block)] += weight }
+}
+
+fn Tally.kind(self, all_frames: F64) -> Kind {
+  Kind { share: @frames / all_frames, gains: chances(@gains), shapes: chances(@shapes) }
+}
+
+fn chances(counts: [F64]) -> List<Chance> {
+  total = math.sum(counts)
+  List<Chance>.filled_by(counts.size, label => max(counts[label] / total, least_chance))
+}
