@@ -14,6 +14,7 @@ import ./src/layout as layouts
 import ./src/muting
 import ./src/noisy_link
 import ./src/quiet
+import ./src/receiver
 import ./src/survey
 import ./src/training
 
@@ -31,6 +32,11 @@ pub type BadCodebook = codebook.BadCodebook
 
 // Turns audio into frames. Make one with `Encoder.new(book)`, and keep it.
 pub type Encoder = encoder.Encoder
+
+// Plays frames by the radio's doubt about each bit, which is the chance that it arrived wrong. Make
+// one with `Receiver.new(book, audio)`, and keep it.
+pub type Receiver = receiver.Receiver
+pub type BadDoubts = receiver.BadDoubts
 
 // The probability that the link flips a bit, from 0 to 0.5.
 pub type ErrorRate = channel.ErrorRate

@@ -438,13 +438,13 @@ pub spec fn is_silent(layout: Layout, audio: [i16]) -> Bool {
   every at in 0..audio.size / size * size { audio[at] == 0 }
 }
 
-fn check_has_sound(layout: Layout, audio: [i16]) fails NoSound {
+pub fn check_has_sound(layout: Layout, audio: [i16]) fails NoSound {
   claim fails == is_silent(layout, audio)
 
   if not has_sound(whole_frames(layout, audio)) { fail NoSound {} }
 }
 
-fn whole_frames(layout: Layout, audio: [i16]) -> [i16] {
+pub fn whole_frames(layout: Layout, audio: [i16]) -> [i16] {
   audio[..audio.size - audio.size % layout.samples_per_frame()]
 }
 
