@@ -34,9 +34,10 @@ pub type BadCodebook = codebook.BadCodebook
 pub type Encoder = encoder.Encoder
 
 // Plays frames by the radio's doubt about each bit, which is the chance that it arrived wrong. Make
-// one with `Receiver.new(book, audio)`, and keep it.
+// one with `Receiver.new(book, audio)`, and keep it. Its methods also save and load it.
 pub type Receiver = receiver.Receiver
 pub type BadDoubts = receiver.BadDoubts
+pub type BadReceiver = receiver.BadReceiver
 
 // The probability that the link flips a bit, from 0 to 0.5.
 pub type ErrorRate = channel.ErrorRate

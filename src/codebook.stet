@@ -3,8 +3,8 @@
 must not panic
 
 import bytes { Bytes }
-import crc
 import ./channel { ErrorRate }
+import ./checksum { checked_body, with_checksum }
 import ./layout { Layout, max_shape_size }
 
 // A shape's points are fixed-point numbers with this many bits after the point.
@@ -124,21 +124,14 @@ BadCodebook is Shown {
   fn text(self) -> Text { "this isn't a saved codebook, or it's damaged" }
 }
 
-// Saves the codebook in Stet's binary format, followed by a CRC-32. Unlike a damaged frame, a
-// damaged table would spoil every call.
-pub fn Codebook.to_bytes(self) -> List<u8> {
-  var saved = bytes.encode(self)
-  saved.put_le32(crc.crc32(0, saved))
-  saved
-}
+// Saves the codebook in Stet's binary format, followed by a CRC-32.
+pub fn Codebook.to_bytes(self) -> List<u8> { with_checksum(bytes.encode(self)) }
 
 pub fn Codebook.from_bytes(saved: [u8]) -> Codebook fails BadCodebook {
   claim never panics
   claim terminates
 
-  checksum = saved.le32(saved.size - 4) else fail BadCodebook {}
-  body = saved[..saved.size - 4]
-  if crc.crc32(0, body) != checksum { fail BadCodebook {} }
+  body = checked_body(saved) else fail BadCodebook {}
   bytes.try_decode<Codebook>(body) else fail BadCodebook {}
 }
 

@@ -1,3 +1,4 @@
+import crc
 import random
 import ./fixtures
 

@@ -5,6 +5,8 @@
 // these bits.
 
 import arrays
+import bytes { Bytes }
+import ./checksum { checked_body, with_checksum }
 import ./codebook { Codebook, PartialFrame, shape_unit }
 import ./frequencies { Chance, Kind }
 import ./layout { LabelBits, max_entries, max_shape_size, max_shapes_per_frame }
@@ -13,6 +15,8 @@ import ./training { NoSound }
 // It holds its codebook, so what it has learned can't be used with another.
 pub type Receiver { pub readonly book: Codebook, kinds: [Kind; 2] }
   where kinds[0].fits(book.layout) and kinds[1].fits(book.layout)
+
+Receiver is Bytes
 
 // Learns how often the codebook's labels are sent, from audio like that which it will carry.
 pub fn Receiver.new(book: Codebook, audio: [i16]) -> Receiver fails NoSound {
@@ -172,4 +176,27 @@ inline fn Estimate.of<n>(
 
   for i in 0..n { mean[i] /= chance }
   Estimate { chance, mean }
+}
+
+pub type BadReceiver = damaged | other_codebook
+
+BadReceiver is Shown {
+  fn text(self) -> Text {
+    match self {
+      :damaged => "this isn't a saved receiver, or it's damaged"
+      :other_codebook => "this receiver was prepared for another codebook"
+    }
+  }
+}
+
+// Saves the receiver in Stet's binary format, followed by a CRC-32. That includes its codebook, so
+// that loading can tell it from every other.
+pub fn Receiver.to_bytes(self) -> List<u8> { with_checksum(bytes.encode(self)) }
+
+// Loads a receiver for the codebook that the radio uses.
+pub fn Receiver.from_bytes(book: Codebook, saved: [u8]) -> Receiver fails BadReceiver {
+  body = checked_body(saved) else fail :damaged
+  receiver = bytes.try_decode<Receiver>(body) else fail :damaged
+  if receiver.book != book { fail :other_codebook }
+  receiver
 }

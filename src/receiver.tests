@@ -195,3 +195,72 @@ test "audio with nothing to learn from is refused" {
   audio = List.filled(each(0, 80), i16(0)) + List.filled(each(0, 39), i16(900))
   expect Receiver.new(fixtures.any_book(Layout {}, edit rng), audio) fails NoSound {}
 }
+
+test "a saved receiver loads as it was" (seed: u32) {
+  var rng = random.new(seed)
+  receiver = any_receiver(fixtures.any_layout(edit rng), edit rng)
+  expect Receiver.from_bytes(receiver.book, receiver.to_bytes()) == receiver
+}
+
+const small = Layout { shape_size: 2, shapes_per_frame: 3, shape_bits: 2, gain_bits: 2 }
+
+test "a saved receiver that's cut short or changed anywhere is refused" {
+  var rng = random.new(1)
+  receiver = any_receiver(small, edit rng)
+  var saved = receiver.to_bytes()
+  for at in 0..saved.size {
+    expect Receiver.from_bytes(receiver.book, saved[..at]) fails :damaged
+    saved[at] ^= 1
+    expect Receiver.from_bytes(receiver.book, saved) fails :damaged
+    saved[at] ^= 1
+  }
+
+  expect Receiver.from_bytes(receiver.book, saved + [0]) fails :damaged
+  expect Receiver.from_bytes(receiver.book, receiver.book.to_bytes()) fails :damaged
+  expect Codebook.from_bytes(saved) fails codebook.BadCodebook {}
+}
+
+test "a saved receiver is refused with any other codebook" {
+  var rng = random.new(1)
+  receiver = any_receiver(small, edit rng)
+  book = receiver.book
+  other = each(
+    Codebook { ..book, gains: book.gains.reversed() },
+    Codebook { ..book, shapes: book.shapes.reversed() },
+    Codebook { ..book, error_rate: 0.02 },
+    Codebook { ..book, layout: Layout { ..small, shape_size: 3 } },
+    fixtures.any_book(Layout {}, edit rng),
+  )
+
+  expect Receiver.from_bytes(other, receiver.to_bytes()) fails :other_codebook
+}
+
+// These have a receiver's fields, and none of its rules.
+data LooseKind {
+  share: F64 = 0.5,
+  gains: List<F64> = [0.25, 0.25, 0.25, 0.25],
+  shapes: List<F64> = [0.25, 0.25, 0.25, 0.25],
+}
+
+data LooseReceiver is Bytes { book: Codebook, kinds: [LooseKind; 2] }
+
+fn load(book: Codebook, kinds: [LooseKind; 2]) -> Receiver {
+  Receiver.from_bytes(book, with_checksum(bytes.encode(LooseReceiver { book, kinds })))
+}
+
+test "an impossible receiver is refused, even with a good checksum" {
+  var rng = random.new(1)
+  (book, good) = (fixtures.any_book(small, edit rng), LooseKind {})
+  expect load(book, [good, good]).book == book
+  bad = each(
+    LooseKind { share: 0.0 },
+    LooseKind { share: F64.nan() },
+    LooseKind { gains: [1.0] },
+    LooseKind { gains: [1.0, 0.0, 0.0, 0.0] },
+    LooseKind { shapes: [] },
+    LooseKind { shapes: [0.25, 0.25, 0.25, F64.infinity()] },
+  )
+
+  expect load(book, [bad, good]) fails :damaged
+  expect load(book, [good, bad]) fails :damaged
+}
