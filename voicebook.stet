@@ -14,7 +14,7 @@ import ./src/layout as layouts
 import ./src/muting
 import ./src/noisy_link
 import ./src/quiet
-import ./src/receiver
+import ./src/receiver as receivers
 import ./src/survey
 import ./src/training
 
@@ -35,9 +35,9 @@ pub type Encoder = encoder.Encoder
 
 // Plays frames by the radio's doubt about each bit, which is the chance that it arrived wrong. Make
 // one with `Receiver.new(book, audio)`, and keep it. Its methods also save and load it.
-pub type Receiver = receiver.Receiver
-pub type BadDoubts = receiver.BadDoubts
-pub type BadReceiver = receiver.BadReceiver
+pub type Receiver = receivers.Receiver
+pub type BadDoubts = receivers.BadDoubts
+pub type BadReceiver = receivers.BadReceiver
 
 // The probability that the link flips a bit, from 0 to 0.5.
 pub type ErrorRate = channel.ErrorRate
@@ -130,6 +130,7 @@ pub fn add_noise(
 // How close what was heard is to the original. `Quality.of(original, heard)` measures it.
 pub type Quality = comparison.Quality
 pub type Comparison = comparison.Comparison
+pub type Reception = comparison.Reception
 
 // Sends the audio through each codebook under simulated static, and returns a comparison for each
 // error rate. Use audio that the codebooks weren't trained on.
@@ -140,4 +141,17 @@ pub fn compare(
   seed: Int = 0,
 ) -> List<Comparison> {
   comparison.compare(books, audio, error_rates, seed)
+}
+
+// Sends the audio over the link that reports doubts, and scores each way of playing the bits that
+// arrive. It takes an error rate for each frame, including a partial one at the end.
+pub fn compare_playing(
+  receiver: Receiver,
+  audio: [i16],
+  error_rates: [ErrorRate],
+  seed: Int = 0,
+) -> Reception {
+  require error_rates.size == audio.size.ceil_div(receiver.book.layout.samples_per_frame())
+
+  comparison.compare_playing(receiver, audio, error_rates, seed)
 }

@@ -4,6 +4,8 @@ import random
 import ./channel { ErrorRate }
 import ./codebook { Codebook }
 import ./encoder { Encoder }
+import ./noisy_link
+import ./receiver { Receiver }
 
 // Both are in decibels, and higher is better.
 pub data Quality {
@@ -77,4 +79,30 @@ pub fn compare(
   }
 
   comparisons
+}
+
+// How each way of playing did on the same received bits.
+pub data Reception {
+  plain: Quality,     // the codebook's decoder, which believes every bit
+  by_frame: Quality,  // the receiver, with each frame's error rate as its one doubt
+  by_bit: Quality,    // the receiver, with the true doubt for each bit
+}
+
+pub fn compare_playing(
+  receiver: Receiver,
+  audio: [i16],
+  error_rates: [ErrorRate],
+  seed: Int,
+) -> Reception {
+  book = receiver.book
+  var frames = Encoder.new(book).encode(audio), rng = random.new(seed)
+  doubts = noisy_link.add_noise(book.layout, edit frames, error_rates, edit rng)
+  frame_doubts = error_rates.map(rate => F64(rate))
+  (Reception {
+    plain: Quality.of(audio, book.decode(frames)[..audio.size]),
+    by_frame: Quality.of(audio, receiver.decode(frames, frame_doubts)[..audio.size]),
+    by_bit: Quality.of(audio, receiver.decode(frames, doubts)[..audio.size]),
+  }) catch _ {
+    panic("the link gives whole frames, and doubts that suit them")
+  }
 }

@@ -31,3 +31,18 @@ test "every codebook meets the same static" {
   expect faded.error_rate == 0.1 and faded.qualities[0].snr < clear.qualities[0].snr
   expect faded.qualities[0] == faded.qualities[2] and faded.qualities[0] != faded.qualities[1]
 }
+
+test "every way of playing meets the same received bits" {
+  var rng = random.new(1)
+  book = fixtures.any_book(Layout { shape_bits: 4, gain_bits: 4 }, edit rng)
+  audio = List.filled_by(121, _ => i16(rng.between(-9000, 9000)))
+  receiver = Receiver.new(book, audio)
+  rates: List<ErrorRate> = [0.1, 0.0, 0.5, 0.3]
+  var frames = Encoder.new(book).encode(audio), link = random.new(7)
+  doubts = noisy_link.add_noise(book.layout, edit frames, rates, edit link)
+  expect compare_playing(receiver, audio, rates, 7) == Reception {
+    plain: Quality.of(audio, book.decode(frames)[..121]),
+    by_frame: Quality.of(audio, receiver.decode(frames, [0.1, 0.0, 0.5, 0.3])[..121]),
+    by_bit: Quality.of(audio, receiver.decode(frames, doubts)[..121]),
+  }
+}
