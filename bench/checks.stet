@@ -17,9 +17,13 @@ pub fn heard(book: Codebook, audio: [i16], error_rate: ErrorRate) -> List<i16> {
   book.decode(frames)
 }
 
+pub fn rms(samples: [i16]) -> F64 {
+  (F64(samples.sum(sample => Int(sample) * sample)) / F64(samples.size)).sqrt()
+}
+
 // The root mean square of what's heard.
 pub fn loudness(book: Codebook, audio: [i16], error_rate: ErrorRate) -> F64 {
-  (F64(heard(book, audio, error_rate).sum(sample => Int(sample) * sample)) / F64(audio.size)).sqrt()
+  rms(heard(book, audio, error_rate))
 }
 
 pub const minute = 60 * speech.sample_rate

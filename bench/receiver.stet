@@ -1,0 +1,202 @@
+// Plays full-size codebooks by their doubts, and checks what's heard.
+
+import math
+import random
+import unix
+import voicebook { Codebook, Encoder, ErrorRate, Quality, Receiver }
+import ../demo/speech
+import ./checks { check, check_snr, hiss, rms }
+
+const default_saved: [u8] = embed "../fielded/default.codebook"
+const narrow_saved: [u8] = embed "../fielded/narrow.codebook"
+
+const split = 90 * speech.sample_rate
+
+// What the radio gets.
+data Arrived { frames: List<u8>, doubts: List<F64> }
+
+fn sent_over_link(book: Codebook, audio: [i16], rate_of: fn(Size) -> ErrorRate) -> Arrived {
+  var frames = Encoder.new(book).encode(audio), rng = random.new(1)
+  rates = List<ErrorRate>.filled_by(frames.size / book.layout.bytes_per_frame(), at => rate_of(at))
+  doubts = voicebook.add_noise(book.layout, edit frames, rates, edit rng)
+  Arrived { frames, doubts }
+}
+
+fn Arrived.played_by(self, receiver: Receiver) -> List<i16> { receiver.decode(@frames, @doubts) }
+
+fn check_rms(what: Str, samples: [i16], most: F64) {
+  check(
+    "  {what}: {rms(samples).to_fixed(1)}, and at most {most.to_fixed(1)}",
+    rms(samples) <= most,
+  )
+}
+
+fn check_no_doubt_and_total_doubt(receiver: Receiver) {
+  var rng = random.new(1)
+  frames = rng.bytes(10_000 * receiver.book.layout.bytes_per_frame())
+  plain = receiver.book.decode(frames)
+  check(
+    "  no doubt plays as plain decoding, and total doubt as silence",
+    receiver.decode(frames, List.filled(8 * frames.size, 0.0)) == plain
+      and receiver.decode(frames, List.filled(8 * frames.size, 0.5)) == plain.map(_ => i16(0)),
+  )
+}
+
+fn check_unknown_bits(receiver: Receiver) {
+  var rng = random.new(1), is_met = true
+  for _ in 0..100 {
+    frame = rng.bytes(6)
+    is_met = is_met and receiver.decode(frame, [0.1]) == receiver.decode(frame, [0.1; 48])
+    for bit in 0..48 {
+      var flipped = copy frame, doubts = [0.0; 48]
+      flipped[bit / 8] ^= u8(0x80 >> (bit % 8))
+      doubts[bit] = 0.5
+      (a, b) = (receiver.book.decode(frame), receiver.book.decode(flipped))
+      heard = receiver.decode(frame, doubts)
+      is_met = is_met and receiver.decode(flipped, doubts) == heard
+      for at, sample in heard {
+        is_met = is_met and Int(min(a[at], b[at])) - 1 <= sample <= Int(max(a[at], b[at])) + 1
+      }
+    }
+  }
+
+  check("  an unknown bit plays between its two sounds, and one doubt serves a frame", is_met)
+}
+
+fn steady(receiver: Receiver, audio: [i16], error_rate: ErrorRate) -> voicebook.Reception {
+  voicebook.compare_playing(receiver, audio, List.filled(audio.size / 40, error_rate), 1)
+}
+
+fn check_steady_static(receiver: Receiver, unheard: [i16]) {
+  light = steady(receiver, unheard, 0.02)
+  check_snr("speech at 2%", light.by_bit.snr, 9.8)
+  check_snr("speech at 5%", steady(receiver, unheard, 0.05).by_bit.snr, 7.6)
+  check_snr("speech at 10%", steady(receiver, unheard, 0.1).by_bit.snr, 4.9)
+  check_snr("one doubt a frame at 2%", light.by_frame.snr, light.plain.snr - 0.3)
+  check_snr("one doubt a frame at 30%", steady(receiver, unheard, 0.3).by_frame.snr, 0.1)
+
+  sent = Encoder.new(receiver.book).encode(unheard)
+  arrived = sent_over_link(receiver.book, unheard, _ => 0.05)
+  var flips = 0
+  for at, byte in sent { flips += (byte ^ arrived.frames[at]).count_ones() }
+  for (what, total) in [("bits flipped", F64(flips)), ("mean doubt", math.sum(arrived.doubts))] {
+    share = total / F64(8 * sent.size)
+    check("  {what} at 5%: {share.to_fixed(4)}", 0.048 <= share <= 0.052)
+  }
+
+  // Other scripts run beside this one, so it counts the processor's time and not the clock's.
+  start = thread_seconds()
+  heard = arrived.played_by(receiver)
+  seconds = thread_seconds() - start
+  check("  playing {heard.size} samples: {seconds.to_fixed(2)} s", seconds < 0.3)
+}
+
+fn thread_seconds() -> F64 { F64(unix.Process.read_clock(:thread)) / 1e9 }
+
+fn is_lost(frame: Size) -> Bool { frame % 100 < 10 }
+
+fn with_dropouts(frame: Size) -> ErrorRate {
+  if is_lost(frame) { 0.5 } else { 0.02 }
+}
+
+fn check_dropouts(receiver: Receiver, unheard: [i16]) {
+  arrived = sent_over_link(receiver.book, unheard, with_dropouts)
+  heard = arrived.played_by(receiver)
+  check_snr("speech with dropouts", Quality.of(unheard, heard).snr, 6.8)
+
+  var changed = copy arrived, rng = random.new(2), is_met = true
+  for number in 0..6000 {
+    if not is_lost(number) { continue }
+    changed.frames.chunk(number, 6).copy_from(rng.bytes(6))
+    for edit doubt in changed.doubts.chunk(number, 48) { doubt = rng.float() / 2.0 }
+  }
+
+  for at, sample in changed.played_by(receiver) {
+    is_met = is_met and heard[at] == if is_lost(at / 40) { 0 } else { sample }
+  }
+
+  check("  lost frames are silent, and spoil no others", is_met)
+  zeros = sent_over_link(receiver.book, hiss(0), with_dropouts)
+  check_rms("zeros with dropouts", zeros.played_by(receiver), 15.0)
+}
+
+fn check_muted(receiver: Receiver) {
+  book = receiver.book
+  error_rates: List<ErrorRate> = [0.001, 0.02, 0.1, 0.3]
+  for peak in [0, 8] {
+    frames = Encoder.new(book).encode(hiss(peak))
+    doubted = receiver.decode(frames, List.filled(8 * frames.size, 0.02))
+    check_rms("hiss up to {peak} on a clear link, with doubts of 0.02", doubted, 8.0)
+    for error_rate in error_rates {
+      arrived = sent_over_link(book, hiss(peak), _ => error_rate)
+      plain = rms(book.decode(arrived.frames))
+      check_rms("hiss up to {peak} at {error_rate}", arrived.played_by(receiver), plain)
+      by_frame = receiver.decode(arrived.frames, List.filled(frames.size / 6, F64(error_rate)))
+      check_rms("  with one doubt a frame", by_frame, plain)
+    }
+  }
+}
+
+fn is_refused(book: Codebook, saved: [u8]) -> Bool {
+  _ = Receiver.from_bytes(book, saved) catch _ { return true }
+  false
+}
+
+fn check_saving(receiver: Receiver, relabeled: Codebook, unheard: [i16]) {
+  var saved = receiver.to_bytes()
+  arrived = sent_over_link(receiver.book, unheard, _ => 0.05)
+  check(
+    "  saved in {saved.size} bytes, and plays as it did",
+    arrived.played_by(Receiver.from_bytes(receiver.book, saved)) == arrived.played_by(receiver),
+  )
+
+  check("  refused with the relabeled codebook", is_refused(relabeled, saved))
+  var is_met = is_refused(receiver.book, saved[..saved.size - 1]), rng = random.new(1)
+  for at in 0..saved.size {
+    change = u8(rng.between(1, 255))
+    saved[at] ^= change
+    is_met = is_met and is_refused(receiver.book, saved)
+    saved[at] ^= change
+  }
+
+  check("  refused with its last byte cut off, or any byte changed", is_met)
+}
+
+fn main() {
+  spoken = speech.babble(120, 1)
+  (known, unheard) = (spoken[..split], spoken[split..])
+  book = voicebook.train(known, 0.0)
+
+  Console.print("Retrained")
+  retrained = Receiver.new(voicebook.retrain(book, known, 0.02), known)
+  check_no_doubt_and_total_doubt(retrained)
+  check_unknown_bits(retrained)
+  check_steady_static(retrained, unheard)
+  check_dropouts(retrained, unheard)
+  check_muted(retrained)
+
+  Console.print("Relabeled")
+  relabeled = Receiver.new(voicebook.relabel(book, known, 0.02), known)
+  check_snr("speech at 5%", steady(relabeled, unheard, 0.05).by_bit.snr, 4.0)
+
+  Console.print("Ordinary")
+  ordinary = Receiver.new(book, known)
+  check_snr("speech at 5%", steady(ordinary, unheard, 0.05).by_bit.snr, 1.7)
+  check_saving(ordinary, relabeled.book, unheard)
+
+  Console.print("From the field")
+  for saved in [default_saved, narrow_saved] {
+    check_no_doubt_and_total_doubt(Receiver.new(Codebook.from_bytes(saved), known))
+  }
+
+  Console.print("Trained for 0.02 on speech with noise")
+  var rng = random.new(7)
+  noisy = known.map(sample => i16(sample + rng.between(-2000, 2000)))
+  in_noise = Receiver.new(voicebook.train(noisy, 0.02), noisy)
+  check_rms(
+    "zeros at 10%",
+    sent_over_link(in_noise.book, hiss(0), _ => 0.1).played_by(in_noise),
+    150.0,
+  )
+  check_muted(in_noise)
+}
