@@ -4,7 +4,7 @@ import cli
 import io
 import random
 import unicode
-import voicebook { Codebook, Comparison, Encoder, ErrorRate, Quality }
+import voicebook { Codebook, Comparison, Encoder, ErrorRate, Quality, Receiver }
 import ./speech
 import ./wav { Recording }
 
@@ -21,6 +21,8 @@ Options is cli.Cli {
 
 const error_rates: List<ErrorRate> = [0.0, 0.001, 0.005, 0.01, 0.02, 0.05, 0.1]
 const names: List<Text> = ["ordinary", "relabeled", "retrained"]
+const reported_rates: List<ErrorRate> = [0.0, 0.005, 0.02, 0.05, 0.1, 0.3, 0.5]
+const dropout_files: List<Text> = ["dropouts-plain.wav", "dropouts-doubts.wav"]
 
 fn main() -> u8 {
   options = cli.read<Options>("demo") catch e { return cli.report(e) }
@@ -38,6 +40,8 @@ fn main() -> u8 {
   retrained = voicebook.retrain(ordinary, known, options.error_rate)
   books = [ordinary, relabeled, retrained]
   print_table(voicebook.compare(books, unheard, error_rates))
+  receiver = Receiver.new(retrained, known)
+  print_ways_of_playing(receiver, unheard)
 
   if options.out is some(folder) {
     io.make_folders(folder.path())
@@ -46,6 +50,10 @@ fn main() -> u8 {
       heard = through_fading_link(book, unheard)
       io.save("{folder.path()}/{names[at]}.wav", wav.encode(heard, recording.sample_rate))
       io.save("{folder.path()}/{names[at]}.codebook", book.to_bytes())
+    }
+
+    for at, heard in through_dropouts(receiver, unheard) {
+      io.save("{folder.path()}/{dropout_files[at]}", wav.encode(heard, recording.sample_rate))
     }
   }
 
@@ -62,7 +70,8 @@ WouldOverwrite is Shown {
 
 // Fails if the recording, which may be the only copy, is one of the files that the demo saves.
 fn check_is_safe(recording: cli.File, out: cli.File) {
-  for name in ["original.wav"] + names.flat_map(book => ["{book}.wav", "{book}.codebook"]) {
+  book_files = names.flat_map(book => ["{book}.wav", "{book}.codebook"])
+  for name in ["original.wav"] + book_files + dropout_files {
     if io.is_same_file(recording.path(), "{out.path()}/{name}") { fail WouldOverwrite { name } }
   }
 }
@@ -70,14 +79,27 @@ fn check_is_safe(recording: cli.File, out: cli.File) {
 fn print_table(comparisons: [Comparison]) {
   var rows: List<List<Text>> = [["bits flipped"] + names]
   for comparison in comparisons {
-    rows.push(
-      ["{(100.0 * comparison.error_rate).to_fixed(1)}%"] + comparison.qualities.map(describe)
-    )
+    rows.push([percentage(comparison.error_rate)] + comparison.qualities.map(describe))
   }
 
   Console.print("Signal to noise in dB, overall (and segmental). Higher is better.")
   Console.print(unicode.format_table(rows, [:right, :right, :right, :right]).trim_end())
 }
+
+fn print_ways_of_playing(receiver: Receiver, audio: [i16]) {
+  count = audio.size.ceil_div(receiver.book.layout.samples_per_frame())
+  links = reported_rates.map(rate => (percentage(rate), List.filled(count, rate)))
+  var rows: List<List<Text>> = [["bits flipped", "plain", "doubt a frame", "doubt a bit"]]
+  for (name, rates) in links + [("dropouts", fade_with_dropouts(count))] {
+    scores = voicebook.compare_playing(receiver, audio, rates, 1)
+    rows.push([name, describe(scores.plain), describe(scores.by_frame), describe(scores.by_bit)])
+  }
+
+  Console.print("\nThe retrained codebook, on a link that reports doubts.")
+  Console.print(unicode.format_table(rows, [:right, :right, :right, :right]).trim_end())
+}
+
+fn percentage(error_rate: ErrorRate) -> Text { "{(100.0 * error_rate).to_fixed(1)}%" }
 
 fn describe(quality: Quality) -> Text {
   segmental = quality.segmental_snr.map(snr => snr.to_fixed(1)) else "none"
@@ -95,4 +117,20 @@ fn through_fading_link(book: Codebook, audio: [i16]) -> List<i16> {
   }
 
   book.decode(frames)
+}
+
+// The same fade, which also loses the last 20 of every 400 frames.
+fn fade_with_dropouts(count: Size) -> List<ErrorRate> {
+  List<ErrorRate>.filled_by(count, number => {
+    if number % 400 >= 380 { 0.5 } else { 0.1 * F64(number) / F64(count) }
+  })
+}
+
+// Returns what plain decoding and the receiver make of the same received bits.
+fn through_dropouts(receiver: Receiver, audio: [i16]) -> List<List<i16>> {
+  book = receiver.book
+  var frames = Encoder.new(book).encode(audio), rng = random.new(1)
+  rates = fade_with_dropouts(frames.size / book.layout.bytes_per_frame())
+  doubts = voicebook.add_noise(book.layout, edit frames, rates, edit rng)
+  [book.decode(frames), receiver.decode(frames, doubts)]
 }

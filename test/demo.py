@@ -1,8 +1,10 @@
 #!/usr/bin/env python3
 """Runs the built demo, which trains full-size codebooks, and checks what it prints and writes."""
 
+import math
 import os
 import re
+import struct
 import subprocess
 import tempfile
 import wave
@@ -13,17 +15,20 @@ with tempfile.TemporaryDirectory() as temporary:
     subprocess.run(["stet", "build", "demo/main.stet", "-o", folder / "demo"], check=True)
 
     def demo(*args, **settings):
-        """Returns the overall SNR of the three codebooks, for each percentage of flipped bits."""
+        """Returns each table, as the three overall SNRs for each percentage of flipped bits."""
         printed = subprocess.check_output(
             [folder / "demo", *args], cwd=folder, env={**os.environ, **settings}, text=True
         )
         print(printed)
-        return {
-            float(rate): [float(snr) for snr in re.findall(r"(\S+) \(", cells)]
-            for rate, cells in re.findall(r"([\d.]+)%(.*)", printed)
-        }
+        return [
+            {
+                float(rate) if rate else name: [float(snr) for snr in re.findall(r"(\S+) \(", cells)]
+                for rate, name, cells in re.findall(r"(?:([\d.]+)%|(dropouts))(.*)", part)
+            }
+            for part in printed.split("\n\n")
+        ]
 
-    table = demo("--out", "heard")
+    table, ways = demo("--out", "heard")
     ordinary, relabeled, retrained = table[0]
     assert ordinary > 12 and relabeled == ordinary and retrained > ordinary - 2
     ordinary, relabeled, retrained = table[2]
@@ -33,9 +38,24 @@ with tempfile.TemporaryDirectory() as temporary:
     fading = [row[2] for row in table.values()]
     assert len(fading) == 7 and all(0 < a - b < 3 for a, b in zip(fading, fading[1:]))
 
-    for name in ["original", "ordinary", "relabeled", "retrained"]:
+    # Doubts change nothing on a clear link, help under static, and silence a dead one.
+    assert ways.pop(0) == [table[0][2]] * 3 and ways[50][1:] == [0, 0]
+    assert len(ways) == 7 and all(by_bit > plain for plain, _, by_bit in ways.values())
+
+    sounds = {}
+    for name in "original ordinary relabeled retrained dropouts-plain dropouts-doubts".split():
         with wave.open(str(folder / "heard" / f"{name}.wav")) as file:
             assert file.getparams()[:4] == (1, 2, 8000, 30 * 8000)
+            sounds[name] = struct.unpack("<240000h", file.readframes(240_000))
+
+    # The two files are what the table scored, and a dropout is a roar in one and silence in the other.
+    def snr(name):
+        noise = sum((a - b) ** 2 for a, b in zip(sounds["original"], sounds[name]))
+        return round(10 * math.log10(sum(a * a for a in sounds["original"]) / noise), 1)
+
+    assert [snr("dropouts-plain"), snr("dropouts-doubts")] == ways["dropouts"][::2]
+    lost = slice(380 * 40, 400 * 40)
+    assert max(sounds["dropouts-plain"][lost]) > 2000 and not any(sounds["dropouts-doubts"][lost])
 
     # A codebook doesn't depend on how many cores trained it.
     for cores in ["1", "3"]:
