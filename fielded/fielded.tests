@@ -1,6 +1,6 @@
 // Loads and plays fixed bytes, as a radio in the field would after an update.
 
-import voicebook { Codebook, Encoder, ErrorRate, Layout }
+import voicebook { Codebook, Encoder, ErrorRate, Layout, Receiver }
 
 data Fielded { saved: [u8], frames: [u8], pcm: [u8], layout: Layout, error_rate: ErrorRate }
 
@@ -10,6 +10,8 @@ const default_pcm: [u8] = embed "default.pcm"
 const narrow_saved: [u8] = embed "narrow.codebook"
 const narrow_frames: [u8] = embed "narrow.frames"
 const narrow_pcm: [u8] = embed "narrow.pcm"
+const narrow_receiver: [u8] = embed "narrow.receiver"
+const narrow_doubted_pcm: [u8] = embed "narrow.doubted.pcm"
 
 fn each_fielded() -> Fielded {
   each(
@@ -50,4 +52,10 @@ test "a codebook is saved in the bytes that a radio without the update can load"
 test "a sound is sent as the frame that a radio without the update plays it from" {
   book = Codebook { ..Codebook.from_bytes(narrow_saved), error_rate: 0.0 }
   expect Encoder.new(book).encode(samples_of(narrow_pcm)) == narrow_frames
+}
+
+test "a receiver from the field loads, plays as it always has, and is saved in the same bytes" {
+  receiver = Receiver.from_bytes(Codebook.from_bytes(narrow_saved), narrow_receiver)
+  expect receiver.decode(narrow_frames, [0.1; 32]) == samples_of(narrow_doubted_pcm)
+  expect receiver.to_bytes() == narrow_receiver
 }
