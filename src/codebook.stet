@@ -96,7 +96,7 @@ inline fn scaled(point: i16, gain: u16) -> i16 {
   i16(((i32(point) * i32(gain) + shape_unit / 2) >> fraction_bits).clamp(-32_768, 32_767))
 }
 
-spec fn Codebook.sample_of(self, frame: [u8], at: Int) -> i16 {
+internal spec fn Codebook.sample_of(self, frame: [u8], at: Int) -> i16 {
   shape = @shapes[@layout.shape_in(frame, at / @layout.shape_size)]
   scaled(shape[at % @layout.shape_size], @gains[@layout.gain_in(frame)])
 }

@@ -4,6 +4,8 @@
 // that could have been sent, each counted by how often it's sent and how likely it is to arrive as
 // these bits.
 
+part receiver_proofs
+
 import arrays
 import bytes { Bytes }
 import ./checksum { checked_body, with_checksum }
@@ -20,6 +22,9 @@ Receiver is Bytes
 
 // Learns how often the codebook's labels are sent, from audio like that which it will carry.
 pub fn Receiver.new(book: Codebook, audio: [i16]) -> Receiver fails NoSound {
+  claim fails == training.is_silent(book.layout, audio)
+  claim if succeeds { identical(result.book, book) }
+
   training.check_has_sound(book.layout, audio)
   Receiver { book, kinds: frequencies.kinds_of(book, training.whole_frames(book.layout, audio)) }
 }
@@ -44,6 +49,24 @@ pub fn Receiver.decode_frame(self, frame: [u8], doubts: [F64], edit samples: [i1
   require frame.size == @book.layout.bytes_per_frame()
   require samples.size == @book.layout.samples_per_frame()
 
+  claim never panics
+  claim never allocates
+  claim terminates
+  claim succeeds == are_doubts_for(doubts, 1, 8 * frame.size)
+  claim if fails { samples == old samples }
+  claim if succeeds {
+    every at in 0..samples.size { samples[at] == @sample_of(frame, doubts, at) }
+  }
+
+  // A frame with no doubt plays exactly as before, and one about which nothing is known is silent.
+  claim if succeeds and are_all(doubts, 0.0) {
+    every at in 0..samples.size { samples[at] == @book.sample_of(frame, at) }
+  }
+
+  claim if succeeds and are_all(doubts, 0.5) {
+    every sample in samples { sample == 0 }
+  }
+
   check_doubts(doubts, 1, 8 * frame.size)
   @play(frame, doubts, edit samples)
 }
@@ -51,6 +74,21 @@ pub fn Receiver.decode_frame(self, frame: [u8], doubts: [F64], edit samples: [i1
 // Plays a series of frames, given a doubt for each bit or for each frame.
 pub fn Receiver.decode(self, frames: [u8], doubts: [F64]) -> List<i16>
     fails PartialFrame | BadDoubts {
+  spec frame_bytes = @book.layout.bytes_per_frame()
+  spec frame_count = frames.size / frame_bytes
+
+  claim never panics
+  claim terminates
+  claim succeeds
+    == (frames.size % frame_bytes == 0 and are_doubts_for(doubts, frame_count, 8 * frames.size))
+  claim if succeeds {
+    result.size == frame_count * @book.layout.samples_per_frame()
+  }
+
+  claim if succeeds {
+    every at in 0..result.size { result[at] == @sample_of_series(frames, doubts, at) }
+  }
+
   bytes_each = @book.layout.bytes_per_frame()
   samples_each = @book.layout.samples_per_frame()
   if frames.size % bytes_each != 0 { fail PartialFrame { extra_bytes: frames.size % bytes_each } }
@@ -59,6 +97,11 @@ pub fn Receiver.decode(self, frames: [u8], doubts: [F64]) -> List<i16>
   doubts_each = if doubts.size == count { 1 } else { 8 * bytes_each }
   var audio = List.filled(count * samples_each, i16(0))
   for number in 0..count {
+    // Playing a frame leaves the samples of those before it alone.
+    invariant every at in 0..number * samples_each {
+      audio[at] == @sample_of_series(frames, doubts, at)
+    }
+
     @play(
       frames.chunk(number, bytes_each),
       doubts.chunk(number, doubts_each),
@@ -70,6 +113,8 @@ pub fn Receiver.decode(self, frames: [u8], doubts: [F64]) -> List<i16>
 }
 
 fn check_doubts(doubts: [F64], frames: Int, bits: Int) fails BadDoubts {
+  claim succeeds == are_doubts_for(doubts, frames, bits)
+
   if doubts.size != frames and doubts.size != bits { fail :wrong_count(doubts.size) }
   if doubts.find_where(doubt => not (0.0 <= doubt <= 0.5)) is some(at) { fail :out_of_range(at) }
 }
@@ -78,6 +123,8 @@ fn Receiver.play(self, frame: [u8], doubts: [F64], edit samples: [i16]) {
   require frame.size == @book.layout.bytes_per_frame()
   require samples.size == @book.layout.samples_per_frame()
   require doubts.size == 1 or doubts.size == 8 * frame.size
+  claim never panics
+  claim every at in 0..samples.size { samples[at] == @sample_of(frame, doubts, at) }
 
   if doubts.all(doubt => doubt == 0.0) {
     @book.decode_frame(frame, edit samples)
@@ -97,6 +144,8 @@ const max_samples = max_shapes_per_frame * max_shape_size
 simd fn Receiver.average(self, frame: [u8], doubts: [F64]) -> [i16; max_samples] {
   require frame.size == @book.layout.bytes_per_frame()
   require doubts.size == 1 or doubts.size == 8 * frame.size
+  claim never panics
+  claim terminates
 
   layout = @book.layout
   var total = 0.0, sums = [0.0; max_samples]
@@ -195,6 +244,10 @@ pub fn Receiver.to_bytes(self) -> List<u8> { with_checksum(bytes.encode(self)) }
 
 // Loads a receiver for the codebook that the radio uses.
 pub fn Receiver.from_bytes(book: Codebook, saved: [u8]) -> Receiver fails BadReceiver {
+  claim never panics
+  claim terminates
+  claim if succeeds { result.book == book }
+
   body = checked_body(saved) else fail :damaged
   receiver = bytes.try_decode<Receiver>(body) else fail :damaged
   if receiver.book != book { fail :other_codebook }
