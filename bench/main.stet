@@ -1,7 +1,7 @@
 // Times the package on made-up speech at 8 kHz.
 
 import random
-import voicebook { Encoder, Layout, TrainingOptions }
+import voicebook { Encoder, Layout, Receiver, TrainingOptions }
 import ../demo/speech
 
 fn timed<T: Owned, E>(name: Str, work: fn() -> T fails E) -> T fails E {
@@ -21,6 +21,16 @@ fn measure(name: Str, layout: Layout, known: [i16], unheard: [i16]) {
   heard = timed("decode it", () => book.decode(frames))
   quality = voicebook.Quality.of(unheard, heard[..unheard.size])
   Console.print("  signal to noise: {quality.snr.to_fixed(2)} dB")
+
+  receiver = timed("prepare a receiver on ten minutes", () => Receiver.new(book, known))
+  frames = Encoder.new(book).encode(unheard)
+  rates = List<voicebook.ErrorRate>.filled(frames.size / layout.bytes_per_frame(), 0.02)
+  doubts =
+    timed("add noise to an hour", () => voicebook.add_noise(layout, edit frames, rates, edit rng))
+  played = timed("play it by its doubts", () => receiver.decode(frames, doubts))
+  Console.print(
+    "  signal to noise: {voicebook.Quality.of(unheard, played[..unheard.size]).snr.to_fixed(2)} dB"
+  )
 }
 
 fn main() {

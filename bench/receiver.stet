@@ -162,6 +162,53 @@ fn check_saving(receiver: Receiver, relabeled: Codebook, unheard: [i16]) {
   check("  refused with its last byte cut off, or any byte changed", is_met)
 }
 
+// The rest hold the figures in README.md to what it says.
+
+// Each doubt is the true one times a factor, up to 0.5.
+fn check_wrong_doubts(receiver: Receiver, unheard: [i16], least_scores: [F64; 7]) {
+  arrived = sent_over_link(receiver.book, unheard, _ => 0.05)
+  for at, factor in [0.0, 0.1, 0.5, 2.0, 10.0] {
+    heard = receiver.decode(arrived.frames, arrived.doubts.map(doubt => min(factor * doubt, 0.5)))
+    check_snr("doubts times {factor} at 5%", Quality.of(unheard, heard).snr, least_scores[at])
+  }
+
+  sent = Encoder.new(receiver.book).encode(unheard)
+  for at, doubt in [0.02, 0.1] {
+    heard = receiver.decode(sent, List.filled(6000, doubt))
+    check_snr(
+      "doubts of {doubt} on a clear link",
+      Quality.of(unheard, heard).snr,
+      least_scores[5 + at],
+    )
+  }
+}
+
+fn check_muted_limits(receiver: Receiver) {
+  for peak in [0, 3, 8] {
+    arrived = sent_over_link(receiver.book, hiss(peak), _ => 0.02)
+    plain = rms(receiver.book.decode(arrived.frames))
+    by_frame = List.filled(arrived.frames.size / 6, 0.02)
+    check_rms("hiss up to {peak} at 2%", arrived.played_by(receiver), plain)
+    check_rms("  with one doubt a frame", receiver.decode(arrived.frames, by_frame), 1.3 * plain)
+    sent = Encoder.new(receiver.book).encode(hiss(peak))
+    check_rms("  on a clear link, with doubts of 0.02", receiver.decode(sent, by_frame), 11.0)
+  }
+}
+
+// Labels that this audio seldom or never uses have to stay likely enough for speech to gain.
+fn check_poor_audio(book: Codebook, known: [i16], unheard: [i16]) {
+  error_rates: List<ErrorRate> = [0.02, 0.1]
+  for (what, audio) in [
+    ("a second", copy known[..8000]),
+    ("faint speech", known.map(sample => sample / 16)),
+  ] {
+    for error_rate in error_rates {
+      scores = steady(Receiver.new(book, audio), unheard, error_rate)
+      check_snr("prepared from {what}, at {error_rate}", scores.by_bit.snr, scores.plain.snr + 0.1)
+    }
+  }
+}
+
 fn main() {
   spoken = speech.babble(120, 1)
   (known, unheard) = (spoken[..split], spoken[split..])
@@ -174,14 +221,21 @@ fn main() {
   check_steady_static(retrained, unheard)
   check_dropouts(retrained, unheard)
   check_muted(retrained)
+  check_muted_limits(retrained)
+  check_wrong_doubts(retrained, unheard, [6.4, 6.8, 7.6, 7.6, 5.4, 11.5, 10.0])
+  check_poor_audio(retrained.book, known, unheard)
 
   Console.print("Relabeled")
   relabeled = Receiver.new(voicebook.relabel(book, known, 0.02), known)
   check_snr("speech at 5%", steady(relabeled, unheard, 0.05).by_bit.snr, 4.0)
+  check_muted_limits(relabeled)
+  check_wrong_doubts(relabeled, unheard, [2.3, 2.8, 4.1, 4.4, 2.8, 11.9, 6.3])
 
   Console.print("Ordinary")
   ordinary = Receiver.new(book, known)
   check_snr("speech at 5%", steady(ordinary, unheard, 0.05).by_bit.snr, 1.7)
+  check_muted_limits(ordinary)
+  check_wrong_doubts(ordinary, unheard, [-0.5, 0.2, 1.9, 2.3, 1.0, 10.2, 3.3])
   check_saving(ordinary, relabeled.book, unheard)
 
   Console.print("From the field")
