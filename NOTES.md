@@ -1,7 +1,8 @@
 # Notes
 
 ## Open questions
-- Should a frame whose doubts are just under 0.5 be faded to silence? The average of every sound isn't silent, so the two rules for a lost frame clash. Today it's exact silence when every doubt is 0.5, and otherwise the average, which keeps a little of any offset or steady tone that the audio had.
+- Should a frame whose doubts are just under 0.5 be faded to silence? The average of every sound isn't silent, so the two rules for a lost frame clash. Today it's exact silence when every doubt is 0.5, and otherwise the average, which keeps up to half of any offset or steady tone that the audio had.
+- Should rule 13 outrank playing the average? They clash slightly where training has already averaged a codebook heavily: with 2 or 4 entries in each table, or when it was trained for 30%. They also clash if a receiver's audio is nothing like speech. Today the receiver plays the average, and README.md gives the cost.
 
 ## Rules that must always hold
 1. Whatever bits arrive, a frame plays as a full frame of valid samples, and never crashes the receiver.

@@ -38,8 +38,35 @@ fn main() {
 | `book.to_bytes()`, `Codebook.from_bytes(saved)` | Save and load a codebook, with a checksum. The default layout's takes 9 KB. |
 | `add_static(edit frames, error_rate, edit rng)` | Flips bits at random, as the link would. |
 | `compare(books, audio, error_rates)` | Scores each codebook under the same simulated static. |
+| `Receiver.new(book, audio)` | Prepares to play by the radio's doubts (see below), with any codebook. It learns how often each label is sent. |
+| `receiver.decode(frames, doubts)`, `receiver.decode_frame(frame, doubts, edit samples)` | Play a recording, or one frame in your own buffers. They take a doubt for each bit, or one for each frame. |
+| `receiver.to_bytes()`, `Receiver.from_bytes(book, saved)` | Save and load a receiver, with a checksum. It's refused with any other codebook. The default layout's takes 17 KB, which includes a copy of its codebook. |
+| `add_noise(layout, edit frames, error_rates, edit rng)` | Flips each frame's bits at its own rate, and returns the true doubt for each bit. |
+| `compare_playing(receiver, audio, error_rates)` | Scores plain decoding and the receiver on the same bits from that link. It takes a rate for each frame. |
 
 A frame is one gain label and then a label for each shape, highest bit first, with no header or check bits. A sample is the gain times a point of the shape. The default `Layout` has 256 gains and 256 shapes of 8 samples, and puts 5 shapes in a frame of 6 bytes. At 8 kHz that's 5 ms a frame, and 9,600 bit/s. In other layouts, a label has up to 8 bits, a shape up to 16 samples and a frame up to 16 shapes, and a frame must fill whole bytes.
+
+## Playing by the radio's doubts
+A bit's doubt is the chance that it arrived wrong, from 0 to 0.5. A `Receiver` plays the average of the sounds that could have been sent, and needs nothing more over the air. With no doubt, a frame plays exactly as `book.decode` plays it. **Give a lost frame doubts of exactly 0.5,** and it's silent.
+
+```stet
+import random
+import radio/voicebook { Codebook, Encoder, ErrorRate, Receiver }
+
+fn through_a_dropout(book: Codebook, audio: [i16]) -> List<i16> {
+  // Prepare it once, where the audio is, and give the bytes to each radio that has this codebook.
+  saved = Receiver.new(book, audio).to_bytes()
+  receiver = Receiver.from_bytes(book, saved)
+
+  // This link loses the first 20 frames, and flips 2% of the other bits.
+  var frames = Encoder.new(book).encode(audio), rng = random.new(1)
+  count = frames.size / book.layout.bytes_per_frame()
+  rates = List<ErrorRate>.filled_by(count, number => if number < 20 { 0.5 } else { 0.02 })
+  doubts = voicebook.add_noise(book.layout, edit frames, rates, edit rng)
+  receiver.decode(frames, doubts)
+}
+```
+Doubts come in the order of the bits, highest first. One that's out of range, or the wrong number of them, fails with `BadDoubts`, and nothing is played. "A receiver's limits" below says what wrong doubts cost.
 
 ## The demo
 ```sh
@@ -56,14 +83,25 @@ bits flipped     ordinary    relabeled    retrained
         2.0%   2.8 ( 3.6)   5.9 ( 5.4)   9.1 ( 7.8)
         5.0%  -0.5 (-0.3)   2.7 ( 1.4)   6.6 ( 5.4)
        10.0%  -2.6 (-3.1)   0.2 (-1.7)   3.6 ( 2.3)
-```
-It trains for a rate of 2% on made-up speech, and scores speech that it hasn't heard. tmp/heard gets each codebook, and a WAV file of how it sounds as reception fades. To use your own recording, pass a 16-bit mono WAV file, and to train for another rate, pass `--error-rate 0.05`. If one of its files would overwrite your recording, it saves nothing and fails.
 
-bench/main.stet times the package. On four cores, training on ten minutes of 8 kHz audio takes about 10 s. Encoding an hour takes 0.45 s, and decoding it 0.08 s on one core.
+The retrained codebook, on a link that reports doubts.
+bits flipped        plain  doubt a frame  doubt a bit
+        0.0%  11.8 (10.0)    11.8 (10.0)  11.8 (10.0)
+        0.5%  11.0 ( 9.4)    11.0 ( 9.4)  11.3 ( 9.7)
+        2.0%   9.1 ( 7.8)     9.1 ( 7.8)  10.1 ( 8.6)
+        5.0%   6.5 ( 5.3)     6.6 ( 5.2)   8.0 ( 6.7)
+       10.0%   3.7 ( 2.2)     3.9 ( 2.4)   5.3 ( 4.0)
+       30.0%  -1.5 (-4.3)     0.4 (-1.1)   0.7 (-1.1)
+       50.0%  -4.2 (-6.6)     0.0 ( 0.0)   0.0 ( 0.0)
+    dropouts   4.0 ( 4.9)     5.1 ( 5.2)   6.2 ( 6.5)
+```
+It trains for a rate of 2% on made-up speech, and scores speech that it hasn't heard. tmp/heard gets each codebook, and a WAV file of how it sounds as reception fades. The last row is a fade from 0 to 10% that also loses 20 of every 400 frames, and dropouts-plain.wav and dropouts-doubts.wav are how that sounds each way. To use your own recording, pass a 16-bit mono WAV file, and to train for another rate, pass `--error-rate 0.05`. If one of its files would overwrite your recording, it saves nothing and fails.
+
+bench/main.stet times the package. On four cores, training on ten minutes of 8 kHz audio takes about 10 s. Encoding an hour takes 0.45 s, and decoding it 0.08 s on one core. A receiver plays an hour in 8 s on one core, or about five times that when doubts are all but 0, as at an error rate of 1e-20. bench/receiver.stet prints a receiver's scores.
 
 ## A muted microphone
 Your audio needn't have any pauses. On a clear link, a codebook from `train` or `retrain` plays zeros, a steady offset or hiss from -8 to 8 at a root mean square of 8 or less, in any layout, at any rate and after any number of rounds. Under the stated static, training also aims to play zeros no louder than an ordinary codebook from the same audio. With noise from -2,000 to 2,000 added to the demo's speech, `train` for 2% plays them at 0 on a clear link, and at 27 under that static, against the ordinary codebook's 56. bench/training.stet prints more figures. A codebook that you saved earlier plays as it did, so retrain one that whines. The limits are:
-- **Speech pays for it in small layouts.** With the default layout it has cost up to 0.4 dB, and with 4 to 64 gains and at least 32 shapes up to 0.8 dB. With 4 gains and 4 shapes it has cost 1.7 dB. With 2 of each it has cost 3.5 dB, which ruins noisy speech. Tables that small can do worse under static than an ordinary codebook. With 4 gains or fewer, a steady tone can lose most of its score.
+- **Speech pays for it in small layouts,** where the quiet microphone comes first. With the default layout it has cost up to 0.4 dB, and with 4 to 64 gains and at least 32 shapes up to 0.8 dB. With 4 gains and 4 shapes it has cost 1.7 dB. With 2 of each it has cost 3.5 dB, which ruins noisy speech. Tables that small can do worse under static than an ordinary codebook. With 4 gains or fewer, a steady tone can lose most of its score.
 - **Under static it's an aim, and not a guarantee.** With the default layout and rounds, it was met in every trial from 0.1% to 45%. With one or two rounds, zeros have been up to 1.8 times as loud as the ordinary codebook's, and with 16 gains and six rounds, now and then 1.3 times. At rates such as 0.001%, either can be the louder, but both are usually close to silent.
 - **Very heavy static leaves little speech.** At 30% speech scores about 1 dB or less, of which a quiet microphone costs up to 0.2 dB. At 50% every frame plays alike, so all are quiet.
 
@@ -95,6 +133,45 @@ Entries that differ are only refined. So **a codebook from audio at a very diffe
 
 Over five recordings, hiss from 32 to 64 was louder every time, by up to 4 times. Steady levels up to 64 were up to 7 times as loud, and faint speech lost up to 8 dB. Those are the worst that were seen, and not guarantees. `retrain` beat the ordinary codebook on all of these, so prefer it if your link carries such sounds.
 
+## A receiver's limits
+These figures are for the demo's three codebooks. The worst cases are those seen in ten layouts, with clean, noisy, humming and offset speech, codebooks trained for up to 30%, and static from 0.1% to 45%. They aren't guarantees.
+
+**A muted microphone** is allowed for, even if your audio has no pauses. This is the root mean square that's heard:
+
+| Sent | Ordinary | Relabeled | Retrained |
+|-|-:|-:|-:|
+| Zeros at 2%: plain, a doubt a frame, a doubt a bit | 107, 2, 1 | 12, 2, 2 | 11, 2, 1 |
+| Hiss from -8 to 8 at 2%: the same | 85, 63, 52 | 15, **19**, 13 | 11, 2, 1 |
+| Zeros on a clear link, with doubts of 0.02 | 0 | 0 | 1 |
+| That hiss on a clear link, with doubts of 0.02 | **10** | 4 | 1 |
+
+- **With the default layout, trained for static,** zeros, offsets and hiss were never louder than with plain decoding, with either kind of doubt. On a clear link, doubts of 0.02 and 0.1 left them at 8 or less.
+- **In smaller layouts, trained for static,** doubts of 0.02 on a clear link still left them at 8 or less. Under static a few bits say little, so with a doubt a frame they have been up to 2.3 times as loud as with plain decoding, mostly with one shape a frame or 4 entries a table. With a doubt a bit, they were louder by more than 5% only in a frame of one byte that was trained for 30%, by 1.4 times.
+- **Ordinary and relabeled codebooks have no such promise,** since a quiet label can be one flip from a loud one. With the default layout, hiss has been 1.7 times as loud as with plain decoding, and has played at 24 on a clear link with doubts of 0.02. In small layouts, those have reached 3 times and 330. Retrain the codebook if that matters.
+- A codebook that whines with plain decoding whines with a receiver too.
+
+**Doubts that are too high or too low** cost some of the gain. Too low tends toward plain decoding. Far too high muffles speech, and can be worse than plain decoding. This is speech's signal to noise, in dB:
+
+| Doubts | Ordinary | Relabeled | Retrained |
+|-|-:|-:|-:|
+| At 5%, all 0, which is plain decoding | -0.4 | 2.4 | 6.5 |
+| A tenth of the true ones | 0.4 | 3.0 | 6.9 |
+| Half of them | 2.0 | 4.2 | 7.8 |
+| The true ones | 2.7 | 4.8 | 8.0 |
+| Twice them, up to 0.5 | 2.4 | 4.5 | 7.7 |
+| Ten times them, up to 0.5 | 1.1 | 2.9 | **5.5** |
+| On a clear link, all 0 | 13.0 | 13.0 | 11.8 |
+| On a clear link, all 0.02 | **10.4** | **12.0** | **11.7** |
+| On a clear link, all 0.1 | **3.5** | **6.5** | **10.1** |
+
+**Speech gains from a true doubt for each bit,** apart from these cases:
+- **Prepare the receiver from audio like what it will carry.** A second of speech was enough, and so was speech 16 times fainter. But after a minute of a line-up tone, speech scored up to 3.5 dB under plain decoding, and at 45% a muted microphone was 1.2 times as loud. Speech 128 times fainter than the audio gains nothing under light static.
+- Training for static already averages a codebook's entries, and a receiver averages them again. With 2 or 4 entries in each table, or a codebook trained for 30% under static of 45%, that has left speech up to 0.08 dB under plain decoding.
+
+One doubt for a frame says much less. It helps in deep fades and dropouts, but near the rate that a codebook was trained for, it has cost up to 0.2 dB with the default layout, and 0.5 dB in small ones.
+
+A doubt just under 0.5 plays the average of all that's sent, which isn't quite silence. For the demo's speech it's a root mean square of 11 at 0.49. If the audio had an offset or a steady tone, up to half of that is heard.
+
 ## What's proved
 The proofs assume that memory doesn't run out, and that Stet's library, including its sort, works as documented.
 
@@ -107,6 +184,13 @@ The proofs assume that memory doesn't run out, and that Stet's library, includin
 - Decoding always ends and never panics. `decode` refuses only input that stops partway through a frame.
 - A frame that arrives intact plays the same, whatever bits were flipped in the other frames.
 
+**Playing by doubts**
+- With any receiver, bits and doubts in range, every frame plays as a full frame of 16-bit samples. Playing always ends and never panics. That the samples are the right average is only tested.
+- A frame with no doubt plays exactly as plain decoding plays it, and one whose doubts are all 0.5 is silent.
+- A frame of a recording plays as it would alone, whatever the other frames' bits and doubts are.
+- Playing refuses exactly these: a doubt that isn't from 0 to 0.5, the wrong number of doubts, and input that stops partway through a frame. A refusal leaves your buffer as it was. The compiler checks that `decode_frame` doesn't allocate. It needs a frame and a buffer of the right sizes, and panics otherwise.
+- `Receiver.new` refuses only audio whose whole frames are all silent, and keeps the codebook that it was given.
+
 **Encoding**
 - `Encoder.new`, `encode` and `encode_frame` always end and never panic, for any codebook and any samples. That the labels they choose are good ones is only tested.
 - The compiler also checks that neither `encode_frame` nor `decode_frame` allocates. Both need buffers of the right sizes, and panic otherwise.
@@ -118,6 +202,7 @@ The proofs assume that memory doesn't run out, and that Stet's library, includin
 
 **Saving**
 - A codebook that's saved loads exactly as it was, in the same release. `from_bytes` ends and never panics, whatever it's given.
+- So does a receiver, with its own codebook. With any other, it's refused. Its `from_bytes` also ends and never panics.
 
 ## What's only tested or checked
 - Every call of `train` and `retrain` checks that a muted microphone is quiet on a clear link, and turns entries down until it is. The check plays every steady level from -8 to 8, and 1,024 frames of hiss, through the real encoder and decoder. It's proved that no result skips or fails that check. That other hiss is quiet too, that zeros are no louder under static, and that speech keeps its score are only tested.
@@ -126,7 +211,9 @@ The proofs assume that memory doesn't run out, and that Stet's library, includin
 - The weights that judge swaps are the audio's own. Tests compare every one with going through all that the audio could be heard as, in generated layouts and at full size, and compare a pass of `relabel` with a model of its rules.
 - The encoder picks the frame with the least expected error, to within rounding. Tests compare it with trying every gain and shape.
 - Codebooks and frames that radios already have still load and play the same, and a codebook is saved in the same bytes. fielded/ has the two that are tried.
-- A saved codebook that's damaged or impossible is refused.
+- A saved codebook or receiver that's damaged or impossible is refused. fielded/ also has a saved receiver, which has to load and play the same.
+- A receiver plays the average of what could have been sent. Tests compare it with going through every frame, in generated layouts of one byte and a fixed one of two. The value of a bit whose doubt is 0.5 makes no difference, and one doubt for a frame plays as that doubt for each bit.
+- What a receiver learns from audio, that speech gains from true doubts, and that a muted microphone stays quiet. "A receiver's limits" has the exceptions.
 - Training wastes no labels on equal shapes when much of the audio repeats, and retraining puts copies to use. Training lowers the expected error, does better under static than an ordinary codebook, and fades gradually. With the demo's codebooks, relabeling harms faint sounds no more than is said above. The tests use made-up speech, and nothing has been tried on real voices or a real radio.
-- The simulated static and the scores.
-- Training, relabeling and comparisons aren't proved never to panic, and keep their checks at run time. A layout or an error rate that's out of range panics.
+- The simulated static, the link that reports doubts, and the scores.
+- Training, relabeling, preparing a receiver, the simulated links and comparisons aren't proved never to panic, and keep their checks at run time. A layout or an error rate that's out of range panics, and so does the wrong number of error rates for a link.
