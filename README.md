@@ -97,7 +97,7 @@ bits flipped        plain  doubt a frame  doubt a bit
 ```
 It trains for a rate of 2% on made-up speech, and scores speech that it hasn't heard. tmp/heard gets each codebook, and a WAV file of how it sounds as reception fades. The last row is a fade from 0 to 10% that also loses 20 of every 400 frames, and dropouts-plain.wav and dropouts-doubts.wav are how that sounds each way. To use your own recording, pass a 16-bit mono WAV file, and to train for another rate, pass `--error-rate 0.05`. If one of its files would overwrite your recording, it saves nothing and fails.
 
-bench/main.stet times the package. On four cores, training on ten minutes of 8 kHz audio takes about 10 s. Encoding an hour takes 0.45 s, and decoding it 0.08 s on one core. A receiver plays an hour in 8 s on one core, or about five times that when doubts are all but 0, as at an error rate of 1e-20. bench/receiver.stet prints a receiver's scores.
+bench/main.stet times the package. On four cores, training on ten minutes of 8 kHz audio takes about 10 s. Encoding an hour takes 0.45 s, and decoding it 0.08 s on one core. A receiver plays an hour in 7 s on one core, or about five times that when doubts are all but 0, as at an error rate of 1e-20. bench/receiver.stet prints a receiver's scores.
 
 ## A muted microphone
 Your audio needn't have any pauses. On a clear link, a codebook from `train` or `retrain` plays zeros, a steady offset or hiss from -8 to 8 at a root mean square of 8 or less, in any layout, at any rate and after any number of rounds. Under the stated static, training also aims to play zeros no louder than an ordinary codebook from the same audio. With noise from -2,000 to 2,000 added to the demo's speech, `train` for 2% plays them at 0 on a clear link, and at 27 under that static, against the ordinary codebook's 56. bench/training.stet prints more figures. A codebook that you saved earlier plays as it did, so retrain one that whines. The limits are:

@@ -6,12 +6,12 @@
 
 part receiver_proofs
 
-import arrays
 import bytes { Bytes }
 import ./checksum { checked_body, with_checksum }
 import ./codebook { Codebook, PartialFrame, shape_unit }
 import ./frequencies { Chance, Kind }
 import ./layout { LabelBits, max_entries, max_shape_size, max_shapes_per_frame }
+import ./survey { to_vector }
 import ./training { NoSound }
 
 // It holds its codebook, so what it has learned can't be used with another.
@@ -156,10 +156,7 @@ simd fn Receiver.average(self, frame: [u8], doubts: [F64]) -> [i16; max_samples]
     for block in 0..layout.shapes_per_frame {
       first_bit = layout.gain_bits + block * layout.shape_bits
       shape_likelihoods = likelihoods(frame, doubts, first_bit, layout.shape_bits)
-      shape = Estimate.of(kind.shapes, shape_likelihoods, label => {
-        arrays.map(@book.shapes[label], point => F64(point))
-      })
-
+      shape = Estimate.of(kind.shapes, shape_likelihoods, label => to_vector(@book.shapes[label]))
       chance *= shape.chance
       shapes[block] = shape.mean
     }
