@@ -1,8 +1,8 @@
 # Notes
 
 ## Open questions
-- Should a frame whose doubts are just under 0.5 be faded to silence? The average of every sound isn't silent, so the two rules for a lost frame clash. Today it's exact silence when every doubt is 0.5, and otherwise the average, which keeps up to half of any offset or steady tone that the audio had.
-- Should rule 13 outrank playing the average? They clash slightly where training has already averaged a codebook heavily: with 2 or 4 entries in each table, or when it was trained for 30%. They also clash if a receiver's audio is nothing like speech. Today the receiver plays the average, and README.md gives the cost.
+- Should a relabeled codebook be given a silent idle line even if static then damages it much more? Where its equal gains can't be kept in order, a silent idle line clashes with rules 6 and 7. Today those rules win, and it's refused. That's common with FF, and `retrain` gets around it.
+- Is twice the damage at 2% the right place to refuse? An ordinary or relabeled codebook doesn't record the static that it's for, and a limit of no change at all would refuse most ordinary ones with FF.
 
 ## Rules that must always hold
 1. Whatever bits arrive, a frame plays as a full frame of valid samples, and never crashes the receiver.
@@ -17,8 +17,9 @@
 10. Retraining doesn't waste labels on copies of an entry when its audio could use them.
 11. A frame with no doubt plays exactly as with plain decoding, and one whose doubts are all 0.5 is silent.
 12. Rules 1 and 2 hold whatever doubts arrive, too. The value of a bit whose doubt is 0.5 makes no difference.
-13. With a true doubt for each bit, speech under static is less damaged than with plain decoding.
+13. With a true doubt for each bit, speech under static is less damaged than with plain decoding. Playing the average comes before this in the smallest tables, after training for very heavy static, and when the receiver was prepared from audio unlike what it carries.
 14. What a receiver has learned is only ever used with the codebook that it was prepared from.
+15. With a codebook from `silence_idle_line`, an idle line sounds as silence did with the old codebook on a clear link, and no sound is lost or doubled.
 
 ## Other rules
 - Static flips each bit independently, and damage is the waveform's squared error. Finding where frames start is left to the radio.
@@ -43,7 +44,7 @@
 - A codebook records the error rate that its encoder allows for. `train` and `retrain` set it, and `relabel` leaves it.
 - The same audio, rate and options give the same codebook, on any number of cores.
 - A frame doesn't say which codebook made it. A radio with another codebook plays noise, and reports no error.
-- A receiver plays the average of the sounds that could have been sent, and rounds and clips only that average.
+- A receiver plays the average of the sounds that could have been sent, and rounds and clips only that average. Doubts just under 0.5 aren't faded to silence.
 - It knows two kinds of frame, quiet ones and the rest, and how often each kind sends each label. Within a kind, a frame's labels count as independent. A frame is quiet if it plays at a root mean square of 8 or less.
 - So that every label is possible, a receiver counts frames of random labels that add 10% to its audio's length, and 128 more. It then counts as much again of a muted microphone: a third silence, a third steady levels and a third hiss.
 - With a codebook that was trained for static, a receiver should play a muted microphone no louder than plain decoding of the same bits, and a little doubt on a clear link shouldn't make it whine.
@@ -51,3 +52,5 @@
 - Doubts come in the order of the bits, highest first. A recording has one for every bit or one for every frame, and never a mixture. One doubt that's out of range or isn't a number refuses the whole call, which leaves the caller's buffer as it was.
 - A codebook that differs in any entry, label, layout or error rate is another codebook, and a saved receiver is refused with it.
 - On the link that reports doubts, one frame's error rate doesn't change the noise that the other frames get from a seed.
+- `silence_idle_line` swaps no pair of labels by itself (rule 4). It inverts and reorders the bits of all of a table's labels alike, so any two entries stay as many flips apart as they were. It leaves the shapes alone if moving the gains is enough.
+- It refuses a byte other than 00 or FF even if that byte already plays as silence. "Already plays so" goes by the samples, and not the labels.
