@@ -10,6 +10,7 @@ import ./src/channel
 import ./src/codebook
 import ./src/comparison
 import ./src/encoder
+import ./src/idle
 import ./src/layout as layouts
 import ./src/muting
 import ./src/noisy_link
@@ -44,6 +45,7 @@ pub type ErrorRate = channel.ErrorRate
 
 pub type TrainingOptions = training.TrainingOptions
 pub type NoSound = training.NoSound
+pub type IdleRefused = idle.IdleRefused
 
 // Learns a codebook for a link with this error rate. A rate of 0 gives an ordinary codebook, whose
 // labels take no account of static. The same arguments always give the same codebook.
@@ -107,6 +109,12 @@ pub fn relabel(
   }
 
   training.relabel(book, audio, error_rate, rounds)
+}
+
+// Moves labels so that a modem's idle bytes, 00 or FF, play as silence did with this codebook. Call
+// it last, before preparing a receiver, since training and relabeling needn't keep them silent.
+pub fn silence_idle_line(book: Codebook, idle_byte: u8) -> Codebook fails IdleRefused {
+  idle.silenced(book, idle_byte)
 }
 
 // Simulates the link by flipping bits at random, and returns how many it flipped.

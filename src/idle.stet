@@ -1,0 +1,58 @@
+// Gives silence the labels that a modem's idle bytes spell.
+
+import arrays
+import ./channel { ErrorRate }
+import ./codebook { Codebook }
+import ./encoder { Encoder }
+import ./muting { played }
+import ./quiet
+import ./symmetry
+
+pub type IdleRefused =
+  | bad_byte(u8)  // it's neither 00 nor FF
+  | would_damage  // speech or a muted microphone would sound much worse with the new labels
+
+IdleRefused is Shown {
+  fn text(self) -> Text {
+    match self {
+      :bad_byte(byte) => "the idle byte must be 00 or FF, not {byte.hex(2).upper_ascii()}"
+      :would_damage => "a silent idle line would damage this codebook's other sounds, so retrain it"
+    }
+  }
+}
+
+pub fn silenced(book: Codebook, idle_byte: u8) -> Codebook fails IdleRefused {
+  if idle_byte != 0x00 and idle_byte != 0xff { fail :bad_byte(idle_byte) }
+  layout = book.layout
+  idle = List.filled(layout.bytes_per_frame(), idle_byte)
+  sent = Encoder.new(book).encode(List.filled(layout.samples_per_frame(), 0))
+  silence = played(book, sent)
+  if played(book, idle) == silence { return book }
+
+  var moved = copy book
+  symmetry.move(edit moved.gains, layout.gain_label(sent), layout.gain_label(idle))
+
+  // At a gain of 0 any shape will do. Then they have to stay, as silence is sent with the first.
+  if played(moved, idle) != silence {
+    symmetry.move(edit moved.shapes, layout.shape_label(sent, 0), layout.shape_label(idle, 0))
+  }
+
+  if played(moved, idle) != silence { panic("silence is sent with one shape in every block") }
+
+  // Labels settle the encoder's ties, so it may now send a quiet channel with other entries.
+  if not stays_quiet(moved, book) { fail :would_damage }
+  moved
+}
+
+// An ordinary or relabeled codebook doesn't record the static that it's for, so this stands in.
+const usual_rate: ErrorRate = 0.02
+
+// How many times a mean square may grow, which is twice as loud. Another choice among equal entries
+// costs an ordinary codebook less than this, and can cost a relabeled one thousands.
+const max_growth = 4.0
+
+fn stays_quiet(moved: Codebook, book: Codebook) -> Bool {
+  limits = arrays.map(quiet.powers(book, usual_rate), power => max_growth * power)
+  (muting.is_quiet(moved) or not muting.is_quiet(book))
+    and not quiet.is_louder(quiet.powers(moved, usual_rate), limits)
+}

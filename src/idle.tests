@@ -1,0 +1,81 @@
+import random
+import ./fixtures
+import ./layout { Layout }
+import ./plain
+
+fn on_clear_link(book: Codebook, audio: [i16]) -> List<i16> {
+  book.decode(Encoder.new(book).encode(audio))
+}
+
+fn expect_silent_idle_line(moved: Codebook, book: Codebook, idle_byte: u8) {
+  line = List.filled(3 * book.layout.bytes_per_frame(), idle_byte)
+  zeros = List.filled(3 * book.layout.samples_per_frame(), i16(0))
+  expect moved.decode(line) == on_clear_link(book, zeros)
+  expect moved.layout == book.layout and moved.error_rate == book.error_rate
+  expect moved.gains.sorted() == book.gains.sorted()
+  expect moved.shapes.sorted_by(shape => shape[..]) == book.shapes.sorted_by(shape => shape[..])
+}
+
+fn error_under_static(book: Codebook, samples: [i16]) -> F64 {
+  plain.expected_error(book, samples, Encoder.new(book).encode(samples))
+}
+
+test "an idle line plays as silence did, and static does no more damage than it did" (seed: u32) {
+  set_time_limit(120s)
+  var rng = random.new(seed)
+  layout = fixtures.any_layout(edit rng, 4)
+  book = fixtures.any_book(layout, edit rng, 0.001 + 0.3 * rng.float())
+  idle_byte = if rng.chance(0.5) { u8(0x00) } else { 0xff }
+  moved = silenced(book, idle_byte)
+  expect_silent_idle_line(moved, book, idle_byte)
+  expect silenced(moved, idle_byte) == moved
+  for peak in [0, 8, 3000] {
+    samples = List.filled_by(layout.samples_per_frame(), _ => i16(rng.between(-peak, peak)))
+    expect error_under_static(moved, samples) <= 1.000001 * error_under_static(book, samples)
+  }
+}
+
+// A frame is one byte, and one sample. Each shape is a little louder than the one before.
+fn with_gains(gains: [u16], error_rate: ErrorRate = 0.0) -> Codebook {
+  gain_bits = gains.size.trailing_zeros()
+  layout = Layout { shape_size: 1, shapes_per_frame: 1, shape_bits: 8 - gain_bits, gain_bits }
+  shapes = List.filled_by(layout.shape_count(), label => [i16(4096 + 16 * label); 16])
+  Codebook { layout, error_rate, gains, shapes }
+}
+
+test "no idle byte but 00 and FF is accepted, even if it plays as silence already" {
+  idle_byte = u8(each(1..255))
+  expect silenced(with_gains([0, 0]), idle_byte) fails IdleRefused.bad_byte(idle_byte)
+}
+
+expect "{IdleRefused.bad_byte(0x5a)}" == "the idle byte must be 00 or FF, not 5A"
+
+test "a codebook whose idle line plays as silence is unchanged, though its labels are others" {
+  book = with_gains([0, 10, 100, 0])
+  expect silenced(book, each(0x00, 0xff)) == book
+}
+
+test "the shapes stay where they are if silence has a gain of 0, and move if it hasn't" {
+  book = with_gains([0, 10, 100, 1000])
+  expect silenced(book, 0xff) == Codebook { ..book, gains: [1000, 100, 10, 0] }
+
+  humming = with_gains([5, 10, 100, 1000])
+  expect silenced(humming, 0xff).shapes == humming.shapes.reversed()
+  expect silenced(humming, 0xff).decode([0xff]) == [5]
+}
+
+// At that rate every label fits alike, and the encoder sends the first.
+test "a codebook for 50% is refused if a muted microphone would whine on a clear link" {
+  expect silenced(with_gains([0, 1000], 0.5), 0xff) fails :would_damage
+
+  // The first shape would be half as loud again, so these would play at 10 and at 7.
+  expect silenced(with_gains([6, 7], 0.5), 0xff) fails :would_damage
+  expect silenced(with_gains([4, 5], 0.5), 0xff).gains == [5, 4]
+}
+
+// The second 1 is a flip away from 9,000, and as far as can be from the only 0. So when that's
+// last, the second 1 is first, and the encoder sends it.
+test "a codebook is refused if faint hiss would crack under static" {
+  book = with_gains([0, 1, 2, 3, 4, 5, 9000, 1])
+  expect silenced(book, 0xff) fails :would_damage
+}
