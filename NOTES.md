@@ -54,3 +54,4 @@
 - On the link that reports doubts, one frame's error rate doesn't change the noise that the other frames get from a seed.
 - `silence_idle_line` swaps no pair of labels by itself (rule 4). It inverts and reorders the bits of all of a table's labels alike, so any two entries stay as many flips apart as they were. It leaves the shapes alone if moving the gains is enough.
 - It refuses a byte other than 00 or FF even if that byte already plays as silence. "Already plays so" goes by the samples, and not the labels.
+- Of equal entries that it can't tell apart, the encoder sends the first. `silence_idle_line` keeps the same ones first if any inversion and order of bits does, and may give the idle label to a spare copy of silence's entry.

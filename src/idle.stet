@@ -1,12 +1,12 @@
 // Gives silence the labels that a modem's idle bytes spell.
 
 import arrays
-import ./channel { ErrorRate }
 import ./codebook { Codebook }
 import ./encoder { Encoder }
+import ./moments
 import ./muting { played }
 import ./quiet
-import ./symmetry
+import ./symmetry { max_growth, usual_rate }
 
 pub type IdleRefused =
   | bad_byte(u8)  // it's neither 00 nor FF
@@ -30,26 +30,31 @@ pub fn silenced(book: Codebook, idle_byte: u8) -> Codebook fails IdleRefused {
   if played(book, idle) == silence { return book }
 
   var moved = copy book
-  symmetry.move(edit moved.gains, layout.gain_label(sent), layout.gain_label(idle))
+  moved.gains = symmetry.moved(
+    book.gains,
+    moments.gain_vectors(book),
+    book.error_rate,
+    layout.gain_label(sent),
+    layout.gain_label(idle),
+  ) else fail :would_damage
 
   // At a gain of 0 any shape will do. Then they have to stay, as silence is sent with the first.
   if played(moved, idle) != silence {
-    symmetry.move(edit moved.shapes, layout.shape_label(sent, 0), layout.shape_label(idle, 0))
+    moved.shapes = symmetry.moved(
+      book.shapes,
+      moments.shape_vectors(book),
+      book.error_rate,
+      layout.shape_label(sent, 0),
+      layout.shape_label(idle, 0),
+    ) else fail :would_damage
   }
 
   if played(moved, idle) != silence { panic("silence is sent with one shape in every block") }
 
-  // Labels settle the encoder's ties, so it may now send a quiet channel with other entries.
+  // Labels settle ties between different entries too, so this listens to what's really sent.
   if not stays_quiet(moved, book) { fail :would_damage }
   moved
 }
-
-// An ordinary or relabeled codebook doesn't record the static that it's for, so this stands in.
-const usual_rate: ErrorRate = 0.02
-
-// How many times a mean square may grow, which is twice as loud. Another choice among equal entries
-// costs an ordinary codebook less than this, and can cost a relabeled one thousands.
-const max_growth = 4.0
 
 fn stays_quiet(moved: Codebook, book: Codebook) -> Bool {
   limits = arrays.map(quiet.powers(book, usual_rate), power => max_growth * power)

@@ -2,6 +2,7 @@ import random
 import ./fixtures
 import ./layout { Layout }
 import ./plain
+import ./channel { ErrorRate }
 
 fn on_clear_link(book: Codebook, audio: [i16]) -> List<i16> {
   book.decode(Encoder.new(book).encode(audio))
@@ -16,7 +17,7 @@ fn expect_silent_idle_line(moved: Codebook, book: Codebook, idle_byte: u8) {
   expect moved.shapes.sorted_by(shape => shape[..]) == book.shapes.sorted_by(shape => shape[..])
 }
 
-fn error_under_static(book: Codebook, samples: [i16]) -> F64 {
+fn expected_error(book: Codebook, samples: [i16]) -> F64 {
   plain.expected_error(book, samples, Encoder.new(book).encode(samples))
 }
 
@@ -31,7 +32,7 @@ test "an idle line plays as silence did, and static does no more damage than it 
   expect silenced(moved, idle_byte) == moved
   for peak in [0, 8, 3000] {
     samples = List.filled_by(layout.samples_per_frame(), _ => i16(rng.between(-peak, peak)))
-    expect error_under_static(moved, samples) <= 1.000001 * error_under_static(book, samples)
+    expect expected_error(moved, samples) <= 1.000001 * expected_error(book, samples)
   }
 }
 
@@ -77,5 +78,32 @@ test "a codebook for 50% is refused if a muted microphone would whine on a clear
 // last, the second 1 is first, and the encoder sends it.
 test "a codebook is refused if faint hiss would crack under static" {
   book = with_gains([0, 1, 2, 3, 4, 5, 9000, 1])
+  expect silenced(book, 0xff) fails :would_damage
+}
+
+test "a codebook whose entries tie is refused, or loses nothing on a clear link" (seed: u32) {
+  set_time_limit(120s)
+  var rng = random.new(seed)
+  layout = fixtures.any_layout(edit rng, 3)
+  book = fixtures.tied_book(layout, edit rng)
+  idle_byte = if rng.chance(0.5) { u8(0x00) } else { 0xff }
+  moved = silenced(book, idle_byte) catch :would_damage { return }
+  expect_silent_idle_line(moved, book, idle_byte)
+  for samples in fixtures.tied_audio(layout, edit rng).chunks(layout.samples_per_frame()) {
+    expect expected_error(moved, samples) <= 1.000001 * expected_error(book, samples)
+  }
+
+  silence = List.filled(layout.samples_per_frame(), i16(0))
+  expect plain.power_heard(moved, silence, 0.02) <= 4.001 * plain.power_heard(book, silence, 0.02)
+}
+
+// Silence fits 1 and -1 alike. It's sent as 1 while that's the first shape, and otherwise as -1,
+// whose neighbors are the loudest shapes.
+test "a codebook is refused if silence would be sent with a shape that cracks under static" {
+  var book = with_gains([10, 11, 12, 13])
+  book.shapes[31].fill(-4096)
+  expect silenced(book, 0xff).decode([0xff]) == [10]
+
+  for bit in 0..6 { book.shapes[31 ^ (1 << bit)].fill(i16(32_767 - bit)) }
   expect silenced(book, 0xff) fails :would_damage
 }

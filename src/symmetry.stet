@@ -1,9 +1,103 @@
-// Moves an entry to another label, without undoing what training and relabeling did.
+// Moves an entry to the first or last label, without undoing what training and relabeling did.
 //
-// Inverting the same bits of every label keeps any two entries as many flips apart as they were. So
-// static does just what it did to each.
+// Inverting and reordering the bits of every label alike keeps any two entries as many flips apart
+// as they were. So static does just what it did to each. But of copies that it can't tell apart,
+// the encoder sends the one with the lowest label, and `relabel` leaves the spare ones among loud
+// entries. So this looks for an order of bits that keeps the same copies first.
 
-pub fn move<T: Plain>(edit table: [T], from: Size, to: Size) {
-  before = copy table
-  for label, entry in before { table[label ^ from ^ to] = entry }
+import ./channel { ErrorRate }
+import ./moments
+
+// An ordinary or relabeled codebook doesn't record the static that it's for, so this stands in.
+pub const usual_rate: ErrorRate = 0.02
+
+// How many times a mean square may grow, which is twice as loud. Sending another copy costs an
+// ordinary codebook less than this, and can cost a relabeled one thousands.
+pub const max_growth = 4.0
+
+// Returns the table with the entry at `from`, or a copy of it, at `to`. It's none if that would
+// damage some sound too much. The error rate is the one that the encoder allows for.
+pub fn moved<T: Plain, n>(
+  table: [T],
+  vectors: [[F64; n]],
+  error_rate: ErrorRate,
+  from: Size,
+  to: Size,
+) -> List<T>? {
+  require to == 0 or to == table.size - 1
+
+  copies = Copies.of(vectors, error_rate)
+  labels = List.filled_by(table.size, label => label)
+  starts = [from] + labels.filter(label => label != from and vectors[label] == vectors[from])
+  choices = starts.map(start => copies.best_order(start ^ to))
+  best = choices.min_by(choice => copies.growth(choice)) else panic("`from` is a choice")
+  (worst, _) = copies.growth(best)
+  if worst > max_growth { return none }
+  labels.sorted_by(label => best.of(label)).map(label => table[label])
+}
+
+// A new label is the old one with these bits inverted, and then read in this order.
+data Symmetry { inverted: Int, order: List<Int> }
+
+// While the order is unfinished, this is the new label's highest bits.
+fn Symmetry.of(self, label: Int) -> Int {
+  var relabeled = 0
+  for bit in @order {
+    relabeled = 2 * relabeled + (((label ^ @inverted) >> bit) & 1)
+  }
+
+  relabeled
+}
+
+// For each label, the one that the encoder sends in its place, and its expected squared error.
+data Copies { firsts: List<Size>, damages: List<F64> }
+
+fn Copies.of<n>(vectors: [[F64; n]], error_rate: ErrorRate) -> Copies {
+  // Under static the encoder tells copies apart by their neighbors, to within an F32's rounding.
+  energies = moments.after_static(copy vectors, error_rate).energies
+  seen = List.filled_by(vectors.size, label => (vectors[label], F32(energies[label])))
+  chances = channel.flip_chances(vectors.size.trailing_zeros(), usual_rate)
+  var damages = List.filled(vectors.size, 0.0)
+  for sent, meant in vectors {
+    for received, heard in vectors {
+      for i in 0..n {
+        damages[sent] += chances[sent ^ received] * (heard[i] - meant[i]).powi(2)
+      }
+    }
+  }
+
+  Copies { firsts: seen.map(entry => seen.find(entry) else panic("it's in the list")), damages }
+}
+
+// Picks the bits from the highest down, each time the one that does least harm. A bit that puts no
+// spare copy first only settles ties. So if some order keeps every copy in its place, this does no
+// harm at all.
+fn Copies.best_order(self, inverted: Int) -> Symmetry {
+  bits = @firsts.size.trailing_zeros()
+  var best = Symmetry { inverted, order: [] }
+  for _ in 0..bits {
+    unused = List.filled_by(bits, at => bits - 1 - at).filter(bit => not best.order.has(bit))
+    longer = unused.map(bit => Symmetry { inverted, order: best.order + [bit] })
+    best = longer.min_by(choice => @growth(choice)) else panic("a bit is unused")
+  }
+
+  best
+}
+
+// How many times a sound's damage grows at worst, and then in all. Copies that an unfinished order
+// doesn't separate count as the least damaged of them.
+fn Copies.growth(self, symmetry: Symmetry) -> (F64, F64) {
+  var sent = List.filled_by(@firsts.size, label => (symmetry.of(label), @damages[label]))
+  for label, first in @firsts {
+    if sent[label] < sent[first] { sent[first] = sent[label] }
+  }
+
+  var worst = 1.0, total = 0.0
+  for label, (_, damage) in sent {
+    growth = if damage > @damages[label] { damage / @damages[label] } else { 1.0 }
+    worst = max(worst, growth)
+    total += growth
+  }
+
+  (worst, total)
 }
