@@ -516,3 +516,20 @@ test "a receiver plays a muted microphone no louder than plain decoding, whateve
     }
   }
 }
+
+test "silencing the idle line keeps what relabeling and training gain, however it was recorded" {
+  set_time_limit(120s)
+  recording = each(Recording.all)
+  audio = recording.of(speech.babble(2, 1))
+  ordinary = train(audio, 0.0, small)
+  zeros = List.filled(16, i16(0))
+  for book in [relabel(ordinary, audio, 0.02, 3), retrain(ordinary, audio, 0.02, 3)] {
+    for idle_byte in [u8(0x00), 0xff] {
+      silenced = silence_idle_line(book, idle_byte)
+      expect silenced.decode([idle_byte; 3]) == on_clear_link(book, zeros)
+      expect error_under(silenced, audio[..4000], 0.02) < error_under(ordinary, audio[..4000], 0.02)
+      expect plain.power_heard(silenced, zeros, 0.02)
+        <= 1.000001 * plain.power_heard(book, zeros, 0.02)
+    }
+  }
+}

@@ -1,7 +1,7 @@
 // What the programs that check full-size codebooks have in common.
 
 import random
-import voicebook { Codebook, Encoder, ErrorRate, Quality }
+import voicebook { Codebook, Encoder, ErrorRate, Quality, Receiver }
 import ../demo/speech
 
 pub data Missed { what: Text }
@@ -44,4 +44,9 @@ pub fn snr(book: Codebook, audio: [i16], error_rate: ErrorRate) -> F64 {
 
 pub fn check_snr(what: Str, measured: F64, least: F64) {
   check("  {what}: {measured.to_fixed(2)} dB, and at least {least.to_fixed(2)}", measured >= least)
+}
+
+pub fn is_refused(book: Codebook, saved: [u8]) -> Bool {
+  _ = Receiver.from_bytes(book, saved) catch _ { return true }
+  false
 }

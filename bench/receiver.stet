@@ -5,7 +5,7 @@ import random
 import unix
 import voicebook { Codebook, Encoder, ErrorRate, Quality, Receiver }
 import ../demo/speech
-import ./checks { check, check_snr, hiss, rms }
+import ./checks { check, check_snr, hiss, is_refused, rms }
 
 const default_saved: [u8] = embed "../fielded/default.codebook"
 const narrow_saved: [u8] = embed "../fielded/narrow.codebook"
@@ -135,11 +135,6 @@ fn check_muted(receiver: Receiver) {
       check_rms("  with one doubt a frame", by_frame, plain)
     }
   }
-}
-
-fn is_refused(book: Codebook, saved: [u8]) -> Bool {
-  _ = Receiver.from_bytes(book, saved) catch _ { return true }
-  false
 }
 
 fn check_saving(receiver: Receiver, relabeled: Codebook, unheard: [i16]) {
