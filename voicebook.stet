@@ -5,6 +5,7 @@
 
 pub module
 
+import arrays
 import random
 import ./src/channel
 import ./src/codebook
@@ -114,6 +115,29 @@ pub fn relabel(
 // Moves labels so that a modem's idle bytes, 00 or FF, play as silence did with this codebook. Call
 // it last, before preparing a receiver, since training and relabeling needn't keep them silent.
 pub fn silence_idle_line(book: Codebook, idle_byte: u8) -> Codebook fails IdleRefused {
+  // An idle frame plays exactly as silence did.
+  claim if succeeds { idle.plays_as_silence(result, idle_byte, book) }
+
+  // No sound is lost or doubled.
+  claim if succeeds {
+    training.has_same_entries(result, book) and identical(result.error_rate, book.error_rate)
+  }
+
+  claim (fails IdleRefused.bad_byte(_)) == (idle_byte != 0x00 and idle_byte != 0xff)
+  claim if (idle_byte == 0x00 or idle_byte == 0xff)
+      and idle.plays_as_silence(book, idle_byte, book) {
+    succeeds and identical(result, book)
+  }
+
+  // A muted microphone doesn't start to whine, on a clear link or under static.
+  claim if succeeds and muting.is_quiet(book) { muting.is_quiet(result) }
+  claim if succeeds and result != book {
+    not quiet.is_louder(
+      quiet.powers(result, 0.02),
+      arrays.map(quiet.powers(book, 0.02), power => 4.0 * power),
+    )
+  }
+
   idle.silenced(book, idle_byte)
 }
 

@@ -56,6 +56,13 @@ pub fn silenced(book: Codebook, idle_byte: u8) -> Codebook fails IdleRefused {
   moved
 }
 
+// True if a frame of these bytes plays what the other codebook plays for zeros on a clear link.
+pub spec fn plays_as_silence(book: Codebook, idle_byte: u8, other: Codebook) -> Bool {
+  zeros = List.filled(other.layout.samples_per_frame(), i16(0))
+  played(book, List.filled(other.layout.bytes_per_frame(), idle_byte))
+    == played(other, Encoder.new(other).encode(zeros))
+}
+
 fn stays_quiet(moved: Codebook, book: Codebook) -> Bool {
   limits = arrays.map(quiet.powers(book, usual_rate), power => max_growth * power)
   (muting.is_quiet(moved) or not muting.is_quiet(book))

@@ -25,6 +25,7 @@ pub fn moved<T: Plain, n>(
   to: Size,
 ) -> List<T>? {
   require to == 0 or to == table.size - 1
+  claim if result is some(after) { is_permutation(after, table) }
 
   copies = Copies.of(vectors, error_rate)
   labels = List.filled_by(table.size, label => label)
@@ -33,7 +34,20 @@ pub fn moved<T: Plain, n>(
   best = choices.min_by(choice => copies.growth(choice)) else panic("`from` is a choice")
   (worst, _) = copies.growth(best)
   if worst > max_growth { return none }
-  labels.sorted_by(label => best.of(label)).map(label => table[label])
+  in_order(table, labels.map(label => best.of(label)))
+}
+
+// Sorts the table by each entry's new label.
+fn in_order<T: Plain>(table: [T], new_labels: [Int]) -> List<T> {
+  require new_labels.size == table.size
+  claim is_permutation(result, table)
+
+  pairs = List.filled_by(table.size, at => (new_labels[at], table[at]))
+  spec unsorted = pairs
+  prove identical(unsorted.map(pair => pair.1), table)
+  sorted = pairs.sorted_by(pair => pair.0)
+  proof permutation_map(sorted, unsorted, pair => pair.1)
+  sorted.map(pair => pair.1)
 }
 
 // A new label is the old one with these bits inverted, and then read in this order.
