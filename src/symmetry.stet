@@ -46,7 +46,6 @@ fn in_order<T: Plain>(table: [T], new_labels: [Int]) -> List<T> {
   spec unsorted = pairs
   prove identical(unsorted.map(pair => pair.1), table)
   sorted = pairs.sorted_by(pair => pair.0)
-  proof permutation_map(sorted, unsorted, pair => pair.1)
   sorted.map(pair => pair.1)
 }
 
