@@ -1,6 +1,7 @@
 # Notes
 
 ## Open questions
+- Do radios that idle with FF talk to radios that idle with 00? Both ends need the same codebook, and a call of `silence_idle_line` only silences one of those bytes.
 - Should a relabeled codebook be given a silent idle line even if static then damages it much more? Where its equal gains can't be kept in order, a silent idle line clashes with rules 6 and 7. Today those rules win, and it's refused. That's common with FF, and `retrain` gets around it.
 - Is twice the damage at 2% the right place to refuse? An ordinary or relabeled codebook doesn't record the static that it's for, and a limit of no change at all would refuse most ordinary ones with FF.
 
@@ -54,4 +55,4 @@
 - On the link that reports doubts, one frame's error rate doesn't change the noise that the other frames get from a seed.
 - `silence_idle_line` swaps no pair of labels by itself (rule 4). It inverts and reorders the bits of all of a table's labels alike, so any two entries stay as many flips apart as they were. It leaves the shapes alone if moving the gains is enough.
 - It refuses a byte other than 00 or FF even if that byte already plays as silence. "Already plays so" goes by the samples, and not the labels.
-- Of equal entries that it can't tell apart, the encoder sends the first. `silence_idle_line` keeps the same ones first if any inversion and order of bits does, and may give the idle label to a spare copy of silence's entry.
+- Of equal entries that it can't tell apart, the encoder sends the first. `silence_idle_line` keeps the same ones first, or ones that are no more damaged, if any inversion and order of bits does, and may give the idle label to a spare copy of silence's entry.

@@ -33,6 +33,7 @@ fn main() {
 | `train(audio, error_rate, options)` | Learns a codebook. The options choose the layout, the rounds and the seed, and may be left out. A rate of 0 gives an ordinary codebook. A muted microphone is quiet on a clear link, whatever the audio. |
 | `relabel(book, audio, error_rate)` | Only swaps labels, so an ordinary codebook loses nothing on a clear link. Under that static, silence and faint hiss play no louder than they did, but slightly louder sounds can get worse (see below). |
 | `retrain(book, audio, error_rate)` | Swaps labels and moves entries. It gives up a little on a clear link, and gains more under static. A muted microphone is quiet, as with `train`. Spare copies of an entry are replaced from the audio, and otherwise it only refines the codebook (see below). |
+| `silence_idle_line(book, idle_byte)` | Only moves labels, so that a modem's idle bytes, `0x00` or `0xff`, play as silence. Call it last, before preparing a receiver. Some codebooks are refused (see below). |
 | `encoder.encode(audio)`, `book.decode(frames)` | Convert a whole recording. |
 | `encoder.encode_frame(samples, edit frame)`, `book.decode_frame(frame, edit samples)` | Convert one frame in your own buffers, for a live link. Their sizes must be `book.layout.samples_per_frame()` and `book.layout.bytes_per_frame()`. |
 | `book.to_bytes()`, `Codebook.from_bytes(saved)` | Save and load a codebook, with a checksum. The default layout's takes 9 KB. |
@@ -67,6 +68,30 @@ fn through_a_dropout(book: Codebook, audio: [i16]) -> List<i16> {
 }
 ```
 Doubts come in the order of the bits, highest first. One that's out of range, or the wrong number of them, fails with `BadDoubts`, and nothing is played. "A receiver's limits" below says what wrong doubts cost.
+
+## An idle line
+Between calls, some modems keep handing over bytes of FF or 00, which play as a buzz. `silence_idle_line(book, 0xff)` returns a codebook that plays them exactly as `book` plays silence on a clear link. With the demo's retrained codebook, that takes FF from a root mean square of about 1,630 to 1.4. The result has the same layout, error rate, gains and shapes, and is saved as any other, so today's radios load it. A codebook that plays that byte so already comes back unchanged.
+
+- **Make this call last, before preparing a receiver.** `train`, `relabel` and `retrain` needn't keep the idle byte silent, and a receiver for the old codebook is refused with the new one.
+- **Every radio on the link needs the new codebook,** senders too, since the labels have moved.
+- **A call is for one idle byte.** Calling it again for the other one usually brings the first one's buzz back.
+
+Any two entries stay as many flipped bits apart as they were, so a codebook that was trained for static does just as well under it. So does the demo's relabeled one. But of equal entries, an ordinary or relabeled codebook's encoder sends the one with the lowest label, and moving labels can put a spare copy first, whose neighbors are far louder. The call looks for a way around that, and fails with `IdleRefused` in these cases:
+
+| Failure | When |
+|-|-|
+| `:bad_byte` | The idle byte is neither 00 nor FF. |
+| `:would_damage` | With 2% of the bits flipped, the best labels that it finds would more than double the error of some gain or shape, or the loudness of a quiet channel, as a root mean square. Or a muted microphone that was quiet on a clear link would play above 8. |
+
+It only inverts and reorders the bits of a table's labels, so other labels might suit a codebook that it refuses. **If yours is refused, `retrain` it for your static first.** These are trials in ten layouts, with clean, faint, noisy and offset speech, and not guarantees:
+
+| Codebook | Refused with 00 | Refused with FF | If it's accepted |
+|-|-:|-:|-|
+| Retrained for 1e-9 to 49% | 0 of 400 | 0 of 400 | It does as it did under that static. |
+| Relabeled | 5 of 240 | **75 of 240, and 19 of the 24 with the default layout** | A quiet channel was at most 6% louder, and never louder than with the ordinary codebook. Speech's calculated error rose by up to 0.02 dB. |
+| Ordinary | 0 of 80 | 0 of 80, but 2 of 600 in other trials | At 2%, a quiet channel was up to 1.85 times as loud, and speech's calculated error rose by up to 0.3 dB. |
+
+With FF, it has also refused a few codebooks that were trained for 1e-20, which are all but ordinary, and most that were retrained for 50% with no rounds.
 
 ## The demo
 ```sh
@@ -200,6 +225,10 @@ The proofs assume that memory doesn't run out, and that Stet's library, includin
 - A swap is accepted only when it lowers the calculated expected error, so a pass of swaps never raises it. One that's tried and lowers it is accepted, unless `relabel`'s own limits refuse it. That error adds up chance times damage over every pair of labels, in integers, which are the calculated chances and damages, scaled alike and rounded to the nearest. Working those out from the audio, the quiet channel and the error rate, and choosing a scale that keeps their detail, is only tested.
 - `train`, `retrain` and `relabel` refuse only audio whose whole frames are all silent. `train` and `retrain` return the layout and the error rate that were asked for.
 
+**An idle line**
+- `silence_idle_line` never loses a gain or a shape or doubles one, and leaves the layout and the error rate as they were.
+- It fails with `:bad_byte` exactly when the byte is neither 00 nor FF. Given one of those, it returns a codebook that plays it as silence already, unchanged. Which other codebooks it accepts is only tested.
+
 **Saving**
 - A codebook that's saved loads exactly as it was, in the same release. `from_bytes` ends and never panics, whatever it's given.
 - So does a receiver, with its own codebook. With any other, it's refused. Its `from_bytes` also ends and never panics.
@@ -207,6 +236,7 @@ The proofs assume that memory doesn't run out, and that Stet's library, includin
 ## What's only tested or checked
 - Every call of `train` and `retrain` checks that a muted microphone is quiet on a clear link, and turns entries down until it is. The check plays every steady level from -8 to 8, and 1,024 frames of hiss, through the real encoder and decoder. It's proved that no result skips or fails that check. That other hiss is quiet too, that zeros are no louder under static, and that speech keeps its score are only tested.
 - Every call of `relabel` checks that it hasn't raised the calculated loudness of its quiet sounds, or the calculated error of your audio under that static, and drops any pass of swaps that would. It's proved that no result skips those checks. The calculations are only tested, as is that other hiss from -8 to 8 is no louder and that speech still gains. That error counts quiet frames for more than signal to noise does, so with very heavy static or few labels, that score has dropped by up to 0.4 dB.
+- Every call of `silence_idle_line` that moves labels checks that an idle frame plays exactly as silence did, and would panic otherwise. It also checks that a muted microphone that was quiet on a clear link still is, and that no quiet sound's calculated loudness at 2% more than doubles. It's proved that no result skips those checks. That speech is no more damaged than "An idle line" says is only tested. Tests compare the choice of labels with trying every inversion and order of three bits.
 - Relabeling an ordinary codebook changes no sample on a clear link. Tests try generated layouts and several recordings, with silence, equal gains and shapes that tie.
 - The weights that judge swaps are the audio's own. Tests compare every one with going through all that the audio could be heard as, in generated layouts and at full size, and compare a pass of `relabel` with a model of its rules.
 - The encoder picks the frame with the least expected error, to within rounding. Tests compare it with trying every gain and shape.
@@ -216,4 +246,4 @@ The proofs assume that memory doesn't run out, and that Stet's library, includin
 - What a receiver learns from audio, that speech gains from true doubts, and that a muted microphone stays quiet. "A receiver's limits" has the exceptions.
 - Training wastes no labels on equal shapes when much of the audio repeats, and retraining puts copies to use. Training lowers the expected error, does better under static than an ordinary codebook, and fades gradually. With the demo's codebooks, relabeling harms faint sounds no more than is said above. The tests use made-up speech, and nothing has been tried on real voices or a real radio.
 - The simulated static, the link that reports doubts, and the scores.
-- Training, relabeling, preparing a receiver, the simulated links and comparisons aren't proved never to panic, and keep their checks at run time. A layout or an error rate that's out of range panics, and so does the wrong number of error rates for a link.
+- Training, relabeling, silencing an idle line, preparing a receiver, the simulated links and comparisons aren't proved never to panic, and keep their checks at run time. A layout or an error rate that's out of range panics, and so does the wrong number of error rates for a link.
