@@ -91,7 +91,7 @@ It only inverts and reorders the bits of a table's labels, so other labels might
 | Relabeled | 5 of 240 | **75 of 240, and 19 of the 24 with the default layout** | A quiet channel was at most 6% louder, and never louder than with the ordinary codebook. Speech's calculated error rose by up to 0.02 dB. |
 | Ordinary | 0 of 80 | 0 of 80, but 2 of 600 in other trials | At 2%, a quiet channel was up to 1.85 times as loud, and speech's calculated error rose by up to 0.3 dB. |
 
-With FF, it has also refused a few codebooks that were trained for 1e-20, which are all but ordinary, and most that were retrained for 50% with no rounds.
+With FF, it has also refused a few codebooks that were trained for 1e-20, which are all but ordinary, and about half of those that were retrained for 50%.
 
 ## The demo
 ```sh

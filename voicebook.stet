@@ -5,7 +5,6 @@
 
 pub module
 
-import arrays
 import random
 import ./src/channel
 import ./src/codebook
@@ -132,10 +131,7 @@ pub fn silence_idle_line(book: Codebook, idle_byte: u8) -> Codebook fails IdleRe
   // A muted microphone doesn't start to whine, on a clear link or under static.
   claim if succeeds and muting.is_quiet(book) { muting.is_quiet(result) }
   claim if succeeds and result != book {
-    not quiet.is_louder(
-      quiet.powers(result, 0.02),
-      arrays.map(quiet.powers(book, 0.02), power => 4.0 * power),
-    )
+    idle.is_at_most_twice_as_loud(quiet.powers(result, 0.02), quiet.powers(book, 0.02))
   }
 
   idle.silenced(book, idle_byte)

@@ -1,6 +1,5 @@
 // Gives silence the labels that a modem's idle bytes spell.
 
-import arrays
 import ./codebook { Codebook }
 import ./encoder { Encoder }
 import ./moments
@@ -63,8 +62,21 @@ pub spec fn plays_as_silence(book: Codebook, idle_byte: u8, other: Codebook) -> 
     == played(other, Encoder.new(other).encode(zeros))
 }
 
+pub spec fn is_at_most_twice_as_loud(after: quiet.Powers, before: quiet.Powers) -> Bool {
+  every at, power in after { power <= 4.0 * before[at] }
+}
+
 fn stays_quiet(moved: Codebook, book: Codebook) -> Bool {
-  limits = arrays.map(quiet.powers(book, usual_rate), power => max_growth * power)
-  (muting.is_quiet(moved) or not muting.is_quiet(book))
-    and not quiet.is_louder(quiet.powers(moved, usual_rate), limits)
+  claim if result {
+    is_at_most_twice_as_loud(quiet.powers(moved, 0.02), quiet.powers(book, 0.02))
+  }
+
+  claim if result and muting.is_quiet(book) { muting.is_quiet(moved) }
+
+  (after, before) = (quiet.powers(moved, usual_rate), quiet.powers(book, usual_rate))
+  for at, power in after {
+    if not (power <= max_growth * before[at]) { return false }
+  }
+
+  muting.is_quiet(moved) or not muting.is_quiet(book)
 }

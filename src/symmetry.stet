@@ -11,8 +11,8 @@ import ./moments
 // An ordinary or relabeled codebook doesn't record the static that it's for, so this stands in.
 pub const usual_rate: ErrorRate = 0.02
 
-// How many times a mean square may grow, which is twice as loud. Sending another copy costs an
-// ordinary codebook less than this, and can cost a relabeled one thousands.
+// How many times a mean square may grow, which is twice as loud. Sending another copy seldom
+// costs an ordinary codebook this much, and can cost a relabeled one thousands.
 pub const max_growth = 4.0
 
 // Returns the table with the entry at `from`, or a copy of it, at `to`. It's none if that would
