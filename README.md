@@ -198,10 +198,10 @@ One doubt for a frame says much less. It helps in deep fades and dropouts, but n
 A doubt just under 0.5 plays the average of all that's sent, which isn't quite silence. For the demo's speech it's a root mean square of 11 at 0.49. If the audio had an offset or a steady tone, up to half of that is heard.
 
 ## What's proved
-The proofs assume that memory doesn't run out, and that Stet's library, including its sort, works as documented.
+The proofs assume that memory doesn't run out, and that Stet's library, including its sort, works as documented. `encode_frame` and both kinds of `decode_frame` need a frame and a buffer of the right sizes, and panic otherwise. The compiler checks that none of those three allocates.
 
 **Frames**
-- A frame's bits are the gain's label and then each shape's, highest bit first, with none left over. That's stated one bit at a time, apart from the code that reads and writes them. The labels that the encoder chooses always fit, and read back from its frame as they were.
+- A frame's bits are the gain's label and then each shape's, highest bit first, with none left over. The labels that the encoder chooses always fit, and read back from its frame as they were.
 - The size of what `encode` returns depends only on the layout and the number of samples, and each whole frame of audio is encoded by itself. Filling out a last, partial frame with silence is only tested.
 
 **Decoding**
@@ -210,33 +210,37 @@ The proofs assume that memory doesn't run out, and that Stet's library, includin
 - A frame that arrives intact plays the same, whatever bits were flipped in the other frames.
 
 **Playing by doubts**
-- With any receiver, bits and doubts in range, every frame plays as a full frame of 16-bit samples. Playing always ends and never panics. That the samples are the right average is only tested.
+- With any receiver and any doubts from 0 to 0.5, every frame plays as a full frame of 16-bit samples. Playing always ends and never panics. That the samples are the right average is only tested.
 - A frame with no doubt plays exactly as plain decoding plays it, and one whose doubts are all 0.5 is silent.
 - A frame of a recording plays as it would alone, whatever the other frames' bits and doubts are.
-- Playing refuses exactly these: a doubt that isn't from 0 to 0.5, the wrong number of doubts, and input that stops partway through a frame. A refusal leaves your buffer as it was. The compiler checks that `decode_frame` doesn't allocate. It needs a frame and a buffer of the right sizes, and panics otherwise.
-- `Receiver.new` refuses only audio whose whole frames are all silent, and keeps the codebook that it was given.
+- Playing refuses exactly these: a doubt that isn't from 0 to 0.5, the wrong number of doubts, and input that stops partway through a frame. A refusal leaves your buffer as it was.
+- `Receiver.new` keeps the codebook that it was given.
 
 **Encoding**
 - `Encoder.new`, `encode` and `encode_frame` always end and never panic, for any codebook and any samples. That the labels they choose are good ones is only tested.
-- The compiler also checks that neither `encode_frame` nor `decode_frame` allocates. Both need buffers of the right sizes, and panic otherwise.
 
-**Labels**
+**Training and labels**
 - Each entry has exactly one label. `relabel` never loses an entry or doubles one, and leaves the layout, the error rate and the first shape as they were.
-- A swap is accepted only when it lowers the calculated expected error, so a pass of swaps never raises it. One that's tried and lowers it is accepted, unless `relabel`'s own limits refuse it. That error adds up chance times damage over every pair of labels, in integers, which are the calculated chances and damages, scaled alike and rounded to the nearest. Working those out from the audio, the quiet channel and the error rate, and choosing a scale that keeps their detail, is only tested.
-- `train`, `retrain` and `relabel` refuse only audio whose whole frames are all silent. `train` and `retrain` return the layout and the error rate that were asked for.
+- Two labels are swapped only if that lowers the calculated expected error, so a pass of swaps never raises it. A swap that's tried and lowers it is made, unless `relabel`'s own limits refuse it.
+- That error is the chance of each mix-up between two labels times the damage that it does, added up. The sum is proved. That the chances and damages are right for your audio, a quiet channel and the error rate, and aren't rounded too coarsely, is only tested.
+- `train` and `retrain` return the layout and the error rate that were asked for.
+- `train`, `retrain`, `relabel` and `Receiver.new` refuse only audio whose whole frames are all silent.
 
 **An idle line**
 - `silence_idle_line` never loses a gain or a shape or doubles one, and leaves the layout and the error rate as they were.
-- It fails with `:bad_byte` exactly when the byte is neither 00 nor FF. Given one of those, it returns a codebook that plays it as silence already, unchanged. Which other codebooks it accepts is only tested.
+- It fails with `:bad_byte` exactly when the byte is neither 00 nor FF.
+- If plain decoding already plays the idle byte as it plays silence, the codebook comes back unchanged. Which other codebooks are accepted is only tested.
 
 **Saving**
-- A codebook that's saved loads exactly as it was, in the same release. `from_bytes` ends and never panics, whatever it's given.
-- So does a receiver, with its own codebook. With any other, it's refused. Its `from_bytes` also ends and never panics.
+- A saved codebook loads exactly as it was, in the same release. So does a saved receiver, with its own codebook, and it's refused with any other.
+- Loading either one always ends and never panics, whatever bytes it's given.
 
 ## What's only tested or checked
-- Every call of `train` and `retrain` checks that a muted microphone is quiet on a clear link, and turns entries down until it is. The check plays every steady level from -8 to 8, and 1,024 frames of hiss, through the real encoder and decoder. It's proved that no result skips or fails that check. That other hiss is quiet too, that zeros are no louder under static, and that speech keeps its score are only tested.
-- Every call of `relabel` checks that it hasn't raised the calculated loudness of its quiet sounds, or the calculated error of your audio under that static, and drops any pass of swaps that would. It's proved that no result skips those checks. The calculations are only tested, as is that other hiss from -8 to 8 is no louder and that speech still gains. That error counts quiet frames for more than signal to noise does, so with very heavy static or few labels, that score has dropped by up to 0.4 dB.
-- Every call of `silence_idle_line` that moves labels checks that an idle frame plays exactly as silence did, and would panic otherwise. It also checks that a muted microphone that was quiet on a clear link still is, and that no quiet sound's calculated loudness at 2% more than doubles. It's proved that no result skips those checks. That speech is no more damaged than "An idle line" says is only tested. Tests compare the choice of labels with trying every inversion and order of three bits.
+The first three rules are checked on every call, and it's proved that no result skips or fails those checks. The checks' own calculations are only tested. For a quiet channel, they try every steady level from -8 to 8, but only some kinds of hiss.
+
+- **`train` and `retrain`** check that a muted microphone is quiet on a clear link, and turn entries down until it is. The check uses the real encoder and decoder, and 1,024 frames of hiss. That other hiss is quiet too, that zeros are no louder under static, and that speech keeps its score are only tested.
+- **`relabel`** checks that it hasn't raised the calculated loudness of a quiet channel, or the calculated error of your audio, under the stated static. It drops any pass of swaps that would. Other hiss should be no louder either, but **faint hiss on top of an offset has come out nearly 5 times as loud** (see REVIEWS.md). That speech still gains is only tested. The calculated error counts quiet frames for more than signal to noise does, so with very heavy static or few labels, that score has dropped by up to 0.4 dB.
+- **`silence_idle_line`** checks that plain decoding plays an idle frame exactly as it played silence, and would panic otherwise. Nothing checks a receiver whose doubts aren't 0, and **with such doubts, an idle line can still buzz** (see REVIEWS.md). It also checks that a muted microphone that was quiet on a clear link still is, and that a quiet channel's calculated loudness at 2% at most doubles. That speech is no more damaged than "An idle line" says is only tested. Tests compare the choice of labels with trying every inversion and order of three bits.
 - Relabeling an ordinary codebook changes no sample on a clear link. Tests try generated layouts and several recordings, with silence, equal gains and shapes that tie.
 - The weights that judge swaps are the audio's own. Tests compare every one with going through all that the audio could be heard as, in generated layouts and at full size, and compare a pass of `relabel` with a model of its rules.
 - The encoder picks the frame with the least expected error, to within rounding. Tests compare it with trying every gain and shape.
