@@ -25,7 +25,7 @@ Codebooks that were trained for static do it too, though the demo's retrained on
 - **What it did:** the expected loudness is 140. With static from seeds 1, 2 and 3, it was heard at 135, 155 and 139, against 51, 69 and 56. A steady -2 is fine, at 16 against 54.
 - **Another input:** do the same with `babble(30, 1)` and `Layout { shape_size: 16, shapes_per_frame: 16 }`, and send -4 or -3 with equal chance. That goes from 56 to 257.
 
-With the default layout it happened for 2 of 28 recordings. In seven other layouts, such hiss was over 10% louder in 14 of 70 trials, by up to 4.8 times.
+With the default layout it happened for 2 of 26 recordings. In seven other layouts, such hiss was over 10% louder in 14 of 70 trials, by up to 4.8 times.
 
 ### For the owner to decide
 These gaps are known or look deliberate, but could hurt a user.
