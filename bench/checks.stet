@@ -34,6 +34,16 @@ pub fn hiss(peak: Int) -> List<i16> {
   List.filled_by(minute, _ => i16(rng.between(-peak, peak)))
 }
 
+// Replaces the first 300 of every 80,000 samples with a squelch's crash.
+pub fn with_crashes(take audio: List<i16>) -> List<i16> {
+  var rng = random.new(5)
+  for at, edit sample in audio {
+    if at % 80_000 < 300 { sample = i16(rng.between(-32_000, 32_000)) }
+  }
+
+  audio
+}
+
 // The worse of two runs of static, one of which is the demo's.
 pub fn snr(book: Codebook, audio: [i16], error_rate: ErrorRate) -> F64 {
   min(

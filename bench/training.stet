@@ -4,7 +4,7 @@ import math { tau }
 import random
 import voicebook { Codebook, ErrorRate }
 import ../demo/speech
-import ./checks { check, check_snr, hiss, loudness, snr }
+import ./checks { check, check_snr, hiss, loudness, snr, with_crashes }
 
 const split = 90 * speech.sample_rate
 
@@ -56,8 +56,30 @@ fn check_retraining(spoken: [i16], pitch: F64, first_rate: ErrorRate, error_rate
   )
 }
 
+fn check_line_up_tone(spoken: [i16]) {
+  faint = spoken.map(sample => sample / 16)
+  audio = List.filled_by(80_000, at => to_sample(sine(1000.0, 16_000.0, at))) + faint
+  retrained = voicebook.retrain(voicebook.train(audio, 0.0), audio, 0.1)
+  for (how, book) in [("Trained", voicebook.train(audio, 0.1)), ("Retrained", retrained)] {
+    Console.print("{how} for 0.1 on faint speech after a loud tone")
+    check_snr("speech on a clear link", snr(book, faint, 0.0), 7.0)
+    check_snr("speech under static", snr(book, faint, 0.1), 3.3)
+  }
+}
+
+fn check_crashes(spoken: [i16], error_rate: ErrorRate, least_snr: F64) {
+  faint = spoken.map(sample => sample / 32)
+  book = voicebook.train(with_crashes(faint), error_rate)
+  Console.print("Trained for {error_rate} on faint speech with crashes")
+  check_snr("speech on a clear link", snr(book, faint, 0.0), least_snr)
+}
+
 fn main() {
   spoken = speech.babble(120, 1)
+  check_line_up_tone(spoken[..split])
+  check_crashes(spoken[..split], 0.05, 9.0)
+  check_crashes(spoken[..split], 0.02, 10.6)
+
   var rng = random.new(7)
   noisy = spoken.map(sample => to_sample(F64(sample) + F64(rng.between(-2000, 2000))))
   check_noisy_speech("noise", noisy, 0.02, 5.5)
