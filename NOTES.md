@@ -1,9 +1,7 @@
 # Notes
 
 ## Open questions
-- Do radios that idle with FF talk to radios that idle with 00? Both ends need the same codebook, and a call of `silence_idle_line` only silences one of those bytes.
-- Should a relabeled codebook be given a silent idle line even if static then damages it much more? Where its equal gains can't be kept in order, a silent idle line clashes with rules 6 and 7. Today those rules win, and it's refused. That's common with FF, and `retrain` gets around it.
-- Is twice the damage at 2% the right place to refuse? An ordinary or relabeled codebook doesn't record the static that it's for, and a limit of no change at all would refuse most ordinary ones with FF.
+- Should a steady background come before a much louder sound? By its levels, a recording that's nine tenths hiss or hum and one tenth speech is just like one with a loud sound. Today rule 6 wins: only sounds that rise and fall, as speech does, count as "the rest".
 
 ## Rules that must always hold
 1. Whatever bits arrive, a frame plays as a full frame of valid samples, and never crashes the receiver.
@@ -21,6 +19,7 @@
 13. With a true doubt for each bit, speech under static is less damaged than with plain decoding. Playing the average comes before this in the smallest tables, after training for very heavy static, and when the receiver was prepared from audio unlike what it carries.
 14. What a receiver has learned is only ever used with the codebook that it was prepared from.
 15. With a codebook from `silence_idle_line`, an idle line sounds as silence did with the old codebook on a clear link, and no sound is lost or doubled.
+16. A short loud sound in the training audio never silences the speech around it. If it fills a tenth of the recording or less, that speech comes before it under rule 6, and scores nearly as it would without it.
 
 ## Other rules
 - Static flips each bit independently, and damage is the waveform's squared error. Finding where frames start is left to the radio.
@@ -37,6 +36,8 @@
 - Under the stated static, zeros should be no louder after `train` or `retrain` than with an ordinary codebook from the same audio. So training counts silent pauses, which at first add 1% to the audio's length. They grow 4 times after each round that leaves silence above its goal, up to 10 times that length.
 - That goal is 0.6 of the ordinary codebook's mean square, or a root mean square of 4 at a rate of 0. `retrain` has no such codebook, and estimates a quiet one from the audio. If it's given an ordinary codebook that's quieter still, it aims for that, down to a quarter of the estimate.
 - If a quiet channel is still too loud on a clear link after the last round, or there are no rounds, the gains or the shapes that it's sent with are turned down, whichever damages the audio less. That comes before speech, in any layout and at any rate.
+- `train` and `retrain` learn from the audio with silence in place of its outbursts, at any rate. Those are the stretches of 40 samples that are over 4 times as loud as nine tenths of the speech below them, and either over twice as loud as 99% of it or with 92% of the energy. They must be at most a fifth of the stretches, and two thirds of what seems to be speech. Speech is what's 3 times as loud as the quietest tenth of its 8,000 samples, and 1.5 times as loud as the quietest tenth of those stretches that are above 8.
+- If its audio has outbursts and there are any rounds, `retrain` first turns down the gains that are above the loudest frame that's left.
 - Training ignores a partial frame at the end of the audio, and fails with `NoSound` if the rest is empty or all zeros.
 - `train` starts from shapes that are all different, unless the audio has too few different blocks.
 - An entry that neither the training audio nor silence is sent or received as stays as it was, unless it's a spare copy or has to be turned down.

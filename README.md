@@ -130,6 +130,12 @@ Your audio needn't have any pauses. On a clear link, a codebook from `train` or 
 - **Under static it's an aim, and not a guarantee.** With the default layout and rounds, it was met in every trial from 0.1% to 45%. With one or two rounds, zeros have been up to 1.8 times as loud as the ordinary codebook's, and with 16 gains and six rounds, now and then 1.3 times. At rates such as 0.001%, either can be the louder, but both are usually close to silent.
 - **Very heavy static leaves little speech.** At 30% speech scores about 1 dB or less, of which a quiet microphone costs up to 0.2 dB. At 50% every frame plays alike, so all are quiet.
 
+## A loud sound in the recording
+Recordings taken off the air have line-up tones and squelch crashes. When a much louder sound fills **a tenth of the recording or less,** `train` and `retrain` leave it out, and the speech scores nearly as it would without it. That sound then plays quieter and rougher, and so does a far louder talker who says that little. With 10 s of a tone that peaks at 16,000 before the demo's speech divided by 16, training for 10% scores 8.2 dB on a clear link, as it does without the tone. The limits are:
+- **Cut out a longer sound yourself.** Up to a fifth of the recording, it's usually left out too. Beyond that it's learned like speech, and training for static can turn faint speech down to guard against it, as far as silence, with no error.
+- **A sound that's only a little louder is learned.** To be left out, it has to be 4 times as loud as nine tenths of the speech. One that fades in or out, as a talker does, also has to hold 92% of the recording's energy. Just short of that, it has cost the speech up to 1.8 dB at 10%.
+- **The speech has to stand out,** at 3 times the level of its background and above a root mean square of about 12. It has to do that for half as long as the crashes last, or a tenth as long as a tone. Steady hiss or hum doesn't count, so a recording that's nearly all pauses keeps its speech.
+
 ## Retraining on other audio
 A codebook from a steady tone has a few entries many times over. `retrain` keeps one of each, and gives the other labels to your audio, so speech then scores about as well as with `train`. That adds about the time of two rounds. Under static it keeps copies that the audio has little use for, and may make some, since a flip between two of them does no harm. It can take twice as long if it has to try both ways, which is likeliest under heavy static.
 

@@ -48,7 +48,8 @@ pub type NoSound = training.NoSound
 pub type IdleRefused = idle.IdleRefused
 
 // Learns a codebook for a link with this error rate. A rate of 0 gives an ordinary codebook, whose
-// labels take no account of static. The same arguments always give the same codebook.
+// labels take no account of static. The same arguments always give the same codebook. A short sound
+// that's far louder than the speech is left out, here and in `retrain`.
 pub fn train(
   audio: [i16],
   error_rate: ErrorRate,

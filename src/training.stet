@@ -11,6 +11,7 @@ import ./labeling { Confusion, Labeling, PairWeights }
 import ./layout { Layout, max_entries, max_shape_size }
 import ./moments
 import ./muting
+import ./outbursts
 import ./quiet { Exposure, Powers, Quiet }
 import ./survey { Survey, Usage }
 
@@ -29,16 +30,18 @@ NoSound is Shown {
   fn text(self) -> Text { "the training audio is silent, or shorter than a frame" }
 }
 
-pub fn train(audio: [i16], error_rate: ErrorRate, options: TrainingOptions) -> Codebook
+pub fn train(recording: [i16], error_rate: ErrorRate, options: TrainingOptions) -> Codebook
     fails NoSound {
-  claim fails == is_silent(options.layout, audio)
+  claim fails == is_silent(options.layout, recording)
   claim if succeeds {
     result.layout == options.layout and result.error_rate == error_rate
   }
 
   claim if succeeds { muting.is_quiet(result) }
 
-  check_has_sound(options.layout, audio)
+  check_has_sound(options.layout, recording)
+  frames = whole_frames(options.layout, recording)
+  audio = outbursts.muted(frames) else copy frames
   start = untrained(options.layout, audio, options.seed)
   ordinary = refined(start, audio, options.rounds, clear_silence)
   if error_rate == 0.0 { return ordinary }
@@ -66,10 +69,14 @@ fn sounding_frames(layout: Layout, audio: [i16]) -> List<[i16]> {
 // Runs from silence to the loudest frame, in steps that are about equal in decibels above the knee.
 fn first_gains(layout: Layout, frames: [[i16]]) -> List<u16> {
   knee = 16.0
+  ratio = (peak_loudness(frames) / knee + 1.0).pow(1.0 / F64(layout.gain_count() - 1))
+  List.filled_by(layout.gain_count(), step => to_gain(knee * (ratio.powi(step) - 1.0)))
+}
+
+fn peak_loudness(frames: [[i16]]) -> F64 {
   var loudest = 0.0
   for frame in frames { loudest = max(loudest, survey.loudness(frame)) }
-  ratio = (loudest / knee + 1.0).pow(1.0 / F64(layout.gain_count() - 1))
-  List.filled_by(layout.gain_count(), step => to_gain(knee * (ratio.powi(step) - 1.0)))
+  loudest
 }
 
 // Random blocks of the audio, which are all different if it has enough that are. The encoder sends
@@ -102,16 +109,36 @@ fn shape_of_block(layout: Layout, frame: [i16], block: Size) -> Shape {
   to_shape(points)
 }
 
-pub fn retrain(take book: Codebook, audio: [i16], error_rate: ErrorRate, rounds: Size) -> Codebook
-    fails NoSound {
-  claim fails == is_silent(old book.layout, audio)
+pub fn retrain(
+  take book: Codebook,
+  recording: [i16],
+  error_rate: ErrorRate,
+  rounds: Size,
+) -> Codebook fails NoSound {
+  claim fails == is_silent(old book.layout, recording)
   claim if succeeds {
     result.layout == old book.layout and result.error_rate == error_rate
   }
 
   claim if succeeds { muting.is_quiet(result) }
 
-  check_has_sound(book.layout, audio)
+  check_has_sound(book.layout, recording)
+  audio = outbursts.muted(whole_frames(book.layout, recording))
+    else return adapted(book, recording, error_rate, rounds)
+
+  // The codebook may have gains for the outbursts, which would wreck the first round under static.
+  if rounds > 0 {
+    loudest = to_gain(peak_loudness(sounding_frames(book.layout, audio)))
+    for edit gain in book.gains { gain = min(gain, loudest) }
+  }
+
+  adapted(book, audio, error_rate, rounds)
+}
+
+fn adapted(take book: Codebook, audio: [i16], error_rate: ErrorRate, rounds: Size) -> Codebook {
+  claim result.layout == old book.layout and result.error_rate == error_rate
+  claim muting.is_quiet(result)
+
   goal = silence_goal(book, audio, error_rate)
   book.error_rate = error_rate
   if rounds == 0 { return muting.quieted(book, audio) }
