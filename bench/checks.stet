@@ -78,6 +78,25 @@ pub fn noise(low: Int, high: Int) -> List<i16> {
   List.filled_by(minute, _ => i16(rng.between(low, high)))
 }
 
+// Muted microphones, each with its own offset. Half flicker between the two nearest levels, and the
+// rest have white or low hiss. None is made by the package's own code for a quiet channel.
+pub fn microphones(count: Size, size: Size) -> List<List<i16>> {
+  var rng = random.new(2)
+  List.filled_by(count, _ => {
+    (offset, deviation) = (16.0 * rng.float() - 8.0, 0.1 + 4.0 * rng.float().powi(3))
+    if rng.chance(0.5) {
+      return List.filled_by(size, _ => i16((offset + rng.float()).floor().to_int_clamped(-8, 8)))
+    }
+
+    kept = [0.0, 0.0, 0.6, 0.95][rng.below(4)]
+    var value = 0.0
+    List.filled_by(size, _ => {
+      value = kept * value + (1.0 - kept * kept).sqrt() * rng.normal()
+      i16((offset + deviation * value).round().to_int_clamped(-8, 8))
+    })
+  })
+}
+
 // Replaces the first 300 of every 80,000 samples with a squelch's crash.
 pub fn with_crashes(take audio: List<i16>) -> List<i16> {
   var rng = random.new(5)
