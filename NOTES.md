@@ -10,7 +10,7 @@
 4. Two labels are swapped only if that lowers the calculated expected error.
 5. Every frame takes the same number of bits, whatever is said, and none is spent on repair codes.
 6. Speech at the levels of the supplied audio roughens gradually as reception fades, and under the stated static it's less damaged than with an ordinary codebook.
-7. Relabeling doesn't make a quiet channel louder under the stated static, whether or not its audio had anything so quiet.
+7. Relabeling doesn't make a quiet channel louder under the stated static, with an offset, hiss or both, whether or not its audio had anything so quiet.
 8. Relabeling only moves labels, and an ordinary codebook loses nothing on a clear link.
 9. With a codebook from `train` or `retrain`, a quiet channel is heard on a clear link at a root mean square of 8 or less, whatever the audio was. In the very smallest layouts, that comes before rule 6.
 10. Retraining doesn't waste labels on copies of an entry when its audio could use them.
@@ -23,9 +23,9 @@
 
 ## Other rules
 - Static flips each bit independently, and damage is the waveform's squared error. Finding where frames start is left to the radio.
-- A quiet channel is a steady level from -8 to 8, which includes silence, or hiss with samples in that range. A faint tone of one pitch isn't one. For `relabel`, its loudness is the expected mean square of what's heard, and is compared with that of the codebook that was given, to within one part in 10^10.
+- A quiet channel is a steady level from -8 to 8, which includes silence, or hiss with samples in that range, which may be on top of an offset. A faint tone of one pitch isn't one. For `relabel`, its loudness is the expected mean square of what's heard, and is compared with that of the codebook that was given, to within one part in 10^10.
 - `relabel` needn't look after sounds between a quiet channel and its audio.
-- In `relabel`, the calculated expected error also counts all that's heard on a quiet channel, as though the audio had pauses that added 40% to its length.
+- In `relabel`, the calculated expected error also counts all that's heard on a quiet channel, as though the audio had pauses that added 40% to its length. Each gain that a quiet channel is ever sent with counts for another 0.5% of those pauses.
 - `relabel` refuses a swap that would make a quiet channel louder than it was, or leave the audio's own calculated error higher than at the start of the pass. The first shape keeps its label, the first of equal shapes stays first, and equal gains keep their order.
 - If those limits refuse every swap in a table, `relabel` tries the pass up to 16 more times, and applies the quiet channel's limits only at its end. A sound that was too loud counts three times as much in the next try.
 - Of shapes that fit a block equally well, the encoder picks the first shape if that's one of them, and otherwise the one whose points sort first. So relabeling an ordinary codebook changes no sample on a clear link.

@@ -102,12 +102,12 @@ tmp/demo --out tmp/heard
 Signal to noise in dB, overall (and segmental). Higher is better.
 bits flipped     ordinary    relabeled    retrained
         0.0%  13.0 (11.7)  13.0 (11.7)  11.8 (10.0)
-        0.1%  10.8 (11.0)  12.1 (11.3)  11.6 ( 9.9)
-        0.5%   7.8 ( 8.7)   9.7 ( 9.6)  11.0 ( 9.4)
-        1.0%   5.4 ( 6.5)   8.1 ( 7.9)  10.4 ( 8.9)
+        0.1%  10.8 (11.0)  12.4 (11.3)  11.6 ( 9.9)
+        0.5%   7.8 ( 8.7)   9.9 ( 9.5)  11.0 ( 9.4)
+        1.0%   5.4 ( 6.5)   8.3 ( 7.8)  10.4 ( 8.9)
         2.0%   2.8 ( 3.6)   5.9 ( 5.4)   9.1 ( 7.8)
-        5.0%  -0.5 (-0.3)   2.7 ( 1.4)   6.6 ( 5.4)
-       10.0%  -2.6 (-3.1)   0.2 (-1.7)   3.6 ( 2.3)
+        5.0%  -0.5 (-0.3)   2.5 ( 1.2)   6.6 ( 5.4)
+       10.0%  -2.6 (-3.1)  -0.1 (-2.0)   3.6 ( 2.3)
 
 The retrained codebook, on a link that reports doubts.
 bits flipped        plain  doubt a frame  doubt a bit
@@ -142,27 +142,28 @@ A codebook from a steady tone has a few entries many times over. `retrain` keeps
 Entries that differ are only refined. So **a codebook from audio at a very different level may be refined less well than `train` would do.** With 16 gains and speech a hundred times fainter or louder, it has scored up to 1.9 dB less.
 
 ## A quiet channel after relabeling
-`relabel` allows for a muted microphone, with or without an offset, a noise gate and faint hiss (samples from -8 to 8), even if your audio has none of them. With the demo's speech at 2%, a minute of zeros is heard with a root mean square of 16, against the ordinary codebook's 97. That costs speech about 0.2 dB of the 3 dB that it gains. bench/quiet_channel.stet prints more figures. The limits are:
+`relabel` allows for a muted microphone, with or without an offset, a noise gate and faint hiss (samples from -8 to 8), even if your audio has none of them. With the demo's speech at 2%, a minute of zeros is heard with a root mean square of 12, against the ordinary codebook's 97. That costs speech about 0.2 dB of the 3 dB that it gains. bench/quiet_channel.stet prints more figures. The limits are:
 - **It holds on average, at the rate that you state.** Static is random, so one stretch can be louder than the ordinary codebook's. That's likeliest with 16 gains or fewer, where there may be little or nothing to spare.
-- **It's calculated for every steady level in that range, but only for samples of other sounds:** white hiss, low hiss, noise between two levels, and a rising tone. A tone of one pitch has come out up to twice as loud as with an ordinary codebook. Somewhat louder sounds get worse too, as the next section shows.
+- **It's calculated for every steady level in that range, but only for samples of other sounds:** white hiss, low hiss, noise between two levels, hiss on every offset, and a rising tone. A tone of one pitch has come out up to twice as loud as with an ordinary codebook. Somewhat louder sounds get worse too, as the next section shows.
+- **Hiss on an offset can still come out a little louder.** Some 350 kinds were tried with 66 codebooks in six layouts, at 2% and at either 0.1% or 10%. With the default layout, the worst was 0.86 times as loud as with the ordinary codebook. In other layouts it was 1.01 times at 2%, and 1.33 times at 0.1%, with 16 shapes of 16 samples in a frame.
 - **Speech pays more with few gains, audio that has no pauses, or heavy static.** With the default layout it has cost up to 0.4 dB at 2%, and 0.8 dB at 10%. With 8 to 64 gains and no pauses, it has cost up to 1.6 dB at 2%, and 2.1 dB at 10%, which can be over half of what relabeling gains. With 16 gains or fewer, it now and then finds no swaps that keep the channel quiet, and returns the codebook as it was.
 
 ## Faint sounds that relabeling makes worse
-`relabel` weighs your audio and a quiet channel, and the levels between those two pay for it: **hiss from about 24 to 100 plays louder under static, and very faint speech is more damaged, than with the ordinary codebook.** These are the demo's codebooks at 2%:
+`relabel` weighs your audio and a quiet channel, and the levels between those two pay for it: **hiss from about 32 to 100 plays louder under static, and very faint speech is more damaged, than with the ordinary codebook.** These are the demo's codebooks at 2%:
 
 | Sent | Ordinary | Relabeled | Retrained |
 |-|-:|-:|-:|
-| Hiss from -16 to 16 (root mean square heard) | 88 | 39 | 12 |
-| Hiss from -24 to 24 | 103 | **132** | 12 |
-| Hiss from -48 to 48 | 144 | **470** | 16 |
-| Hiss from -64 to 64 | 169 | **352** | 22 |
-| Hiss from -128 to 128 | 266 | 156 | 52 |
-| A steady 32 | 214 | **981** | 36 |
-| Speech divided by 16 (signal to noise, in dB) | -10.2 | -5.4 | 6.7 |
-| Speech divided by 64 | -14.7 | **-16.7** | 1.7 |
-| Speech divided by 128 | -18.0 | **-25.1** | -1.8 |
+| Hiss from -16 to 16 (root mean square heard) | 88 | 32 | 12 |
+| Hiss from -32 to 32 | 118 | **209** | 12 |
+| Hiss from -48 to 48 | 144 | **442** | 16 |
+| Hiss from -64 to 64 | 169 | **399** | 22 |
+| Hiss from -128 to 128 | 266 | 150 | 52 |
+| A steady 32 | 214 | **1,082** | 36 |
+| Speech divided by 16 (signal to noise, in dB) | -10.2 | -5.2 | 6.7 |
+| Speech divided by 64 | -14.7 | **-15.4** | 1.7 |
+| Speech divided by 128 | -18.0 | **-22.9** | -1.8 |
 
-Over five recordings, hiss from 32 to 64 was louder every time, by up to 4 times. Steady levels up to 64 were up to 7 times as loud, and faint speech lost up to 8 dB. Those are the worst that were seen, and not guarantees. `retrain` beat the ordinary codebook on all of these, so prefer it if your link carries such sounds.
+Over five recordings, hiss from 48 to 64 was louder every time, by up to 4 times. Steady levels up to 64 were up to 7 times as loud, and faint speech lost up to 6 dB. Those are the worst that were seen, and not guarantees. `retrain` beat the ordinary codebook on all of these, so prefer it if your link carries such sounds.
 
 ## A receiver's limits
 These figures are for the demo's three codebooks. The worst cases are those seen in ten layouts, with clean, noisy, humming and offset speech, codebooks trained for up to 30%, and static from 0.1% to 45%. They aren't guarantees.
@@ -245,7 +246,7 @@ The proofs assume that memory doesn't run out, and that Stet's library, includin
 The first three rules are checked on every call, and it's proved that no result skips or fails those checks. The checks' own calculations are only tested. For a quiet channel, they try every steady level from -8 to 8, but only some kinds of hiss.
 
 - **`train` and `retrain`** check that a muted microphone is quiet on a clear link, and turn entries down until it is. The check uses the real encoder and decoder, and 1,024 frames of hiss. That other hiss is quiet too, that zeros are no louder under static, and that speech keeps its score are only tested.
-- **`relabel`** checks that it hasn't raised the calculated loudness of a quiet channel, or the calculated error of your audio, under the stated static. It drops any pass of swaps that would. Other hiss should be no louder either, but **faint hiss on top of an offset has come out nearly 5 times as loud** (see REVIEWS.md). That speech still gains is only tested. The calculated error counts quiet frames for more than signal to noise does, so with very heavy static or few labels, that score has dropped by up to 0.4 dB.
+- **`relabel`** checks that it hasn't raised the calculated loudness of a quiet channel, or the calculated error of your audio, under the stated static. It drops any pass of swaps that would. That other hiss is no louder either, and that speech still gains, are only tested. The calculated error counts quiet frames for more than signal to noise does, so with very heavy static or few labels, that score has dropped by up to 0.4 dB.
 - **`silence_idle_line`** checks that plain decoding plays an idle frame exactly as it played silence, and would panic otherwise. Nothing checks a receiver whose doubts aren't 0, and **with such doubts, an idle line can still buzz** (see REVIEWS.md). It also checks that a muted microphone that was quiet on a clear link still is, and that a quiet channel's calculated loudness at 2% at most doubles. That speech is no more damaged than "An idle line" says is only tested. Tests compare the choice of labels with trying every inversion and order of three bits.
 - Relabeling an ordinary codebook changes no sample on a clear link. Tests try generated layouts and several recordings, with silence, equal gains and shapes that tie.
 - The weights that judge swaps are the audio's own. Tests compare every one with going through all that the audio could be heard as, in generated layouts and at full size, and compare a pass of `relabel` with a model of its rules.

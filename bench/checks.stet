@@ -60,7 +60,10 @@ fn after_flips(values: [F64], error_rate: ErrorRate) -> List<F64> {
 
 fn label_at(frame: [u8], first_bit: Size, bits: Size) -> Int {
   var label = 0
-  for at in first_bit..first_bit + bits { label = 2 * label + ((frame[at / 8] >> (7 - at % 8)) & 1) }
+  for at in first_bit..first_bit + bits {
+    label = 2 * label + ((frame[at / 8] >> (7 - at % 8)) & 1)
+  }
+
   label
 }
 

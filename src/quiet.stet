@@ -5,6 +5,7 @@
 // product of the two tables' mean energies.
 
 import math { pi }
+import parallel
 import random
 import ./channel { ErrorRate, average_over_flips }
 import ./codebook { Codebook }
@@ -20,7 +21,11 @@ type Sound =
   | hiss(Size)         // white noise, drawn evenly
   | flicker(i16, i16)  // noise between two levels, as on an idle line
   | rumble(Size, F64)  // low noise, whose samples each keep this much of the one before
+  | drift(i16)         // hiss on an offset that rises from this level to the next
   | sweep(Size)        // a tone that rises from a hum to the highest pitch
+
+// Between them, these have every offset from -8 to 8.
+const drifts: List<Sound> = List.filled_by(16, at => Sound.drift(i16(at - 8)))
 
 // A quiet channel goes up to 8. A little more takes in the louder gains that its noise only seldom
 // picks.
@@ -29,8 +34,9 @@ const sounds: List<Sound> = List.filled_by(17, at => Sound.steady(i16(at - 8)))
   + [Sound.flicker(-1, 0), :flicker(0, 1), :flicker(-8, 8), :flicker(-10, 10)]
   + [Sound.rumble(2, 0.9), :rumble(5, 0.9), :rumble(10, 0.7), :rumble(10, 0.95)]
   + [Sound.sweep(5), :sweep(10)]
+  + drifts
 
-const sound_count = 37
+const sound_count = 53
 claim sounds.size == sound_count
 
 const frames_per_sound = 256
@@ -49,10 +55,25 @@ fn Sound.samples(self, layout: Layout) -> List<i16> {
         scaled(value, peak)
       })
     }
+    :drift(low) => drifting(low, layout, edit rng)
     :sweep(peak) => List.filled_by(size, at => {
       scaled((pi / 4.0 * F64(size) * (F64(at) / F64(size)).powi(4)).sin(), peak)
     })
   }
+}
+
+// How far a drift's hiss goes to each side, frame by frame. At 0.5 it flickers between two levels.
+const drift_spreads = [0.5, 0.5, 0.5, 0.7, 1.0, 1.5, 2.5, 4.0]
+
+// The more entries there are, the more frames it takes to come across all those that it can pick.
+fn drifting(low: i16, layout: Layout, edit rng: random.Rng) -> List<i16> {
+  frames = max(32, max(layout.gain_count(), layout.shape_count()))
+  size = frames * layout.samples_per_frame()
+  List.filled_by(size, at => {
+    spread = drift_spreads[at / layout.samples_per_frame() % drift_spreads.size]
+    value = F64(low) + F64(at) / F64(size) + spread * (2.0 * rng.float() - 1.0)
+    i16(value.round().to_int_clamped(-8, 8))
+  })
 }
 
 // Frames of what a muted microphone sends. Noise that's always at its peak stands in for the rarest
@@ -75,6 +96,7 @@ fn Sound.weight(self) -> F64 {
   match self {
     :steady(level) => if level == 0 { 1.0 } else { 0.05 }
     :hiss(peak) => 1.0 / F64(peak + 1)
+    :drift(_) => 0.004
     :flicker(_, _) | :rumble(_, _) | :sweep(_) => 0.15
   }
 }
@@ -106,10 +128,11 @@ pub fn is_louder(heard: Powers, limits: Powers) -> Bool {
 
 // What a quiet channel asks of one table, while the other stays as it is. For each entry it has its
 // energy, and the power that each sound gets from every unit of energy that's heard in its place.
-pub type Exposure { energies: List<F64>, shares: List<Powers> }
+pub type Exposure { energies: List<F64>, shares: List<Powers>, picked_share: F64 }
 
-fn Exposure.new<n>(entries: [[F64; n]]) -> Exposure {
+fn Exposure.new<n>(entries: [[F64; n]], picked_share: F64 = rare_share) -> Exposure {
   Exposure {
+    picked_share,
     energies: entries.map(entry => dot(entry, entry)),
     shares: List.filled(entries.size, no_power),
   }
@@ -136,6 +159,10 @@ pub const no_emphasis: Emphasis = [1.0; sound_count]
 // loudest.
 const rare_share = 2e-5
 
+// A gain that's picked at all gets this much instead. A microphone's offset stays put, so it may be
+// sent all the time with a gain that a drift picks only in passing, times a faint shape.
+const picked_gain_share = 5e-3
+
 // Adds the quiet channel to the audio's usages. All that's heard on it counts as error, and a power
 // of 1 adds `weight`, times the emphasis on its sound.
 pub fn Exposure.added_to<n>(
@@ -153,7 +180,8 @@ pub fn Exposure.added_to<n>(
 
   for entry, share in shares {
     if @energies[entry] <= 2.0 * loudest {
-      usages[entry].weight += weight * (share + rare_share * total)
+      added = if share > 0.0 { @picked_share } else { rare_share }
+      usages[entry].weight += weight * (share + added * total)
     }
   }
 
@@ -177,16 +205,21 @@ pub fn Quiet.of(book: Codebook, error_rate: ErrorRate) -> Quiet {
   layout = book.layout
   encoder = Encoder.new(book)
   (gains, shapes) = (moments.gain_vectors(book), moments.shape_vectors(book))
-  var quiet = Quiet { gains: Exposure.new(gains), shapes: Exposure.new(shapes) }
+  var quiet = Quiet { gains: Exposure.new(gains, picked_gain_share), shapes: Exposure.new(shapes) }
   gains_heard = moments.after_static(gains, error_rate).energies
   shapes_heard = moments.after_static(shapes, error_rate).energies
-  for at, sound in sounds {
-    audio = sound.samples(layout)
-    for samples in audio.chunks(layout.samples_per_frame()) {
-      labels = encoder.best_labels(samples)
+  sent = parallel.map(sounds, sound => {
+    sound.samples(layout)
+      .chunks(layout.samples_per_frame())
+      .map(frame => encoder.best_labels(frame))
+  })
+
+  for at, frames in sent {
+    size = F64(frames.size * layout.samples_per_frame())
+    for labels in frames {
       for shape in labels.shapes[..layout.shapes_per_frame] {
-        quiet.gains.shares[labels.gain][at] += shapes_heard[shape] / F64(audio.size)
-        quiet.shapes.shares[shape][at] += gains_heard[labels.gain] / F64(audio.size)
+        quiet.gains.shares[labels.gain][at] += shapes_heard[shape] / size
+        quiet.shapes.shares[shape][at] += gains_heard[labels.gain] / size
       }
     }
   }

@@ -16,6 +16,7 @@ test "each sound reaches its peaks, and no further" {
   (low, high) = match sound {
     :steady(level) => (level, level)
     :flicker(lower, higher) => (lower, higher)
+    :drift(level) => (max(level - 4, -8), min(level + 5, 8))
     :hiss(peak) | :rumble(peak, _) | :sweep(peak) => (i16(-peak), i16(peak))
   }
 
@@ -62,6 +63,14 @@ test "a quiet channel adds weight to the entries that it's sent with, and to tho
     expect (usages[entry].weight - weight).abs() < 1e-9
     expect usages[entry].energy == 7.0 and usages[entry].pull == [5.0]
   }
+}
+
+test "a gain that's picked only once counts for far more than one that never is" {
+  var exposure = Exposure.new([[1.0], [20.0], [21.0]], picked_gain_share)
+  exposure.shares[0] = [1.0; sound_count]
+  exposure.shares[2][sound_count - 1] = 1e-6
+  usages = exposure.added_to(List.filled(3, Usage<1> {}), 1.0)
+  expect usages[1].weight.is_near(2e-5, 1e-8) and usages[2].weight.is_near(5e-3, 1e-8)
 }
 
 // Every label keeps its neighbors, so only the order of the sums changes.
