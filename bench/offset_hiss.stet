@@ -1,9 +1,9 @@
 // Sends a muted microphone that has both an offset and hiss through full-size codebooks.
 
 import random
-import voicebook { Layout, TrainingOptions }
+import voicebook { Encoder, ErrorRate, Layout, Receiver, TrainingOptions }
 import ../demo/speech
-import ./checks { check, expected_loudness, microphones, minute, noise }
+import ./checks { check, expected_loudness, microphones, minute, noise, rms, with_crashes }
 
 fn without_pauses(audio: [i16]) -> List<i16> { audio.filter(sample => not (-8 <= sample <= 8)) }
 
@@ -25,7 +25,35 @@ fn check_relabeling(audio: [i16], layout: Layout, sounds: [List<i16>]) {
   }
 }
 
+// What's heard on a clear link, with doubts of 0.02.
+fn doubted(receiver: Receiver, muted: [i16]) -> F64 {
+  rms(receiver.decode(Encoder.new(receiver.book).encode(muted), List.filled(muted.size / 40, 0.02)))
+}
+
+// What's heard at 2%, with a true doubt for each bit and then with plain decoding.
+fn under_static(receiver: Receiver, muted: [i16]) -> (F64, F64) {
+  book = receiver.book
+  var frames = Encoder.new(book).encode(muted), rng = random.new(1)
+  rates = List<ErrorRate>.filled(muted.size / 40, 0.02)
+  doubts = voicebook.add_noise(book.layout, edit frames, rates, edit rng)
+  (rms(receiver.decode(frames, doubts)), rms(book.decode(frames)))
+}
+
+fn check_receiver(audio: [i16], error_rate: ErrorRate, sounds: [List<i16>]) {
+  Console.print("A receiver, trained for {error_rate}")
+  receiver = Receiver.new(voicebook.train(audio, error_rate), audio)
+  for muted in sounds {
+    (level, (heard, plain)) = (doubted(receiver, muted), under_static(receiver, muted))
+    check("  this one on a clear link: {level.to_fixed(1)}", level <= 8.0)
+    check("  this one at 2%: {heard.to_fixed(0)} against {plain.to_fixed(0)}", heard <= plain)
+  }
+}
+
 fn main() {
+  check_receiver(speech.babble(90, 1), 0.0001, [noise(-4, 0)])
+  faint = speech.babble(30, 1).map(sample => sample / 16)
+  check_receiver(with_crashes(faint), 0.001, [noise(-4, -3)])
+
   Console.print("Relabeled")
   var rng = random.new(1)
   mostly_steady = List.filled_by(minute, _ => if rng.chance(0.1) { i16(-3) } else { -2 })
