@@ -48,8 +48,8 @@
 - A frame doesn't say which codebook made it. A radio with another codebook plays noise, and reports no error.
 - A receiver plays the average of the sounds that could have been sent, and rounds and clips only that average. Doubts just under 0.5 aren't faded to silence.
 - It knows two kinds of frame, quiet ones and the rest, and how often each kind sends each label. Within a kind, a frame's labels count as independent. A frame is quiet if it plays at a root mean square of 8 or less.
-- So that every label is possible, a receiver counts frames of random labels that add 10% to its audio's length, and 128 more. It then counts as much again of a muted microphone: a third silence, a third steady levels and a third hiss.
-- With a codebook that was trained for static, a receiver should play a muted microphone no louder than plain decoding of the same bits, and a little doubt on a clear link shouldn't make it whine.
+- So that every label is possible, a receiver counts frames of random labels that add 10% to its audio's length, and 128 more. It then counts as much again of a muted microphone: a third silence, a third steady levels and a third hiss, most of it on an offset. Half of the quiet kind's count of shapes is spread evenly over the shapes that it has.
+- With the default layout, trained for 0.01% to 10%, a newly prepared receiver plays a quiet channel at 8 or less on a clear link with doubts of 0.02. At 2%, with a true doubt for each bit, it's no louder than plain decoding, unless static only makes that fainter than what was sent. Other codebooks that were trained for static should come close.
 - Preparing a receiver ignores a partial frame at the end of the audio, and fails with `NoSound` as training does.
 - Doubts come in the order of the bits, highest first. A recording has one for every bit or one for every frame, and never a mixture. One doubt that's out of range or isn't a number refuses the whole call, which leaves the caller's buffer as it was.
 - A codebook that differs in any entry, label, layout or error rate is another codebook, and a saved receiver is refused with it.

@@ -172,12 +172,12 @@ These figures are for the demo's three codebooks. The worst cases are those seen
 
 | Sent | Ordinary | Relabeled | Retrained |
 |-|-:|-:|-:|
-| Zeros at 2%: plain, a doubt a frame, a doubt a bit | 107, 2, 1 | 12, 2, 2 | 11, 2, 1 |
-| Hiss from -8 to 8 at 2%: the same | 85, 63, 52 | 15, **19**, 13 | 11, 2, 1 |
+| Zeros at 2%: plain, a doubt a frame, a doubt a bit | 107, 1, 1 | 10, 3, 2 | 11, 2, 2 |
+| Hiss from -8 to 8 at 2%: the same | 85, 55, 35 | 15, 15, 9 | 11, 2, 2 |
 | Zeros on a clear link, with doubts of 0.02 | 0 | 0 | 1 |
-| That hiss on a clear link, with doubts of 0.02 | **10** | 4 | 1 |
+| That hiss on a clear link, with doubts of 0.02 | 5 | 4 | 1 |
 
-- **With the default layout, trained for static,** zeros, offsets and hiss were never louder than with plain decoding, with either kind of doubt. On a clear link, doubts of 0.02 and 0.1 left them at 8 or less.
+- **With the default layout, trained for 0.01% to 10%,** zeros, offsets, hiss and hiss on an offset play at 8 or less on a clear link with doubts of 0.02. At 2%, with a true doubt for each bit, they're no louder than with plain decoding. In 72 codebooks the one exception was trained on speech a hundred times fainter, and played hiss at 3.6 against 3.5. A receiver that you saved earlier plays as it did, so prepare a new one if it whines.
 - **In smaller layouts, trained for static,** doubts of 0.02 on a clear link still left them at 8 or less. Under static a few bits say little, so with a doubt a frame they have been up to 2.3 times as loud as with plain decoding, mostly with one shape a frame or 4 entries a table. With a doubt a bit, they were louder by more than 5% only in a frame of one byte that was trained for 30%, by 1.4 times.
 - **Ordinary and relabeled codebooks have no such promise,** since a quiet label can be one flip from a loud one. With the default layout, hiss has been 1.7 times as loud as with plain decoding, and has played at 24 on a clear link with doubts of 0.02. In small layouts, those have reached 3 times and 330. Retrain the codebook if that matters.
 - A codebook that whines with plain decoding whines with a receiver too.
@@ -186,15 +186,15 @@ These figures are for the demo's three codebooks. The worst cases are those seen
 
 | Doubts | Ordinary | Relabeled | Retrained |
 |-|-:|-:|-:|
-| At 5%, all 0, which is plain decoding | -0.4 | 2.4 | 6.5 |
-| A tenth of the true ones | 0.4 | 3.0 | 6.9 |
-| Half of them | 2.0 | 4.2 | 7.8 |
+| At 5%, all 0, which is plain decoding | -0.4 | 2.6 | 6.5 |
+| A tenth of the true ones | 0.4 | 3.1 | 6.9 |
+| Half of them | 2.0 | 4.3 | 7.8 |
 | The true ones | 2.7 | 4.8 | 8.0 |
 | Twice them, up to 0.5 | 2.4 | 4.5 | 7.7 |
-| Ten times them, up to 0.5 | 1.1 | 2.9 | **5.5** |
+| Ten times them, up to 0.5 | 1.1 | 3.0 | **5.5** |
 | On a clear link, all 0 | 13.0 | 13.0 | 11.8 |
 | On a clear link, all 0.02 | **10.4** | **12.0** | **11.7** |
-| On a clear link, all 0.1 | **3.5** | **6.5** | **10.1** |
+| On a clear link, all 0.1 | **3.4** | **6.4** | **10.1** |
 
 **Speech gains from a true doubt for each bit,** apart from these cases:
 - **Prepare the receiver from audio like what it will carry.** A second of speech was enough, and so was speech 16 times fainter. But after a minute of a line-up tone, speech scored up to 3.5 dB under plain decoding, and at 45% a muted microphone was 1.2 times as loud. Speech 128 times fainter than the audio gains nothing under light static.

@@ -50,17 +50,26 @@ pub fn kinds_of(book: Codebook, audio: [i16]) -> [Kind; 2] {
     for frame in frames.chunks(layout.bytes_per_frame()) { pauses.add(frame, weight) }
   }
 
+  pauses.shapes = evened(pauses.shapes)
   total = sounding.frames + pauses.frames
   [sounding.kind(total), pauses.kind(total)]
 }
 
-// Silence, every steady level, and what training checks, which is nearly all hiss.
+// Adds as much again, spread evenly over the shapes that were counted. One microphone's hiss can be
+// sent all the time with shapes that are rare among all quiet frames. If they counted as rare, its
+// frames would be taken for speech whose gain had been flipped.
+fn evened(counts: [F64]) -> List<F64> {
+  added = math.sum(counts) / F64(counts.count(count => count > 0.0))
+  counts.map(count => if count > 0.0 { count + added } else { 0.0 })
+}
+
+// Silence, every steady level, and hiss: what training checks, and more on every offset.
 fn muted_sounds(layout: Layout) -> List<List<i16>> {
   size = layout.samples_per_frame()
   [
     List.filled(size, i16(0)),
     List.filled_by(17 * size, at => i16(at / size - 8)),
-    quiet.muted_frames(layout).flat_map(samples => samples),
+    quiet.muted_frames(layout).flat_map(samples => samples) + quiet.offset_hiss(layout),
   ]
 }
 

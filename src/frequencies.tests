@@ -46,6 +46,18 @@ test "a muted microphone is counted, even if the audio has no pauses" {
   expect pauses.gains[0] > (1.0 + 9.0 / 17.0) / 3.0 and pauses.gains[63] > 8.0 / 17.0 / 3.0
 }
 
+test "no shape that a pause is sent with counts as rare, and the others stay all but impossible" {
+  book = Codebook {
+    layout: Layout { shape_size: 1, shapes_per_frame: 2, shape_bits: 2, gain_bits: 4 },
+    error_rate: 0.0,
+    gains: List.filled(16, u16(1)),
+    shapes: [[0; 16], [32_767; 16], [-32_768; 16], [-32_768; 16]],
+  }
+
+  [_, pauses] = kinds_of(book, repeated([0, 0], 10_000))
+  expect pauses.shapes[1] > 1.0 / 6.0 and pauses.shapes[2] > 1.0 / 6.0 and pauses.shapes[3] == 1e-12
+}
+
 test "for any codebook and audio, chances add up to 1" (start: List<i16>, seed: u32) {
   set_time_limit(120s)
   var rng = random.new(seed)

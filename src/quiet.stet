@@ -85,6 +85,9 @@ pub fn muted_frames(layout: Layout) -> List<List<i16>> {
   audio.chunks(layout.samples_per_frame()).map(frame => copy frame)
 }
 
+// Hiss on every offset that a muted microphone may have.
+pub fn offset_hiss(layout: Layout) -> List<i16> { drifts.flat_map(sound => sound.samples(layout)) }
+
 // Takes 1 to the peak, and clips there.
 fn scaled(value: F64, peak: Size) -> i16 {
   i16((F64(peak) * value).round().to_int_clamped(-peak, peak))
