@@ -1,8 +1,9 @@
 // Silences the idle line for full-size codebooks, and checks what's heard.
 
-import voicebook { Codebook, ErrorRate, Receiver, silence_idle_line }
+import random
+import voicebook { Codebook, Encoder, ErrorRate, Receiver, silence_idle_line }
 import ../demo/speech
-import ./checks { check, check_snr, heard, hiss, is_refused, loudness, rms, snr }
+import ./checks { check, check_snr, heard, hiss, is_refused, loudness, minute, rms, snr }
 
 const default_saved: [u8] = embed "../fielded/default.codebook"
 const narrow_saved: [u8] = embed "../fielded/narrow.codebook"
@@ -71,6 +72,33 @@ fn check_saving(silenced: Codebook, book: Codebook, known: [i16], unheard: [i16]
   )
 }
 
+// The idle line may be twice as loud as the old silence, or 8, with doubts and under static.
+fn check_stays_silent(book: Codebook, idle_byte: u8, audio: [i16]) {
+  silenced = silence_idle_line(book, idle_byte)
+  silence = Encoder.new(book).encode(List.filled(minute, 0))
+  idle = List.filled(silence.size, idle_byte)
+  check_twice(
+    "{idle_byte.hex(2)} with doubts of 0.02",
+    rms(Receiver.new(silenced, audio).decode(idle[..1200], [0.02; 200])),
+    rms(Receiver.new(book, audio).decode(silence[..1200], [0.02; 200])),
+  )
+
+  check_twice("{idle_byte.hex(2)} at 2%", under_static(silenced, idle), under_static(book, silence))
+}
+
+fn check_twice(what: Str, after: F64, before: F64) {
+  check(
+    "  {what}: {after.to_fixed(1)}, and was {before.to_fixed(1)}",
+    after <= max(2.0 * before, 8.0),
+  )
+}
+
+fn under_static(book: Codebook, take frames: List<u8>) -> F64 {
+  var rng = random.new(1)
+  _ = voicebook.add_static(edit frames, 0.02, edit rng)
+  rms(book.decode(frames))
+}
+
 fn is_accepted(book: Codebook, idle_byte: u8) -> Bool {
   _ = silence_idle_line(book, idle_byte) catch _ { return false }
   true
@@ -81,17 +109,27 @@ fn main() {
   (known, unheard) = (spoken[..split], spoken[split..])
   ordinary = voicebook.train(known, 0.0)
 
+  Console.print("Trained for 0.001")
+  check_stays_silent(voicebook.train(known, 0.001), 0xff, known)
+
+  Console.print("Trained for 0.02 on speech with noise")
+  var rng = random.new(5)
+  noisy = known.map(sample => i16(sample + rng.between(-2000, 2000)))
+  check_stays_silent(voicebook.train(noisy, 0.02), 0x00, noisy)
+
   Console.print("Retrained")
   retrained = voicebook.retrain(ordinary, known, 0.02)
   for_ones = check_idle_line(retrained, 0xff, 1.4)
   check_static(for_ones, retrained, unheard)
   check_saving(for_ones, retrained, known, unheard)
   check_static(check_idle_line(retrained, 0x00, 1.4), retrained, unheard)
+  for idle_byte in [u8(0x00), 0xff] { check_stays_silent(retrained, idle_byte, known) }
   check("  55 isn't accepted", not is_accepted(retrained, 0x55))
 
   Console.print("Relabeled")
   relabeled = voicebook.relabel(ordinary, known, 0.02)
   check_static(check_idle_line(relabeled, 0xff, 0.0), relabeled, unheard)
+  check_stays_silent(relabeled, 0xff, known)
 
   Console.print("Ordinary")
   check(
@@ -100,6 +138,7 @@ fn main() {
   )
 
   check_static(check_idle_line(ordinary, 0xff, 0.0), ordinary, unheard)
+  check_stays_silent(ordinary, 0xff, known)
 
   Console.print("From the field")
   _ = check_idle_line(Codebook.from_bytes(default_saved), 0xff, 1.1)
