@@ -3,6 +3,8 @@ import ./fixtures
 import ./layout { Layout }
 import ./plain
 import ./channel { ErrorRate }
+import ./receiver { Receiver }
+import ./survey { loudness }
 
 fn on_clear_link(book: Codebook, audio: [i16]) -> List<i16> {
   book.decode(Encoder.new(book).encode(audio))
@@ -34,6 +36,39 @@ test "an idle line plays as silence did, and static does no more damage than it 
     samples = List.filled_by(layout.samples_per_frame(), _ => i16(rng.between(-peak, peak)))
     expect expected_error(moved, samples) <= 1.000001 * expected_error(book, samples)
   }
+}
+
+// Some gains are 0, so that many frames play as silence on a clear link, whatever their shapes.
+fn book_with_silent_gains(edit rng: random.Rng) -> Codebook {
+  error_rate: ErrorRate = if rng.chance(0.5) { 0.0 } else { 0.1 * rng.float().powi(3) }
+  var book = fixtures.any_book(fixtures.any_layout(edit rng, 3), edit rng, error_rate)
+  for _ in 0..rng.between(1, 3) { book.gains[rng.below(book.gains.size)] = 0 }
+  book
+}
+
+test "an idle line stays about as quiet as silence was, under static and with doubts" (seed: u32) {
+  set_time_limit(120s)
+  var rng = random.new(seed)
+  book = book_with_silent_gains(edit rng)
+  idle_byte = if rng.chance(0.5) { u8(0x00) } else { 0xff }
+  moved = silenced(book, idle_byte) catch :would_damage {
+    expect book.error_rate == 0.0
+    return
+  }
+
+  zeros = List.filled(book.layout.samples_per_frame(), i16(0))
+  idle = List.filled(book.layout.bytes_per_frame(), idle_byte)
+  power =
+    plain.expected_error(Codebook { ..moved, error_rate: 0.02 }, zeros, idle) / F64(zeros.size)
+  expect power <= 1.000001 * max(4.0 * plain.power_heard(book, zeros, 0.02), 64.0)
+
+  audio = List
+    .filled_by(50, _ => 1 << rng.between(4, 14))
+    .flat_map(peak => { zeros.map(_ => i16(rng.between(-peak, peak))) })
+
+  silence = Receiver.new(book, audio).decode(Encoder.new(book).encode(zeros), [0.02])
+  expect loudness(Receiver.new(moved, audio).decode(idle, [0.02]))
+    <= max(2.0 * loudness(silence), 8.0)
 }
 
 // A frame is one byte, and one sample. Each shape is a little louder than the one before.
