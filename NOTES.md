@@ -18,7 +18,7 @@
 12. Rules 1 and 2 hold whatever doubts arrive, too. The value of a bit whose doubt is 0.5 makes no difference.
 13. With a true doubt for each bit, speech under static is less damaged than with plain decoding. Playing the average comes before this in the smallest tables, after training for very heavy static, and when the receiver was prepared from audio unlike what it carries.
 14. What a receiver has learned is only ever used with the codebook that it was prepared from.
-15. With a codebook from `silence_idle_line`, an idle line sounds as silence did with the old codebook on a clear link, and no sound is lost or doubled.
+15. With a codebook from `silence_idle_line`, an idle line sounds as silence did with the old codebook on a clear link, and no sound is lost or doubled. It stays about as quiet as that silence under static and through a receiver: at most twice as loud, or 8 if that's more, with 2% of its bits flipped or with doubts of 0.02.
 16. A short loud sound in the training audio never silences the speech around it. If it fills a tenth of the recording or less, that speech comes before it under rule 6, and scores nearly as it would without it.
 
 ## Other rules
@@ -48,12 +48,13 @@
 - A frame doesn't say which codebook made it. A radio with another codebook plays noise, and reports no error.
 - A receiver plays the average of the sounds that could have been sent, and rounds and clips only that average. Doubts just under 0.5 aren't faded to silence.
 - It knows two kinds of frame, quiet ones and the rest, and how often each kind sends each label. Within a kind, a frame's labels count as independent. A frame is quiet if it plays at a root mean square of 8 or less.
-- So that every label is possible, a receiver counts frames of random labels that add 10% to its audio's length, and 128 more. It then counts as much again of a muted microphone: a third silence, a third steady levels and a third hiss, most of it on an offset. Half of the quiet kind's count of shapes is spread evenly over the shapes that it has.
+- So that every label is possible, a receiver counts frames of random labels that add 10% to its audio's length, and 128 more. It then counts as much again of a muted microphone: a third silence, a third steady levels and a third hiss, most of it on an offset. A frame of 00 or FF that plays as silence does shares silence's third. Half of the quiet kind's count of shapes is spread evenly over the shapes that it has.
 - With the default layout, trained for 0.01% to 10%, a newly prepared receiver plays a quiet channel at 8 or less on a clear link with doubts of 0.02. At 2%, with a true doubt for each bit, it's no louder than plain decoding, unless static only makes that fainter than what was sent. Other codebooks that were trained for static should come close.
 - Preparing a receiver ignores a partial frame at the end of the audio, and fails with `NoSound` as training does.
 - Doubts come in the order of the bits, highest first. A recording has one for every bit or one for every frame, and never a mixture. One doubt that's out of range or isn't a number refuses the whole call, which leaves the caller's buffer as it was.
 - A codebook that differs in any entry, label, layout or error rate is another codebook, and a saved receiver is refused with it.
 - On the link that reports doubts, one frame's error rate doesn't change the noise that the other frames get from a seed.
-- `silence_idle_line` swaps no pair of labels by itself (rule 4). It inverts and reorders the bits of all of a table's labels alike, so any two entries stay as many flips apart as they were. It leaves the shapes alone if moving the gains is enough.
-- It refuses a byte other than 00 or FF even if that byte already plays as silence. "Already plays so" goes by the samples, and not the labels.
-- Of equal entries that it can't tell apart, the encoder sends the first. `silence_idle_line` keeps the same ones first, or ones that are no more damaged, if any inversion and order of bits does, and may give the idle label to a spare copy of silence's entry.
+- `silence_idle_line` swaps no pair of labels by itself (rule 4). It inverts and reorders the bits of all of a table's labels alike, so any two entries stay as many flips apart as they were. With a codebook that was trained for static, it first tries giving the idle line silence's own shape. Otherwise it leaves the shapes alone if moving the gains is enough. If neither will do, it tries the faintest pair of opposite shapes.
+- It refuses a byte other than 00 or FF even if that byte already plays as silence. A codebook comes back unchanged if it already meets rule 15, which goes by what's heard and not by the labels.
+- It has no audio, so it judges doubts by a receiver that knows only a muted microphone.
+- Of equal entries that it can't tell apart, the encoder sends the first. `silence_idle_line` keeps the same ones first, or ones that are no more damaged, if any inversion and order of bits does, and may give the idle label to a spare copy of silence's entry that's at most twice as damaged.

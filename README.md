@@ -70,18 +70,18 @@ fn through_a_dropout(book: Codebook, audio: [i16]) -> List<i16> {
 Doubts come in the order of the bits, highest first. One that's out of range, or the wrong number of them, fails with `BadDoubts`, and nothing is played. "A receiver's limits" below says what wrong doubts cost.
 
 ## An idle line
-Between calls, some modems keep handing over bytes of FF or 00, which play as a buzz. `silence_idle_line(book, 0xff)` returns a codebook that plays them exactly as `book` plays silence on a clear link. With the demo's retrained codebook, that takes FF from a root mean square of about 1,630 to 1.4. The result has the same layout, error rate, gains and shapes, and is saved as any other, so today's radios load it. A codebook that plays that byte so already comes back unchanged.
+Between calls, some modems keep handing over bytes of FF or 00, which play as a buzz. `silence_idle_line(book, 0xff)` returns a codebook that plays them exactly as `book` plays silence on a clear link. With the demo's retrained codebook, that takes FF from a root mean square of about 1,630 to 1.4. The result has the same layout, error rate, gains and shapes, and is saved as any other, so today's radios load it. The idle line also stays at most twice as loud as that silence, or 8 if that's more, on average with 2% of its bits flipped, and through a newly prepared receiver with doubts of 0.02. A codebook comes back unchanged only if it meets all of that already.
 
 - **Make this call last, before preparing a receiver.** `train`, `relabel` and `retrain` needn't keep the idle byte silent, and a receiver for the old codebook is refused with the new one.
 - **Every radio on the link needs the new codebook,** senders too, since the labels have moved.
-- **A call is for one idle byte.** Calling it again for the other one usually brings the first one's buzz back.
+- **A call is for one idle byte, and the other byte can get far louder.** With FF, the demo's ordinary codebook goes from playing 00 at 0 to about 15,000. Calling it again for the other one usually brings the first one's buzz back.
 
-Any two entries stay as many flipped bits apart as they were, so a codebook that was trained for static does just as well under it. So does the demo's relabeled one. But of equal entries, an ordinary or relabeled codebook's encoder sends the one with the lowest label, and moving labels can put a spare copy first, whose neighbors are far louder. The call looks for a way around that, and fails with `IdleRefused` in these cases:
+Any two entries stay as many flipped bits apart as they were, so a codebook that was trained for static does just as well under it. But of equal entries, an ordinary or relabeled codebook's encoder sends the one with the lowest label, and moving labels can put a spare copy first, whose neighbors are far louder. The call looks for a way around that, and fails with `IdleRefused` in these cases:
 
 | Failure | When |
 |-|-|
 | `:bad_byte` | The idle byte is neither 00 nor FF. |
-| `:would_damage` | With 2% of the bits flipped, the best labels that it finds would more than double the error of some gain or shape, or the loudness of a quiet channel, as a root mean square. Or a muted microphone that was quiet on a clear link would play above 8. |
+| `:would_damage` | It finds no labels that keep the idle line that quiet. Or with 2% of the bits flipped, the best labels that it finds would more than double the error of some gain or shape, or the loudness of a quiet channel, as a root mean square. Or a muted microphone that was quiet on a clear link would play above 8. |
 
 It only inverts and reorders the bits of a table's labels, so other labels might suit a codebook that it refuses. **If yours is refused, `retrain` it for your static first.** These are trials in ten layouts, with clean, faint, noisy and offset speech, and not guarantees:
 
@@ -236,7 +236,7 @@ The proofs assume that memory doesn't run out, and that Stet's library, includin
 **An idle line**
 - `silence_idle_line` never loses a gain or a shape or doubles one, and leaves the layout and the error rate as they were.
 - It fails with `:bad_byte` exactly when the byte is neither 00 nor FF.
-- If plain decoding already plays the idle byte as it plays silence, the codebook comes back unchanged. Which other codebooks are accepted is only tested.
+- If the idle byte already plays as silence does, and meets the checks below on static and doubts, the codebook comes back unchanged. Which other codebooks are accepted is only tested.
 
 **Saving**
 - A saved codebook loads exactly as it was, in the same release. So does a saved receiver, with its own codebook, and it's refused with any other.
@@ -247,7 +247,7 @@ The first three rules are checked on every call, and it's proved that no result 
 
 - **`train` and `retrain`** check that a muted microphone is quiet on a clear link, and turn entries down until it is. The check uses the real encoder and decoder, and 1,024 frames of hiss. That other hiss is quiet too, that zeros are no louder under static, and that speech keeps its score are only tested.
 - **`relabel`** checks that it hasn't raised the calculated loudness of a quiet channel, or the calculated error of your audio, under the stated static. It drops any pass of swaps that would. That other hiss is no louder either, and that speech still gains, are only tested. The calculated error counts quiet frames for more than signal to noise does, so with very heavy static or few labels, that score has dropped by up to 0.4 dB.
-- **`silence_idle_line`** checks that plain decoding plays an idle frame exactly as it played silence, and would panic otherwise. Nothing checks a receiver whose doubts aren't 0, and **with such doubts, an idle line can still buzz** (see REVIEWS.md). It also checks that a muted microphone that was quiet on a clear link still is, and that a quiet channel's calculated loudness at 2% at most doubles. That speech is no more damaged than "An idle line" says is only tested. Tests compare the choice of labels with trying every inversion and order of three bits.
+- **`silence_idle_line`** checks that plain decoding plays an idle frame exactly as it played silence, and that it's at most twice as loud, or 8, both as calculated at 2% and with doubts of 0.02. That check's receiver has no audio, so that one prepared from yours does as well is only tested. It also checks that a muted microphone that was quiet on a clear link still is, and that a quiet channel's calculated loudness at 2% at most doubles. That speech is no more damaged than "An idle line" says is only tested. Tests compare the choice of labels with trying every inversion and order of three bits.
 - Relabeling an ordinary codebook changes no sample on a clear link. Tests try generated layouts and several recordings, with silence, equal gains and shapes that tie.
 - The weights that judge swaps are the audio's own. Tests compare every one with going through all that the audio could be heard as, in generated layouts and at full size, and compare a pass of `relabel` with a model of its rules.
 - The encoder picks the frame with the least expected error, to within rounding. Tests compare it with trying every gain and shape.

@@ -112,11 +112,15 @@ pub fn relabel(
   training.relabel(book, audio, error_rate, rounds)
 }
 
-// Moves labels so that a modem's idle bytes, 00 or FF, play as silence did with this codebook. Call
-// it last, before preparing a receiver, since training and relabeling needn't keep them silent.
+// Moves labels so that a modem's idle bytes, 00 or FF, play as silence did with this codebook. The
+// other byte can get far louder. Call it last, before preparing a receiver, since training and
+// relabeling needn't keep them silent.
 pub fn silence_idle_line(book: Codebook, idle_byte: u8) -> Codebook fails IdleRefused {
   // An idle frame plays exactly as silence did.
   claim if succeeds { idle.plays_as_silence(result, idle_byte, book) }
+
+  // Nor does it buzz again with static or doubt, even if the codebook comes back unchanged.
+  claim if succeeds { idle.stays_near_silence(result, idle_byte, book) }
 
   // No sound is lost or doubled.
   claim if succeeds {
@@ -125,7 +129,8 @@ pub fn silence_idle_line(book: Codebook, idle_byte: u8) -> Codebook fails IdleRe
 
   claim (fails IdleRefused.bad_byte(_)) == (idle_byte != 0x00 and idle_byte != 0xff)
   claim if (idle_byte == 0x00 or idle_byte == 0xff)
-      and idle.plays_as_silence(book, idle_byte, book) {
+      and idle.plays_as_silence(book, idle_byte, book)
+      and idle.stays_near_silence(book, idle_byte, book) {
     succeeds and identical(result, book)
   }
 

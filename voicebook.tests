@@ -600,7 +600,12 @@ test "silencing the idle line keeps what relabeling and training gain, however i
   zeros = List.filled(16, i16(0))
   for book in [relabel(ordinary, audio, 0.02, 3), retrain(ordinary, audio, 0.02, 3)] {
     for idle_byte in [u8(0x00), 0xff] {
-      silenced = silence_idle_line(book, idle_byte)
+      // Relabeling gives silence's shape faint neighbors, and FF is as far from them as can be.
+      silenced = silence_idle_line(book, idle_byte) catch :would_damage {
+        expect book.error_rate == 0.0 and idle_byte == 0xff
+        continue
+      }
+
       expect silenced.decode([idle_byte; 3]) == on_clear_link(book, zeros)
       expect error_under(silenced, audio[..4000], 0.02) < error_under(ordinary, audio[..4000], 0.02)
       expect plain.power_heard(silenced, zeros, 0.02)

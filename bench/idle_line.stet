@@ -128,8 +128,12 @@ fn main() {
 
   Console.print("Relabeled")
   relabeled = voicebook.relabel(ordinary, known, 0.02)
-  check_static(check_idle_line(relabeled, 0xff, 0.0), relabeled, unheard)
-  check_stays_silent(relabeled, 0xff, known)
+  check_static(check_idle_line(relabeled, 0x00, 0.0), relabeled, unheard)
+  check_stays_silent(relabeled, 0x00, known)
+  if is_accepted(relabeled, 0xff) {
+    check_static(check_idle_line(relabeled, 0xff, 0.0), relabeled, unheard)
+    check_stays_silent(relabeled, 0xff, known)
+  }
 
   Console.print("Ordinary")
   check(

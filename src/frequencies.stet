@@ -43,9 +43,8 @@ pub fn kinds_of(book: Codebook, audio: [i16]) -> [Kind; 2] {
 
   // The audio needn't have any pauses, so a muted microphone counts for as much as all of that.
   muted_frames = audio_frames + added_frames
-  sounds = muted_sounds(layout)
-  for sound in sounds {
-    frames = encoder.encode(sound)
+  sounds = muted_sounds(book, encoder)
+  for frames in sounds {
     weight = muted_frames / F64(sounds.size * frames.size / layout.bytes_per_frame())
     for frame in frames.chunks(layout.bytes_per_frame()) { pauses.add(frame, weight) }
   }
@@ -63,13 +62,19 @@ fn evened(counts: [F64]) -> List<F64> {
   counts.map(count => if count > 0.0 { count + added } else { 0.0 })
 }
 
-// Silence, every steady level, and hiss: what training checks, and more on every offset.
-fn muted_sounds(layout: Layout) -> List<List<i16>> {
-  size = layout.samples_per_frame()
+// The frames of silence, of every steady level, and of hiss: what training checks, and more on
+// every offset. An idle line that plays as silence counts as silence, though its labels may be
+// others.
+fn muted_sounds(book: Codebook, encoder: Encoder) -> List<List<u8>> {
+  (layout, size) = (book.layout, book.layout.samples_per_frame())
+  sent = encoder.encode(List.filled(size, i16(0)))
+  idle = [u8(0x00), 0xff].map(byte => List.filled(sent.size, byte))
+  silent = idle.filter(frame => muting.played(book, frame) == muting.played(book, sent))
+  hiss = quiet.muted_frames(layout).flat_map(samples => samples) + quiet.offset_hiss(layout)
   [
-    List.filled(size, i16(0)),
-    List.filled_by(17 * size, at => i16(at / size - 8)),
-    quiet.muted_frames(layout).flat_map(samples => samples) + quiet.offset_hiss(layout),
+    sent + silent.flat_map(frame => frame),
+    encoder.encode(List.filled_by(17 * size, at => i16(at / size - 8))),
+    encoder.encode(hiss),
   ]
 }
 

@@ -46,6 +46,13 @@ test "a muted microphone is counted, even if the audio has no pauses" {
   expect pauses.gains[0] > (1.0 + 9.0 / 17.0) / 3.0 and pauses.gains[63] > 8.0 / 17.0 / 3.0
 }
 
+test "an idle line counts as a pause if it plays as silence" {
+  var book = small_book()
+  book.gains[63] = each(0, 900)
+  [_, pauses] = kinds_of(book, repeated([300, -300], 10))
+  expect (pauses.shapes[1] > 0.25 and pauses.gains[63] > 0.11) == (book.gains[63] == 0)
+}
+
 test "no shape that a pause is sent with counts as rare, and the others stay all but impossible" {
   book = Codebook {
     layout: Layout { shape_size: 1, shapes_per_frame: 2, shape_bits: 2, gain_bits: 4 },

@@ -5,7 +5,10 @@ import ./encoder { Encoder }
 import ./moments
 import ./muting { played }
 import ./quiet
+import ./receiver { Receiver }
+import ./survey
 import ./symmetry { max_growth, usual_rate }
+import ./training
 
 pub type IdleRefused =
   | bad_byte(u8)  // it's neither 00 nor FF
@@ -22,37 +25,97 @@ IdleRefused is Shown {
 
 pub fn silenced(book: Codebook, idle_byte: u8) -> Codebook fails IdleRefused {
   if idle_byte != 0x00 and idle_byte != 0xff { fail :bad_byte(idle_byte) }
-  layout = book.layout
-  idle = List.filled(layout.bytes_per_frame(), idle_byte)
-  sent = Encoder.new(book).encode(List.filled(layout.samples_per_frame(), 0))
-  silence = played(book, sent)
-  if played(book, idle) == silence { return book }
-
-  var moved = copy book
-  moved.gains = symmetry.moved(
-    book.gains,
-    moments.gain_vectors(book),
-    book.error_rate,
-    layout.gain_label(sent),
-    layout.gain_label(idle),
-  ) else fail :would_damage
-
-  // At a gain of 0 any shape will do. Then they have to stay, as silence is sent with the first.
-  if played(moved, idle) != silence {
-    moved.shapes = symmetry.moved(
-      book.shapes,
-      moments.shape_vectors(book),
-      book.error_rate,
-      layout.shape_label(sent, 0),
-      layout.shape_label(idle, 0),
-    ) else fail :would_damage
+  if idles_as_silence(book, idle_byte, book) { return book }
+  for moved in choices(book, idle_byte) {
+    // Labels settle ties between different entries too, so this listens to what's really sent.
+    if idles_as_silence(moved, idle_byte, book) and stays_quiet(moved, book) { return moved }
   }
 
-  if played(moved, idle) != silence { panic("silence is sent with one shape in every block") }
+  fail :would_damage
+}
 
-  // Labels settle ties between different entries too, so this listens to what's really sent.
-  if not stays_quiet(moved, book) { fail :would_damage }
-  moved
+// The codebooks that give silence's gain the idle label, best first.
+fn choices(book: Codebook, idle_byte: u8) -> List<Codebook> {
+  claim every moved in result {
+    training.has_same_entries(moved, book) and identical(moved.error_rate, book.error_rate)
+  }
+
+  (layout, rate) = (book.layout, book.error_rate)
+  (sent, idle) = (silent_frame(book), idle_frame(book, idle_byte))
+  gains = symmetry.moved(
+    book.gains,
+    moments.gain_vectors(book),
+    rate,
+    layout.gain_label(sent),
+    layout.gain_label(idle),
+  ) else return []
+
+  // The idle line takes silence's shape, though at a gain of 0 a faint one will do.
+  by_gains = Codebook { ..book, gains }
+  by_both = [Size(layout.shape_label(sent, 0)), faintest_pair(book)].filter_map(from => {
+    to = layout.shape_label(idle, 0)
+    shapes = try symmetry.moved(book.shapes, moments.shape_vectors(book), rate, from, to)
+    Codebook { ..by_gains, shapes }
+  })
+
+  // An encoder that allows for static follows silence's shape to the idle label. At a gain of 0 an
+  // ordinary one sends whichever shape is first, so it's best to leave them.
+  if rate == 0.0 { [by_gains] + by_both } else { by_both + [by_gains] }
+}
+
+// The shape that's faintest under static along with its opposite, whose every bit is different.
+// When one of them has the last label, the other has the first.
+fn faintest_pair(book: Codebook) -> Size {
+  heard = moments.after_static(moments.shape_vectors(book), usual_rate).energies
+  pairs = List.filled_by(heard.size, label => max(heard[label], heard[heard.size - 1 - label]))
+  pairs.find_min_by(energy => energy) else panic("there are shapes")
+}
+
+fn silent_frame(book: Codebook) -> List<u8> {
+  Encoder.new(book).encode(List.filled(book.layout.samples_per_frame(), 0))
+}
+
+fn idle_frame(book: Codebook, idle_byte: u8) -> List<u8> {
+  List.filled(book.layout.bytes_per_frame(), idle_byte)
+}
+
+// True if the idle line sounds as the other codebook's silence does: exactly on a clear link, and
+// about as quiet under static and through a receiver.
+fn idles_as_silence(book: Codebook, idle_byte: u8, other: Codebook) -> Bool {
+  claim result
+    == (plays_as_silence(book, idle_byte, other) and stays_near_silence(book, idle_byte, other))
+
+  (idle, silence) = (idle_frame(book, idle_byte), silent_frame(other))
+  played(book, idle) == played(other, silence)
+    and is_about_as_quiet(power_under_static(book, idle), power_under_static(other, silence))
+    and is_about_as_quiet(power_with_doubt(book, idle), power_with_doubt(other, silence))
+}
+
+// At most twice as loud, or 8 if that's more. These are mean squares.
+fn is_about_as_quiet(after: F64, before: F64) -> Bool {
+  after <= max_growth * before or after <= muting.limit * muting.limit
+}
+
+// The mean square of what's heard when 2% of the frame's bits are flipped.
+fn power_under_static(book: Codebook, frame: [u8]) -> F64 {
+  layout = book.layout
+  gains = moments.after_static(moments.gain_vectors(book), usual_rate).energies
+  shapes = moments.after_static(moments.shape_vectors(book), usual_rate).energies
+  var energy = 0.0
+  for block in 0..layout.shapes_per_frame {
+    energy += gains[layout.gain_label(frame)] * shapes[layout.shape_label(frame, block)]
+  }
+
+  energy / F64(layout.samples_per_frame())
+}
+
+// The same on a clear link, with doubts of 0.02. There's no audio here to prepare a receiver from.
+fn power_with_doubt(book: Codebook, frame: [u8]) -> F64 {
+  heard = Receiver.without_audio(book).decode(frame, [usual_rate]) catch _ {
+    panic("it's one frame, with one doubt")
+  }
+
+  survey.loudness(heard).powi(2)
 }
 
 // True if a frame of these bytes plays what the other codebook plays for zeros on a clear link.
@@ -60,6 +123,14 @@ pub spec fn plays_as_silence(book: Codebook, idle_byte: u8, other: Codebook) -> 
   zeros = List.filled(other.layout.samples_per_frame(), i16(0))
   played(book, List.filled(other.layout.bytes_per_frame(), idle_byte))
     == played(other, Encoder.new(other).encode(zeros))
+}
+
+// True if it's at most twice as loud as that silence, or 8, under static and with doubts.
+pub spec fn stays_near_silence(book: Codebook, idle_byte: u8, other: Codebook) -> Bool {
+  (idle, silence) = (idle_frame(book, idle_byte), silent_frame(other))
+  (flipped, doubted) = (power_under_static(book, idle), power_with_doubt(book, idle))
+  (flipped <= 4.0 * power_under_static(other, silence) or flipped <= 64.0)
+    and (doubted <= 4.0 * power_with_doubt(other, silence) or doubted <= 64.0)
 }
 
 pub spec fn is_at_most_twice_as_loud(after: quiet.Powers, before: quiet.Powers) -> Bool {

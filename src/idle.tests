@@ -91,6 +91,19 @@ test "a codebook whose idle line plays as silence is unchanged, though its label
   expect silenced(book, each(0x00, 0xff)) == book
 }
 
+test "a codebook isn't unchanged if its idle line only plays as silence on a clear link" {
+  var book = with_gains([0, 10, 100, 0])
+  book.shapes[63].fill(32_767)
+  expect book.decode([0xff]) == [0] and silenced(book, 0xff) != book
+}
+
+test "at a gain of 0, the idle line gets a faint shape if the last one is loud" {
+  var book = with_gains([0, 100, 200, 300])
+  book.shapes[63].fill(32_767)
+  shapes = silenced(book, 0xff).shapes
+  expect shapes[0][0] < 5120 and shapes[63][0] < 5120
+}
+
 test "the shapes stay where they are if silence has a gain of 0, and move if it hasn't" {
   book = with_gains([0, 10, 100, 1000])
   expect silenced(book, 0xff) == Codebook { ..book, gains: [1000, 100, 10, 0] }

@@ -29,6 +29,11 @@ pub fn Receiver.new(book: Codebook, audio: [i16]) -> Receiver fails NoSound {
   Receiver { book, kinds: frequencies.kinds_of(book, training.whole_frames(book.layout, audio)) }
 }
 
+// Knows a muted microphone, and takes all other frames to be equally likely.
+internal fn Receiver.without_audio(book: Codebook) -> Receiver {
+  Receiver { book, kinds: frequencies.kinds_of(book, []) }
+}
+
 pub type BadDoubts =
   | wrong_count(Size)   // how many were given
   | out_of_range(Size)  // the position of the first that isn't from 0 to 0.5

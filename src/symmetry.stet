@@ -15,8 +15,9 @@ pub const usual_rate: ErrorRate = 0.02
 // costs an ordinary codebook this much, and can cost a relabeled one thousands.
 pub const max_growth = 4.0
 
-// Returns the table with the entry at `from`, or a copy of it, at `to`. It's none if that would
-// damage some sound too much. The error rate is the one that the encoder allows for.
+// Returns the table with the entry at `from`, or a copy that static damages about as little, at
+// `to`. It's none if that would damage some sound too much. The error rate is the one that the
+// encoder allows for.
 pub fn moved<T: Plain, n>(
   table: [T],
   vectors: [[F64; n]],
@@ -29,7 +30,9 @@ pub fn moved<T: Plain, n>(
 
   copies = Copies.of(vectors, error_rate)
   labels = List.filled_by(table.size, label => label)
-  starts = [from] + labels.filter(label => label != from and vectors[label] == vectors[from])
+  spares = labels.filter(label => label != from and vectors[label] == vectors[from])
+  starts =
+    [from] + spares.filter(label => copies.damages[label] <= max_growth * copies.damages[from])
   choices = starts.map(start => copies.best_order(start ^ to))
   best = choices.min_by(choice => copies.growth(choice)) else panic("`from` is a choice")
   (worst, _) = copies.growth(best)

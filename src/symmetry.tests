@@ -21,6 +21,11 @@ fn damage(gains: [u16], gain: u16) -> F64 {
   error
 }
 
+// The same for the copy that has this label.
+fn damage_at(gains: [u16], label: Size) -> F64 {
+  damage(List.filled_by(gains.size, other => gains[other ^ label]), gains[label])
+}
+
 fn any_end(count: Size, edit rng: Rng) -> Size { rng.below(2) * (count - 1) }
 
 test "in a table without copies, every entry keeps its surroundings" (seed: u32) {
@@ -45,8 +50,12 @@ test "the bits are reordered to keep a copy that's among quiet gains first" {
 }
 
 test "a spare copy takes the last label, so that the one in use stays ahead of it" {
-  gains: List<u16> = [0, 1, 2, 7000, 3, 8000, 9000, 0]
+  gains: List<u16> = [0, 10, 20, 15, 30, 25, 35, 0]
   expect moved_gains(gains, 0, 7) == gains
+}
+
+test "a spare copy that's among loud gains doesn't take it, since it would crack under static" {
+  expect moved_gains([0, 1, 2, 7000, 3, 8000, 9000, 0], 0, 7) is none
 }
 
 test "a move is refused if a loud sound would suffer, and not only a quiet one" {
@@ -67,7 +76,10 @@ test "a move does no harm if trying every way finds one that keeps the same copi
   var rng = random.new(seed)
   gains = List.filled_by(8, _ => u16(rng.below(6).pow(5)))
   (from, to) = (rng.below(8), any_end(8, edit rng))
-  ways = all_symmetries(gains).filter(way => way[to] == gains[from])
+  ways = all_symmetries(gains).filter(way => {
+    way[to] == gains[from] and damage_at(way, to) <= 4.000001 * damage_at(gains, from)
+  })
+
   can_keep_copies =
     ways.any(way => gains.all(gain => surroundings(way, gain) == surroundings(gains, gain)))
 
