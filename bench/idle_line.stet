@@ -3,10 +3,13 @@
 import random
 import voicebook { Codebook, Encoder, ErrorRate, Receiver, silence_idle_line }
 import ../demo/speech
-import ./checks { check, check_snr, heard, hiss, is_refused, loudness, minute, rms, snr }
+import ./checks {
+  check, check_snr, expected_loudness, heard, hiss, is_refused, loudness, minute, rms, snr,
+}
 
 const default_saved: [u8] = embed "../fielded/default.codebook"
 const narrow_saved: [u8] = embed "../fielded/narrow.codebook"
+const light_static_saved: [u8] = embed "../fielded/light-static.codebook"
 
 const split = 90 * speech.sample_rate
 
@@ -99,6 +102,13 @@ fn under_static(book: Codebook, take frames: List<u8>) -> F64 {
   rms(book.decode(frames))
 }
 
+fn check_light_static() {
+  book = Codebook.from_bytes(light_static_saved)
+  in_use = silence_idle_line(book, 0x00) catch :would_damage { book }
+  level = expected_loudness(in_use, [0; 40], 0.001)
+  check("  refused, or zeros at 0.1% stay quiet: {level.to_fixed(1)}", level <= 12.5)
+}
+
 fn is_accepted(book: Codebook, idle_byte: u8) -> Bool {
   _ = silence_idle_line(book, idle_byte) catch _ { return false }
   true
@@ -147,4 +157,5 @@ fn main() {
   Console.print("From the field")
   _ = check_idle_line(Codebook.from_bytes(default_saved), 0xff, 1.1)
   _ = check_idle_line(Codebook.from_bytes(narrow_saved), 0xff, 5.7)
+  check_light_static()
 }
