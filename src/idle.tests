@@ -129,6 +129,36 @@ test "a codebook is refused if faint hiss would crack under static" {
   expect silenced(book, 0xff) fails :would_damage
 }
 
+// As after relabeling, the first gain is 0 and a flip from it does little harm. It has spare
+// copies.
+fn relabeled_gains(edit rng: random.Rng) -> List<u16> {
+  var gains = List.filled_by(32, label => {
+    u16(rng.between(1, [1, 30, 30_000, 3000, 3000, 3000][u64(label).count_ones()]))
+  })
+
+  for label in [0, rng.below(32), 31] { gains[label] = 0 }
+  gains
+}
+
+test "a quiet channel is at most twice as loud, or 8, at any rate from 0.1% to 10%" (seed: u32) {
+  set_time_limit(120s)
+  var rng = random.new(seed)
+  book = with_gains(relabeled_gains(edit rng))
+  inverted = rng.below(32)
+  before = Codebook { ..book, gains: List.filled_by(32, label => book.gains[label ^ inverted]) }
+  after = silenced(before, if rng.chance(0.5) { u8(0x00) } else { 0xff }) catch :would_damage {
+    return
+  }
+
+  error_rates: List<ErrorRate> = [0.001, 0.1, 0.001 * 100.0.pow(rng.float())]
+  for rate in error_rates {
+    for level in [i16(0), i16(rng.between(-8, 8))] {
+      expect plain.power_heard(after, [level], rate)
+        <= 1.000001 * max(4.0 * plain.power_heard(before, [level], rate), 64.0)
+    }
+  }
+}
+
 test "a codebook whose entries tie is refused, or loses nothing on a clear link" (seed: u32) {
   set_time_limit(120s)
   var rng = random.new(seed)
