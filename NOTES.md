@@ -48,7 +48,7 @@
 - A frame doesn't say which codebook made it. A radio with another codebook plays noise, and reports no error.
 - A receiver plays the average of the sounds that could have been sent, and rounds and clips only that average. Doubts just under 0.5 aren't faded to silence.
 - It knows two kinds of frame, quiet ones and the rest, and how often each kind sends each label. Within a kind, a frame's labels count as independent. A frame is quiet if it plays at a root mean square of 8 or less.
-- So that every label is possible, a receiver counts frames of random labels that add 10% to its audio's length, and 128 more. It then counts as much again of a muted microphone: a third silence, a third steady levels and a third hiss, most of it on an offset. A frame of 00 or FF that plays as silence does shares silence's third. Half of the quiet kind's count of shapes is spread evenly over the shapes that it has.
+- So that every label is possible, a receiver counts frames of random labels that add 10% to its audio's length, and 128 more. It then counts as much again of a muted microphone: a third silence, a third steady levels and a third hiss, most of it on an offset. A frame of 00 or FF that plays as silence does shares silence's third, and counts for more if that's what it takes to play it at 8 or less with doubts of 0.02, or at 1.25 times its plain level. Half of the quiet kind's count of shapes is spread evenly over the shapes that it has.
 - With the default layout, trained for 0.01% to 10%, a newly prepared receiver plays a quiet channel at 8 or less on a clear link with doubts of 0.02. At 2%, with a true doubt for each bit, it's no louder than plain decoding, unless static only makes that fainter than what was sent. Other codebooks that were trained for static should come close.
 - Preparing a receiver ignores a partial frame at the end of the audio, and fails with `NoSound` as training does.
 - Doubts come in the order of the bits, highest first. A recording has one for every bit or one for every frame, and never a mixture. One doubt that's out of range or isn't a number refuses the whole call, which leaves the caller's buffer as it was.

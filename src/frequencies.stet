@@ -67,15 +67,35 @@ fn evened(counts: [F64]) -> List<F64> {
 // others.
 fn muted_sounds(book: Codebook, encoder: Encoder) -> List<List<u8>> {
   (layout, size) = (book.layout, book.layout.samples_per_frame())
-  sent = encoder.encode(List.filled(size, i16(0)))
-  idle = [u8(0x00), 0xff].map(byte => List.filled(sent.size, byte))
-  silent = idle.filter(frame => muting.played(book, frame) == muting.played(book, sent))
   hiss = quiet.muted_frames(layout).flat_map(samples => samples) + quiet.offset_hiss(layout)
   [
-    sent + silent.flat_map(frame => frame),
+    encoder.encode(List.filled(size, i16(0))) + silent_idle_frames(book).flat_map(frame => frame),
     encoder.encode(List.filled_by(17 * size, at => i16(at / size - 8))),
     encoder.encode(hiss),
   ]
+}
+
+// Those of a frame of 00 and a frame of FF that play as silence does.
+pub fn silent_idle_frames(book: Codebook) -> List<List<u8>> {
+  sent = Encoder.new(book).encode(List.filled(book.layout.samples_per_frame(), i16(0)))
+  idle = [u8(0x00), 0xff].map(byte => List.filled(sent.size, byte))
+  idle.filter(frame => muting.played(book, frame) == muting.played(book, sent))
+}
+
+// The kinds, if these quiet frames were also sent, and each added this share to all the rest.
+pub fn with_more(kinds: [Kind; 2], layout: Layout, frames: [List<u8>], share: F64) -> [Kind; 2] {
+  [sounding, quiet_kind] = kinds
+  blocks = quiet_kind.share * F64(layout.shapes_per_frame)
+  var pauses = Tally {
+    layout,
+    frames: quiet_kind.share,
+    gains: quiet_kind.gains.map(chance => quiet_kind.share * chance),
+    shapes: quiet_kind.shapes.map(chance => blocks * chance),
+  }
+
+  for frame in frames { pauses.add(frame, share) }
+  total = sounding.share + pauses.frames
+  [Kind { ..sounding, share: sounding.share / total }, pauses.kind(total)]
 }
 
 type Tally { layout: Layout, frames: F64, gains: List<F64>, shapes: List<F64> }

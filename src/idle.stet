@@ -6,7 +6,6 @@ import ./moments
 import ./muting { played }
 import ./quiet
 import ./receiver { Receiver }
-import ./survey
 import ./symmetry { max_growth, usual_rate }
 import ./training
 
@@ -111,11 +110,7 @@ fn power_under_static(book: Codebook, frame: [u8]) -> F64 {
 
 // The same on a clear link, with doubts of 0.02. There's no audio here to prepare a receiver from.
 fn power_with_doubt(book: Codebook, frame: [u8]) -> F64 {
-  heard = Receiver.without_audio(book).decode(frame, [usual_rate]) catch _ {
-    panic("it's one frame, with one doubt")
-  }
-
-  survey.loudness(heard).powi(2)
+  Receiver.prepared(book, []).loudness_with_doubt(frame).powi(2)
 }
 
 // True if a frame of these bytes plays what the other codebook plays for zeros on a clear link.

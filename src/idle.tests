@@ -48,6 +48,14 @@ fn book_with_silent_gains(edit rng: random.Rng) -> Codebook {
 
 test "an idle line stays about as quiet as silence was, under static and with doubts" (seed: u32) {
   set_time_limit(120s)
+  expect_near_silence(seed)
+}
+
+test "an idle line stays quiet through a receiver whose audio is sent with labels like it" {
+  expect_near_silence(each(180, 2791, 2936, 655_373))
+}
+
+fn expect_near_silence(seed: u32) {
   var rng = random.new(seed)
   book = book_with_silent_gains(edit rng)
   idle_byte = if rng.chance(0.5) { u8(0x00) } else { 0xff }

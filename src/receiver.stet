@@ -11,7 +11,8 @@ import ./checksum { checked_body, with_checksum }
 import ./codebook { Codebook, PartialFrame, shape_unit }
 import ./frequencies { Chance, Kind }
 import ./layout { LabelBits, max_entries, max_shape_size, max_shapes_per_frame }
-import ./survey { to_vector }
+import ./muting
+import ./survey { loudness, to_vector }
 import ./training { NoSound }
 
 // It holds its codebook, so what it has learned can't be used with another.
@@ -26,12 +27,34 @@ pub fn Receiver.new(book: Codebook, audio: [i16]) -> Receiver fails NoSound {
   claim if succeeds { identical(result.book, book) }
 
   training.check_has_sound(book.layout, audio)
-  Receiver { book, kinds: frequencies.kinds_of(book, training.whole_frames(book.layout, audio)) }
+  Receiver.prepared(book, training.whole_frames(book.layout, audio))
 }
 
-// Knows a muted microphone, and takes all other frames to be equally likely.
-internal fn Receiver.without_audio(book: Codebook) -> Receiver {
-  Receiver { book, kinds: frequencies.kinds_of(book, []) }
+// With no audio, it knows a muted microphone and takes all other frames to be equally likely.
+//
+// If the audio is often sent with labels like an idle line's, a little doubt would mix its sound
+// into that line. So the line counts for more, until it's quiet.
+internal fn Receiver.prepared(book: Codebook, audio: [i16]) -> Receiver {
+  claim identical(result.book, book)
+
+  (kinds, idle) = (frequencies.kinds_of(book, audio), frequencies.silent_idle_frames(book))
+  for step in 0..32 {
+    share = F64((1 << step) - 1) / 16.0
+    receiver = Receiver { book, kinds: frequencies.with_more(kinds, book.layout, idle, share) }
+    if idle.all(frame => receiver.is_quiet_with_doubt(frame)) { return receiver }
+  }
+
+  Receiver { book, kinds }
+}
+
+// Some codebooks have no silence that's as faint as 8, so theirs only has to stay near its level.
+fn Receiver.is_quiet_with_doubt(self, frame: [u8]) -> Bool {
+  @loudness_with_doubt(frame) <= max(muting.limit, 1.25 * loudness(muting.played(@book, frame)))
+}
+
+// How loud a frame is on a clear link, with doubts of 0.02.
+internal fn Receiver.loudness_with_doubt(self, frame: [u8]) -> F64 {
+  loudness(@decode(frame, [0.02]) catch _ { panic("it's one frame, with one doubt") })
 }
 
 pub type BadDoubts =
