@@ -56,5 +56,6 @@
 - On the link that reports doubts, one frame's error rate doesn't change the noise that the other frames get from a seed.
 - `silence_idle_line` swaps no pair of labels by itself (rule 4). It inverts and reorders the bits of all of a table's labels alike, so any two entries stay as many flips apart as they were. With a codebook that was trained for static, it first tries giving the idle line silence's own shape. Otherwise it leaves the shapes alone if moving the gains is enough. If neither will do, it tries the faintest pair of opposite shapes.
 - It refuses a byte other than 00 or FF even if that byte already plays as silence. A codebook comes back unchanged if it already meets rule 15, which goes by what's heard and not by the labels.
+- It refuses a codebook whose quiet channel would be over twice as loud at 2%, or both over twice as loud and above 8 at any other rate from 0.1% to 10%. It checks 21 of those rates, and a sound has to meet the same one of the two limits at both ends of each step.
 - It has no audio, so it judges doubts by a receiver that knows only a muted microphone.
 - Of equal entries that it can't tell apart, the encoder sends the first. `silence_idle_line` keeps the same ones first, or ones that are no more damaged, if any inversion and order of bits does, and may give the idle label to a spare copy of silence's entry that's at most twice as damaged.

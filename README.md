@@ -81,17 +81,18 @@ Any two entries stay as many flipped bits apart as they were, so a codebook that
 | Failure | When |
 |-|-|
 | `:bad_byte` | The idle byte is neither 00 nor FF. |
-| `:would_damage` | It finds no labels that keep the idle line that quiet. Or with 2% of the bits flipped, the best labels that it finds would more than double the error of some gain or shape, or the loudness of a quiet channel, as a root mean square. Or a muted microphone that was quiet on a clear link would play above 8. |
+| `:would_damage` | It finds no labels that keep the idle line that quiet. Or with 2% of the bits flipped, the best labels that it finds would more than double the error of some gain or shape, or the loudness of a quiet channel, as a root mean square. Or at another rate from 0.1% to 10%, a quiet channel would be over twice as loud, and above 8. Or a muted microphone that was quiet on a clear link would play above 8. |
 
-It only inverts and reorders the bits of a table's labels, so other labels might suit a codebook that it refuses. **If yours is refused, `retrain` it for your static first.** These are trials in ten layouts, with clean, faint, noisy and offset speech, and not guarantees:
+It only inverts and reorders the bits of a table's labels, so other labels might suit a codebook that it refuses. **If yours is refused, `retrain` it for your static first.** These are trials in eight layouts, with clean, faint, noisy and offset speech, and not guarantees:
 
 | Codebook | Refused with 00 | Refused with FF | If it's accepted |
 |-|-:|-:|-|
-| Retrained for 1e-9 to 49% | 0 of 400 | 0 of 400 | It does as it did under that static. |
-| Relabeled | 5 of 240 | **75 of 240, and 19 of the 24 with the default layout** | A quiet channel was at most 6% louder, and never louder than with the ordinary codebook. Speech's calculated error rose by up to 0.02 dB. |
-| Ordinary | 0 of 80 | 0 of 80, but 2 of 600 in other trials | At 2%, a quiet channel was up to 1.85 times as loud, and speech's calculated error rose by up to 0.3 dB. |
+| Retrained for 0.001% to 30% | 0 of 480 | 0 of 480 | It does as it did under that static. |
+| Retrained for 1e-9, which is all but ordinary | 1 of 80 | 6 of 80 | A quiet channel was at most 5% louder. |
+| Relabeled | 3 of 160 | **67 of 160, and all 20 with the default layout** | A quiet channel was no louder. |
+| Ordinary | 0 of 80 | 0 of 80 | A quiet channel was at most 12% louder. In other trials, speech's calculated error rose by up to 0.3 dB. |
 
-With FF, it has also refused a few codebooks that were trained for 1e-20, which are all but ordinary, and about half of those that were retrained for 50%.
+With FF, it has also refused about half of the codebooks that were retrained for 50%.
 
 ## The demo
 ```sh
@@ -247,7 +248,7 @@ The first three rules are checked on every call, and it's proved that no result 
 
 - **`train` and `retrain`** check that a muted microphone is quiet on a clear link, and turn entries down until it is. The check uses the real encoder and decoder, and 1,024 frames of hiss. That other hiss is quiet too, that zeros are no louder under static, and that speech keeps its score are only tested.
 - **`relabel`** checks that it hasn't raised the calculated loudness of a quiet channel, or the calculated error of your audio, under the stated static. It drops any pass of swaps that would. That other hiss is no louder either, and that speech still gains, are only tested. The calculated error counts quiet frames for more than signal to noise does, so with very heavy static or few labels, that score has dropped by up to 0.4 dB.
-- **`silence_idle_line`** checks that plain decoding plays an idle frame exactly as it played silence, and that it's at most twice as loud, or 8, both as calculated at 2% and with doubts of 0.02. That check's receiver has no audio, so that one prepared from yours does as well is only tested. It also checks that a muted microphone that was quiet on a clear link still is, and that a quiet channel's calculated loudness at 2% at most doubles. That speech is no more damaged than "An idle line" says is only tested. Tests compare the choice of labels with trying every inversion and order of three bits.
+- **`silence_idle_line`** checks that plain decoding plays an idle frame exactly as it played silence, and that it's at most twice as loud, or 8, both as calculated at 2% and with doubts of 0.02. That check's receiver has no audio, so that one prepared from yours does as well is only tested. It also checks that a muted microphone that was quiet on a clear link still is, that a quiet channel's calculated loudness at 2% at most doubles, and that at 21 rates from 0.1% to 10% it at most doubles or stays at 8 or less. The rates between those are only tested. That speech is no more damaged than "An idle line" says is only tested. Tests compare the choice of labels with trying every inversion and order of three bits.
 - Relabeling an ordinary codebook changes no sample on a clear link. Tests try generated layouts and several recordings, with silence, equal gains and shapes that tie.
 - The weights that judge swaps are the audio's own. Tests compare every one with going through all that the audio could be heard as, in generated layouts and at full size, and compare a pass of `relabel` with a model of its rules.
 - The encoder picks the frame with the least expected error, to within rounding. Tests compare it with trying every gain and shape.

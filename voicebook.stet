@@ -136,8 +136,14 @@ pub fn silence_idle_line(book: Codebook, idle_byte: u8) -> Codebook fails IdleRe
 
   // A muted microphone doesn't start to whine, on a clear link or under static.
   claim if succeeds and muting.is_quiet(book) { muting.is_quiet(result) }
-  claim if succeeds and result != book {
+  claim if succeeds and not identical(result, book) {
     idle.is_at_most_twice_as_loud(quiet.powers(result, 0.02), quiet.powers(book, 0.02))
+  }
+
+  claim if succeeds and not identical(result, book) {
+    every rate in idle.checked_rates {
+      idle.is_at_most_twice_as_loud_or_8(quiet.powers(result, rate), quiet.powers(book, rate))
+    }
   }
 
   idle.silenced(book, idle_byte)

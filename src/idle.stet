@@ -1,10 +1,11 @@
 // Gives silence the labels that a modem's idle bytes spell.
 
+import ./channel { ErrorRate }
 import ./codebook { Codebook }
 import ./encoder { Encoder }
 import ./moments
 import ./muting { played }
-import ./quiet
+import ./quiet { Powers, Sent }
 import ./receiver { Receiver }
 import ./symmetry { max_growth, usual_rate }
 import ./training
@@ -23,6 +24,9 @@ IdleRefused is Shown {
 }
 
 pub fn silenced(book: Codebook, idle_byte: u8) -> Codebook fails IdleRefused {
+  claim if succeeds { idles_as_silence(result, idle_byte, book) }
+  claim if succeeds { identical(result, book) or stays_quiet(result, book) }
+
   if idle_byte != 0x00 and idle_byte != 0xff { fail :bad_byte(idle_byte) }
   if idles_as_silence(book, idle_byte, book) { return book }
   for moved in choices(book, idle_byte) {
@@ -81,6 +85,7 @@ fn idle_frame(book: Codebook, idle_byte: u8) -> List<u8> {
 // True if the idle line sounds as the other codebook's silence does: exactly on a clear link, and
 // about as quiet under static and through a receiver.
 fn idles_as_silence(book: Codebook, idle_byte: u8, other: Codebook) -> Bool {
+  require book.layout == other.layout
   claim result
     == (plays_as_silence(book, idle_byte, other) and stays_near_silence(book, idle_byte, other))
 
@@ -90,9 +95,12 @@ fn idles_as_silence(book: Codebook, idle_byte: u8, other: Codebook) -> Bool {
     and is_about_as_quiet(power_with_doubt(book, idle), power_with_doubt(other, silence))
 }
 
+// A mean square that's never too loud, however quiet the old codebook was.
+const faint_power = muting.limit * muting.limit
+
 // At most twice as loud, or 8 if that's more. These are mean squares.
 fn is_about_as_quiet(after: F64, before: F64) -> Bool {
-  after <= max_growth * before or after <= muting.limit * muting.limit
+  after <= max_growth * before or after <= faint_power
 }
 
 // The mean square of what's heard when 2% of the frame's bits are flipped.
@@ -128,8 +136,16 @@ pub spec fn stays_near_silence(book: Codebook, idle_byte: u8, other: Codebook) -
     and (doubted <= 4.0 * power_with_doubt(other, silence) or doubted <= 64.0)
 }
 
-pub spec fn is_at_most_twice_as_loud(after: quiet.Powers, before: quiet.Powers) -> Bool {
+pub spec fn is_at_most_twice_as_loud(after: Powers, before: Powers) -> Bool {
   every at, power in after { power <= 4.0 * before[at] }
+}
+
+// From 0.1% to 10%, in steps that are too small for the ratio of two powers to stray between them.
+pub const checked_rates: List<ErrorRate> =
+  List<ErrorRate>.filled_by(21, step => 0.001 * 10.0.pow(F64(step) / 10.0))
+
+pub spec fn is_at_most_twice_as_loud_or_8(after: Powers, before: Powers) -> Bool {
+  every at, power in after { power <= 4.0 * before[at] or power <= 64.0 }
 }
 
 fn stays_quiet(moved: Codebook, book: Codebook) -> Bool {
@@ -137,12 +153,40 @@ fn stays_quiet(moved: Codebook, book: Codebook) -> Bool {
     is_at_most_twice_as_loud(quiet.powers(moved, 0.02), quiet.powers(book, 0.02))
   }
 
+  claim if result {
+    every rate in checked_rates {
+      is_at_most_twice_as_loud_or_8(quiet.powers(moved, rate), quiet.powers(book, rate))
+    }
+  }
+
   claim if result and muting.is_quiet(book) { muting.is_quiet(moved) }
 
-  (after, before) = (quiet.powers(moved, usual_rate), quiet.powers(book, usual_rate))
+  (sent_after, sent_before) = (Sent.of(moved), Sent.of(book))
+  (after, before) = (sent_after.powers(usual_rate), sent_before.powers(usual_rate))
   for at, power in after {
     if not (power <= max_growth * before[at]) { return false }
   }
 
+  heard = checked_rates.map(rate => (sent_after.powers(rate), sent_before.powers(rate)))
+  for step in 1..heard.size {
+    if not stays_quiet_between(heard[step - 1], heard[step]) { return false }
+  }
+
   muting.is_quiet(moved) or not muting.is_quiet(book)
+}
+
+// Takes the new and old powers at two rates. A sound has to meet the same limit at both, or it
+// could pass 8 between them while it's still over twice as loud.
+fn stays_quiet_between(low: (Powers, Powers), high: (Powers, Powers)) -> Bool {
+  claim if result {
+    is_at_most_twice_as_loud_or_8(low.0, low.1) and is_at_most_twice_as_loud_or_8(high.0, high.1)
+  }
+
+  for at in 0..low.0.size {
+    is_faint = low.0[at] <= faint_power and high.0[at] <= faint_power
+    is_near = low.0[at] <= max_growth * low.1[at] and high.0[at] <= max_growth * high.1[at]
+    if not (is_faint or is_near) { return false }
+  }
+
+  true
 }

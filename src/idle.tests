@@ -2,8 +2,6 @@ import random
 import ./fixtures
 import ./layout { Layout }
 import ./plain
-import ./channel { ErrorRate }
-import ./receiver { Receiver }
 import ./survey { loudness }
 
 fn on_clear_link(book: Codebook, audio: [i16]) -> List<i16> {

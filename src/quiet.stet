@@ -11,7 +11,7 @@ import ./channel { ErrorRate, average_over_flips }
 import ./codebook { Codebook }
 import ./encoder { Encoder }
 import ./labeling { Labeling }
-import ./layout { Layout }
+import ./layout { Labels, Layout }
 import ./moments { dot }
 import ./survey { Usage }
 
@@ -109,9 +109,7 @@ pub type Powers = [F64; sound_count]
 
 const no_power: Powers = [0.0; sound_count]
 
-pub fn powers(book: Codebook, error_rate: ErrorRate) -> Powers {
-  Quiet.of(book, error_rate).gains.powers(Labeling.new(book.gains.size).entries, error_rate)
-}
+pub fn powers(book: Codebook, error_rate: ErrorRate) -> Powers { Sent.of(book).powers(error_rate) }
 
 // Many swaps leave a power exactly as it was, but change the order of its sums. So a rise of this
 // share of a limit is put down to rounding.
@@ -204,20 +202,31 @@ fn mixed(shares: Powers, emphasis: Emphasis) -> F64 {
 
 pub data Quiet { gains: Exposure, shapes: Exposure }
 
-pub fn Quiet.of(book: Codebook, error_rate: ErrorRate) -> Quiet {
-  layout = book.layout
-  encoder = Encoder.new(book)
-  (gains, shapes) = (moments.gain_vectors(book), moments.shape_vectors(book))
+pub fn Quiet.of(book: Codebook, error_rate: ErrorRate) -> Quiet { Sent.of(book).under(error_rate) }
+
+// The labels of each sound's frames, which are the same whatever static they then meet.
+pub type Sent { book: Codebook, labels: List<List<Labels>> }
+
+pub fn Sent.of(book: Codebook) -> Sent {
+  (size, encoder) = (book.layout.samples_per_frame(), Encoder.new(book))
+  labels = parallel.map(sounds, sound => {
+    sound.samples(book.layout).chunks(size).map(frame => encoder.best_labels(frame))
+  })
+
+  Sent { book, labels }
+}
+
+pub fn Sent.powers(self, error_rate: ErrorRate) -> Powers {
+  @under(error_rate).gains.powers(Labeling.new(@book.gains.size).entries, error_rate)
+}
+
+fn Sent.under(self, error_rate: ErrorRate) -> Quiet {
+  layout = @book.layout
+  (gains, shapes) = (moments.gain_vectors(@book), moments.shape_vectors(@book))
   var quiet = Quiet { gains: Exposure.new(gains, picked_gain_share), shapes: Exposure.new(shapes) }
   gains_heard = moments.after_static(gains, error_rate).energies
   shapes_heard = moments.after_static(shapes, error_rate).energies
-  sent = parallel.map(sounds, sound => {
-    sound.samples(layout)
-      .chunks(layout.samples_per_frame())
-      .map(frame => encoder.best_labels(frame))
-  })
-
-  for at, frames in sent {
+  for at, frames in @labels {
     size = F64(frames.size * layout.samples_per_frame())
     for labels in frames {
       for shape in labels.shapes[..layout.shapes_per_frame] {
