@@ -41,7 +41,7 @@
 - Training ignores a partial frame at the end of the audio, and fails with `NoSound` if the rest is empty or all zeros.
 - `train` starts from shapes that are all different, unless the audio has too few different blocks.
 - An entry that neither the training audio nor silence is sent or received as stays as it was, unless it's a spare copy or has to be turned down.
-- Before its first round, `retrain` keeps the first of entries that sound exactly the same, and replaces the rest with loudnesses and blocks from the audio. With no rounds, it replaces none.
+- Before its first round, `retrain` keeps the first of entries that sound exactly the same, and replaces the rest with loudnesses and blocks from the audio. With no rounds, it replaces none. With one sample in a frame, the audio has too few different blocks, so most copies stay despite rule 10.
 - At a rate of 0 it does that if the audio's error falls at all. Under static a copy can guard against flips, so the error on a clear link has to fall by 5%, and training may make new copies. If the audio ends up more damaged than it began, `retrain` also tries keeping the copies, and returns the better result.
 - A codebook records the error rate that its encoder allows for. `train` and `retrain` set it, and `relabel` leaves it.
 - The same audio, rate and options give the same codebook, on any number of cores.

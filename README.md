@@ -30,7 +30,7 @@ fn main() {
 
 | Call | What it does |
 |-|-|
-| `train(audio, error_rate, options)` | Learns a codebook. The options choose the layout, the rounds and the seed, and may be left out. A rate of 0 gives an ordinary codebook. A muted microphone is quiet on a clear link, whatever the audio. |
+| `train(audio, error_rate, options)` | Learns a codebook. The options choose the layout, the rounds and the seed, and may be left out. A rate of 0 gives an ordinary codebook. A muted microphone is quiet on a clear link, whatever the audio. A short, loud sound is left out (see below). |
 | `relabel(book, audio, error_rate)` | Only swaps labels, so an ordinary codebook loses nothing on a clear link. Under that static, silence and faint hiss play no louder than they did, but slightly louder sounds can get worse (see below). |
 | `retrain(book, audio, error_rate)` | Swaps labels and moves entries. It gives up a little on a clear link, and gains more under static. A muted microphone is quiet, as with `train`. Spare copies of an entry are replaced from the audio, and otherwise it only refines the codebook (see below). |
 | `silence_idle_line(book, idle_byte)` | Only moves labels, so that a modem's idle bytes, `0x00` or `0xff`, play as silence. Call it last, before preparing a receiver. Some codebooks are refused (see below). |
@@ -73,7 +73,7 @@ Doubts come in the order of the bits, highest first. One that's out of range, or
 Between calls, some modems keep handing over bytes of FF or 00, which play as a buzz. `silence_idle_line(book, 0xff)` returns a codebook that plays them exactly as `book` plays silence on a clear link. With the demo's retrained codebook, that takes FF from a root mean square of about 1,630 to 1.4. The result has the same layout, error rate, gains and shapes, and is saved as any other, so today's radios load it. The idle line also stays at most twice as loud as that silence, or 8 if that's more, on average with 2% of its bits flipped, and through a newly prepared receiver with doubts of 0.02. A codebook comes back unchanged only if it meets all of that already.
 
 - **Make this call last, before preparing a receiver.** `train`, `relabel` and `retrain` needn't keep the idle byte silent, and a receiver for the old codebook is refused with the new one.
-- **Every radio on the link needs the new codebook,** senders too, since the labels have moved.
+- **Every radio on the link needs the new codebook,** senders too, since the labels have moved. One that misses it plays or sends noise, and gets no error.
 - **A call is for one idle byte, and the other byte can get far louder.** With FF, the demo's ordinary codebook goes from playing 00 at 0 to about 15,000. Calling it again for the other one usually brings the first one's buzz back.
 
 Any two entries stay as many flipped bits apart as they were, so a codebook that was trained for static does just as well under it. But of equal entries, an ordinary or relabeled codebook's encoder sends the one with the lowest label, and moving labels can put a spare copy first, whose neighbors are far louder. The call looks for a way around that, and fails with `IdleRefused` in these cases:
@@ -121,7 +121,7 @@ bits flipped        plain  doubt a frame  doubt a bit
        50.0%  -4.2 (-6.6)     0.0 ( 0.0)   0.0 ( 0.0)
     dropouts   4.0 ( 4.9)     5.1 ( 5.2)   6.2 ( 6.5)
 ```
-It trains for a rate of 2% on made-up speech, and scores speech that it hasn't heard. tmp/heard gets each codebook, and a WAV file of how it sounds as reception fades. The last row is a fade from 0 to 10% that also loses 20 of every 400 frames, and dropouts-plain.wav and dropouts-doubts.wav are how that sounds each way. To use your own recording, pass a 16-bit mono WAV file, and to train for another rate, pass `--error-rate 0.05`. If one of its files would overwrite your recording, it saves nothing and fails.
+It trains for a rate of 2% on made-up speech, and scores speech that it hasn't heard. tmp/heard gets each codebook, and a WAV file of how it sounds as reception fades. The last row is a fade from 0 to 10% that also loses 20 of every 400 frames, and dropouts-plain.wav and dropouts-doubts.wav are how that sounds each way. To use your own recording, pass a 16-bit mono WAV file, and to train for another rate, pass `--error-rate 0.05`. If one of its files would overwrite your recording, it saves nothing and fails. It calls a WAV file cut short if its size was left as 0x7ffff000, as some programs do when they write to a pipe.
 
 bench/main.stet times the package. On four cores, training on ten minutes of 8 kHz audio takes about 10 s. Encoding an hour takes 0.45 s, and decoding it 0.08 s on one core. A receiver plays an hour in 7 s on one core, or about five times that when doubts are all but 0, as at an error rate of 1e-20. bench/receiver.stet prints a receiver's scores.
 
@@ -129,7 +129,7 @@ bench/main.stet times the package. On four cores, training on ten minutes of 8 k
 Your audio needn't have any pauses. On a clear link, a codebook from `train` or `retrain` plays zeros, a steady offset or hiss from -8 to 8 at a root mean square of 8 or less, in any layout, at any rate and after any number of rounds. Under the stated static, training also aims to play zeros no louder than an ordinary codebook from the same audio. With noise from -2,000 to 2,000 added to the demo's speech, `train` for 2% plays them at 0 on a clear link, and at 27 under that static, against the ordinary codebook's 56. bench/training.stet prints more figures. A codebook that you saved earlier plays as it did, so retrain one that whines. The limits are:
 - **Speech pays for it in small layouts,** where the quiet microphone comes first. With the default layout it has cost up to 0.4 dB, and with 4 to 64 gains and at least 32 shapes up to 0.8 dB. With 4 gains and 4 shapes it has cost 1.7 dB. With 2 of each it has cost 3.5 dB, which ruins noisy speech. Tables that small can do worse under static than an ordinary codebook. With 4 gains or fewer, a steady tone can lose most of its score.
 - **Under static it's an aim, and not a guarantee.** With the default layout and rounds, it was met in every trial from 0.1% to 45%. With one or two rounds, zeros have been up to 1.8 times as loud as the ordinary codebook's, and with 16 gains and six rounds, now and then 1.3 times. At rates such as 0.001%, either can be the louder, but both are usually close to silent.
-- **Very heavy static leaves little speech.** At 30% speech scores about 1 dB or less, of which a quiet microphone costs up to 0.2 dB. At 50% every frame plays alike, so all are quiet.
+- **Very heavy static leaves little speech.** At 30% speech scores about 1 dB or less, of which a quiet microphone costs up to 0.2 dB. Training can then leave one gain for all the labels, and doesn't say so. At 50% every frame plays alike, so all are quiet.
 
 ## A loud sound in the recording
 Recordings taken off the air have line-up tones and squelch crashes. When a much louder sound fills **a tenth of the recording or less,** `train` and `retrain` leave it out, and the speech scores nearly as it would without it. That sound then plays quieter and rougher, and so does a far louder talker who says that little. With 10 s of a tone that peaks at 16,000 before the demo's speech divided by 16, training for 10% scores 8.2 dB on a clear link, as it does without the tone. The limits are:
@@ -140,7 +140,9 @@ Recordings taken off the air have line-up tones and squelch crashes. When a much
 ## Retraining on other audio
 A codebook from a steady tone has a few entries many times over. `retrain` keeps one of each, and gives the other labels to your audio, so speech then scores about as well as with `train`. That adds about the time of two rounds. Under static it keeps copies that the audio has little use for, and may make some, since a flip between two of them does no harm. It can take twice as long if it has to try both ways, which is likeliest under heavy static.
 
-Entries that differ are only refined. So **a codebook from audio at a very different level may be refined less well than `train` would do.** With 16 gains and speech a hundred times fainter or louder, it has scored up to 1.9 dB less.
+Entries that differ are only refined. So **a codebook from audio at a very different level may be refined less well than `train` would do.** With 16 gains and speech a hundred times fainter or louder, it has scored up to 1.9 dB less. A codebook from a tone with a little noise has no exact copies, and has scored 1.3 dB less than one from a pure tone.
+
+With one sample in a frame, `retrain` leaves nearly all of the shapes as copies, which has cost 20 dB.
 
 ## A quiet channel after relabeling
 `relabel` allows for a muted microphone, with or without an offset, a noise gate and faint hiss (samples from -8 to 8), even if your audio has none of them. With the demo's speech at 2%, a minute of zeros is heard with a root mean square of 12, against the ordinary codebook's 97. That costs speech about 0.2 dB of the 3 dB that it gains. bench/quiet_channel.stet prints more figures. The limits are:
@@ -201,6 +203,8 @@ These figures are for the demo's three codebooks. The worst cases are those seen
 - **Prepare the receiver from audio like what it will carry.** A second of speech was enough, and so was speech 16 times fainter. But after a minute of a line-up tone, speech scored up to 3.5 dB under plain decoding, and at 45% a muted microphone was 1.2 times as loud. Speech 128 times fainter than the audio gains nothing under light static.
 - Training for static already averages a codebook's entries, and a receiver averages them again. With 2 or 4 entries in each table, or a codebook trained for 30% under static of 45%, that has left speech up to 0.08 dB under plain decoding.
 
+Sounds that aren't speech, such as a lone click or a steady tone, can score well under plain decoding, even with true doubts and the audio that the receiver was prepared from.
+
 One doubt for a frame says much less. It helps in deep fades and dropouts, but near the rate that a codebook was trained for, it has cost up to 0.2 dB with the default layout, and 0.5 dB in small ones.
 
 A doubt just under 0.5 plays the average of all that's sent, which isn't quite silence. For the demo's speech it's a root mean square of 11 at 0.49. If the audio had an offset or a steady tone, up to half of that is heard.
@@ -257,5 +261,6 @@ The first three rules are checked on every call, and it's proved that no result 
 - A receiver plays the average of what could have been sent. Tests compare it with going through every frame, in generated layouts of one byte and a fixed one of two. The value of a bit whose doubt is 0.5 makes no difference, and one doubt for a frame plays as that doubt for each bit.
 - What a receiver learns from audio, that speech gains from true doubts, and that a muted microphone stays quiet. "A receiver's limits" has the exceptions.
 - Training wastes no labels on equal shapes when much of the audio repeats, and retraining puts copies to use. Training lowers the expected error, does better under static than an ordinary codebook, and fades gradually. With the demo's codebooks, relabeling harms faint sounds no more than is said above. The tests use made-up speech, and nothing has been tried on real voices or a real radio.
+- That a short loud sound costs the speech around it little, and that speech isn't taken for one. Tests draw tones, crashes and talkers, and try recordings that are nearly all background.
 - The simulated static, the link that reports doubts, and the scores.
 - Training, relabeling, silencing an idle line, preparing a receiver, the simulated links and comparisons aren't proved never to panic, and keep their checks at run time. A layout or an error rate that's out of range panics, and so does the wrong number of error rates for a link.
