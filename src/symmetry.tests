@@ -49,6 +49,12 @@ test "the bits are reordered to keep a copy that's among quiet gains first" {
   }
 }
 
+test "the copy in use stays first, though a less damaged one could go ahead with a worse one" {
+  gains: List<u16> = [0, 1, 1024, 1, 3125, 243, 1, 1]
+  after = moved_gains(gains, 4, 0) else panic("it was refused")
+  expect surroundings(after, 1) == surroundings(gains, 1)
+}
+
 test "a spare copy takes the last label, so that the one in use stays ahead of it" {
   gains: List<u16> = [0, 10, 20, 15, 30, 25, 35, 0]
   expect moved_gains(gains, 0, 7) == gains
