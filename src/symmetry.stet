@@ -35,7 +35,7 @@ pub fn moved<T: Plain, n>(
     [from] + spares.filter(label => copies.damages[label] <= max_growth * copies.damages[from])
   choices = starts.map(start => copies.best_order(start ^ to))
   best = choices.min_by(choice => copies.growth(choice)) else panic("`from` is a choice")
-  (worst, _) = copies.growth(best)
+  (worst, _, _) = copies.growth(best)
   if worst > max_growth { return none }
   in_order(table, labels.map(label => best.of(label)))
 }
@@ -100,20 +100,22 @@ fn Copies.best_order(self, inverted: Int) -> Symmetry {
   best
 }
 
-// How many times a sound's damage grows at worst, and then in all. Copies that an unfinished order
-// doesn't separate count as the least damaged of them.
-fn Copies.growth(self, symmetry: Symmetry) -> (F64, F64) {
+// How many times a sound's damage grows at worst, then in all, and then how many sounds have a
+// spare copy put first. Copies that an unfinished order doesn't separate count as the least damaged
+// of them, which may not be the one that ends up first.
+fn Copies.growth(self, symmetry: Symmetry) -> (F64, F64, Int) {
   var sent = List.filled_by(@firsts.size, label => (symmetry.of(label), @damages[label]))
   for label, first in @firsts {
     if sent[label] < sent[first] { sent[first] = sent[label] }
   }
 
-  var worst = 1.0, total = 0.0
-  for label, (_, damage) in sent {
+  var worst = 1.0, total = 0.0, overtaken = 0
+  for label, (new_label, damage) in sent {
     growth = if damage > @damages[label] { damage / @damages[label] } else { 1.0 }
     worst = max(worst, growth)
     total += growth
+    if new_label < symmetry.of(label) { overtaken += 1 }
   }
 
-  (worst, total)
+  (worst, total, overtaken)
 }
