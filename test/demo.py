@@ -34,6 +34,10 @@ with tempfile.TemporaryDirectory() as temporary:
     ordinary, relabeled, retrained = table[2]
     assert relabeled > ordinary + 2.5 and retrained > relabeled + 2.5
 
+    # Looking after loud sounds and quiet channels costs speech no more than 0.2 dB.
+    assert all(score >= least for score, least in zip(table[0], [12.8, 12.8, 11.6]))
+    assert all(score >= least for score, least in zip(table[2], [2.6, 5.7, 8.9]))
+
     # Speech roughens gradually.
     fading = [row[2] for row in table.values()]
     assert len(fading) == 7 and all(0 < a - b < 3 for a, b in zip(fading, fading[1:]))
