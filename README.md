@@ -123,10 +123,10 @@ bits flipped        plain  doubt a frame  doubt a bit
 ```
 It trains for a rate of 2% on made-up speech, and scores speech that it hasn't heard. tmp/heard gets each codebook, and a WAV file of how it sounds as reception fades. The last row is a fade from 0 to 10% that also loses 20 of every 400 frames, and dropouts-plain.wav and dropouts-doubts.wav are how that sounds each way. To use your own recording, pass a 16-bit mono WAV file, and to train for another rate, pass `--error-rate 0.05`. If one of its files would overwrite your recording, it saves nothing and fails. It calls a WAV file cut short if its size was left as 0x7ffff000, as some programs do when they write to a pipe.
 
-bench/main.stet times the package. On four cores, training on ten minutes of 8 kHz audio takes about 10 s. Encoding an hour takes 0.45 s, and decoding it 0.08 s on one core. A receiver plays an hour in 7 s on one core, or about five times that when doubts are all but 0, as at an error rate of 1e-20. bench/receiver.stet prints a receiver's scores.
+bench/main.stet times the package. On four cores, training on ten minutes of 8 kHz audio takes about 10 s. Encoding an hour takes 0.45 s, and decoding it 0.08 s on one core. A receiver plays an hour in 7 s on one core, or about five times that when doubts are all but 0, as at an error rate of 1e-20. full_size/receiver.stet prints a receiver's scores.
 
 ## A muted microphone
-Your audio needn't have any pauses. On a clear link, a codebook from `train` or `retrain` plays zeros, a steady offset or hiss from -8 to 8 at a root mean square of 8 or less, in any layout, at any rate and after any number of rounds. Under the stated static, training also aims to play zeros no louder than an ordinary codebook from the same audio. With noise from -2,000 to 2,000 added to the demo's speech, `train` for 2% plays them at 0 on a clear link, and at 27 under that static, against the ordinary codebook's 56. bench/training.stet prints more figures. A codebook that you saved earlier plays as it did, so retrain one that whines. The limits are:
+Your audio needn't have any pauses. On a clear link, a codebook from `train` or `retrain` plays zeros, a steady offset or hiss from -8 to 8 at a root mean square of 8 or less, in any layout, at any rate and after any number of rounds. Under the stated static, training also aims to play zeros no louder than an ordinary codebook from the same audio. With noise from -2,000 to 2,000 added to the demo's speech, `train` for 2% plays them at 0 on a clear link, and at 27 under that static, against the ordinary codebook's 56. full_size/training.stet prints more figures. A codebook that you saved earlier plays as it did, so retrain one that whines. The limits are:
 - **Speech pays for it in small layouts,** where the quiet microphone comes first. With the default layout it has cost up to 0.4 dB, and with 4 to 64 gains and at least 32 shapes up to 0.8 dB. With 4 gains and 4 shapes it has cost 1.7 dB. With 2 of each it has cost 3.5 dB, which ruins noisy speech. Tables that small can do worse under static than an ordinary codebook. With 4 gains or fewer, a steady tone can lose most of its score.
 - **Under static it's an aim, and not a guarantee.** With the default layout and rounds, it was met in every trial from 0.1% to 45%. With one or two rounds, zeros have been up to 1.8 times as loud as the ordinary codebook's, and with 16 gains and six rounds, now and then 1.3 times. At rates such as 0.001%, either can be the louder, but both are usually close to silent.
 - **Very heavy static leaves little speech.** At 30% speech scores about 1 dB or less, of which a quiet microphone costs up to 0.2 dB. Training can then leave one gain for all the labels, and doesn't say so. At 50% every frame plays alike, so all are quiet.
@@ -145,7 +145,7 @@ Entries that differ are only refined. So **a codebook from audio at a very diffe
 With one sample in a frame, `retrain` leaves nearly all of the shapes as copies, which has cost 20 dB.
 
 ## A quiet channel after relabeling
-`relabel` allows for a muted microphone, with or without an offset, a noise gate and faint hiss (samples from -8 to 8), even if your audio has none of them. With the demo's speech at 2%, a minute of zeros is heard with a root mean square of 12, against the ordinary codebook's 97. That costs speech about 0.2 dB of the 3 dB that it gains. bench/quiet_channel.stet prints more figures. The limits are:
+`relabel` allows for a muted microphone, with or without an offset, a noise gate and faint hiss (samples from -8 to 8), even if your audio has none of them. With the demo's speech at 2%, a minute of zeros is heard with a root mean square of 12, against the ordinary codebook's 97. That costs speech about 0.2 dB of the 3 dB that it gains. full_size/quiet_channel.stet prints more figures. The limits are:
 - **It holds on average, at the rate that you state.** Static is random, so one stretch can be louder than the ordinary codebook's. That's likeliest with 16 gains or fewer, where there may be little or nothing to spare.
 - **It's calculated for every steady level in that range, but only for samples of other sounds:** white hiss, low hiss, noise between two levels, hiss on every offset, and a rising tone. A tone of one pitch has come out up to twice as loud as with an ordinary codebook. Somewhat louder sounds get worse too, as the next section shows.
 - **Hiss on an offset can still come out a little louder.** Some 350 kinds were tried with 66 codebooks in six layouts, at 2% and at either 0.1% or 10%. With the default layout, the worst was 0.86 times as loud as with the ordinary codebook. In other layouts it was 1.01 times at 2%, and 1.33 times at 0.1%, with 16 shapes of 16 samples in a frame.

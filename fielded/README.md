@@ -7,7 +7,7 @@ A radio keeps its codebook through an update, and talks to radios that haven't h
 | NAME.frames | Frames that use every gain and every shape, in a random order |
 | NAME.pcm | How they sound, as 16-bit little-endian samples |
 | narrow.receiver | What a receiver's `to_bytes` returned in January 2027, after it was prepared from the demo's speech |
-| light-static.codebook | A user's codebook, relabeled for 0.1%. bench/idle_line.stet silences its idle line. |
+| light-static.codebook | A user's codebook, relabeled for 0.1%. full_size/idle_line.stet silences its idle line. |
 | narrow.doubted.pcm | How that receiver plays narrow.frames, with a doubt of 0.1 for each |
 
 The frames and the samples were worked out from the tables by a separate program, and not by this package's encoder or decoder.
