@@ -2,16 +2,13 @@
 
 import random
 import voicebook { Codebook, Encoder, ErrorRate, Receiver, silence_idle_line }
-import ../demo/speech
-import ./checks {
-  check, check_snr, expected_loudness, heard, hiss, is_refused, loudness, minute, rms, snr,
-}
+import ./checks { check, check_snr, is_refused }
+import ./measures { expected_loudness, heard, loudness, rms, snr }
+import ./sounds { Split, demo_speech, hiss, minute, with_noise }
 
 const default_saved: [u8] = embed "../fielded/default.codebook"
 const narrow_saved: [u8] = embed "../fielded/narrow.codebook"
 const light_static_saved: [u8] = embed "../fielded/light-static.codebook"
-
-const split = 90 * speech.sample_rate
 
 fn idle_line(idle_byte: u8) -> List<u8> { List.filled(1200, idle_byte) }
 
@@ -115,16 +112,14 @@ fn is_accepted(book: Codebook, idle_byte: u8) -> Bool {
 }
 
 fn main() {
-  spoken = speech.babble(120, 1)
-  (known, unheard) = (spoken[..split], spoken[split..])
+  Split { known, unheard } = Split.of(demo_speech())
   ordinary = voicebook.train(known, 0.0)
 
   Console.print("Trained for 0.001")
   check_stays_silent(voicebook.train(known, 0.001), 0xff, known)
 
   Console.print("Trained for 0.02 on speech with noise")
-  var rng = random.new(5)
-  noisy = known.map(sample => i16(sample + rng.between(-2000, 2000)))
+  noisy = with_noise(known, 5)
   check_stays_silent(voicebook.train(noisy, 0.02), 0x00, noisy)
 
   Console.print("Retrained")

@@ -3,9 +3,9 @@
 import random
 import voicebook { Encoder, ErrorRate, Layout, Receiver, TrainingOptions }
 import ../demo/speech
-import ./checks { check, expected_loudness, microphones, minute, noise, rms, with_crashes }
-
-fn without_pauses(audio: [i16]) -> List<i16> { audio.filter(sample => not (-8 <= sample <= 8)) }
+import ./checks { check }
+import ./measures { expected_loudness, rms }
+import ./sounds { divided, microphones, minute, noise, with_crashes, without_pauses }
 
 // Tries these sounds, and 500 microphones that are drawn at random.
 fn check_relabeling(audio: [i16], layout: Layout, sounds: [List<i16>]) {
@@ -63,7 +63,7 @@ fn check_receiver(audio: [i16], error_rate: ErrorRate, sounds: [List<i16>]) {
 
 fn main() {
   check_receiver(speech.babble(90, 1), 0.0001, [noise(-4, 0)])
-  faint = speech.babble(30, 1).map(sample => sample / 16)
+  faint = divided(speech.babble(30, 1), 16)
   check_receiver(with_crashes(faint), 0.001, [noise(-4, -3)])
   check_receiver(without_pauses(speech.babble(30, 1)), 0.0001, [])
   check_receiver(faint, 0.0003, [])

@@ -1,9 +1,9 @@
 // Sends silence, faint sounds and speech through full-size codebooks, and checks what's heard.
 
-import math { tau }
 import voicebook { Codebook, Encoder, ErrorRate, Quality }
-import ../demo/speech
-import ./checks { check, check_snr, heard, hiss, loudness, minute, snr }
+import ./checks { check, check_snr }
+import ./measures { heard, loudness, snr }
+import ./sounds { Split, demo_speech, divided, hiss, minute, tone }
 
 // Sounds that stay from -8 to 8. None is made by the package's own code for a quiet channel.
 fn quiet_sounds() -> List<(Text, List<i16>)> {
@@ -19,18 +19,7 @@ fn quiet_sounds() -> List<(Text, List<i16>)> {
   sounds.push(
     ("low hiss", List.filled_by(minute, at => i16(white[..at].last_items(4).sum().clamp(-8, 8))))
   )
-  sounds.push(
-    (
-      "mains hum",
-      List.filled_by(minute, at => {
-        i16(
-          (8.0 * (tau * 60.0 * F64(at) / F64(speech.sample_rate)).sin()).round()
-            .to_int_clamped(-8, 8)
-        )
-      }),
-    )
-  )
-
+  sounds.push(("mains hum", tone(60.0, 8.0, minute)))
   sounds
 }
 
@@ -72,7 +61,7 @@ fn Books.check_sound(self, what: Str, audio: [i16], most_times_as_loud: F64) {
 }
 
 fn Books.check_speech(self, audio: [i16], divisor: i16, least_gain: F64) {
-  faint = audio.map(sample => sample / divisor)
+  faint = divided(audio, divisor)
   before = Quality.of(faint, heard(@ordinary, faint, 0.02)).snr
   relabeled = Quality.of(faint, heard(@relabeled, faint, 0.02)).snr
   retrained = Quality.of(faint, heard(@retrained, faint, 0.02)).snr
@@ -95,8 +84,7 @@ fn Books.check_faint_sounds(self, spoken: [i16]) {
 }
 
 fn main() {
-  audio = speech.babble(120, 1)
-  (known, unheard) = (audio[..90 * speech.sample_rate], audio[90 * speech.sample_rate..])
+  Split { known, unheard } = Split.of(demo_speech())
   ordinary = voicebook.train(known, 0.0)
 
   Console.print("Relabeled")

@@ -4,13 +4,12 @@ import math
 import random
 import unix
 import voicebook { Codebook, Encoder, ErrorRate, Quality, Receiver }
-import ../demo/speech
-import ./checks { check, check_snr, hiss, is_refused, rms }
+import ./checks { check, check_snr, is_refused }
+import ./measures { rms }
+import ./sounds { Split, demo_speech, divided, hiss, with_noise }
 
 const default_saved: [u8] = embed "../fielded/default.codebook"
 const narrow_saved: [u8] = embed "../fielded/narrow.codebook"
-
-const split = 90 * speech.sample_rate
 
 // What the radio gets.
 data Arrived { frames: List<u8>, doubts: List<F64> }
@@ -193,10 +192,7 @@ fn check_muted_limits(receiver: Receiver) {
 // Labels that this audio seldom or never uses have to stay likely enough for speech to gain.
 fn check_poor_audio(book: Codebook, known: [i16], unheard: [i16]) {
   error_rates: List<ErrorRate> = [0.02, 0.1]
-  for (what, audio) in [
-    ("a second", copy known[..8000]),
-    ("faint speech", known.map(sample => sample / 16)),
-  ] {
+  for (what, audio) in [("a second", copy known[..8000]), ("faint speech", divided(known, 16))] {
     for error_rate in error_rates {
       scores = steady(Receiver.new(book, audio), unheard, error_rate)
       check_snr("prepared from {what}, at {error_rate}", scores.by_bit.snr, scores.plain.snr + 0.1)
@@ -205,8 +201,7 @@ fn check_poor_audio(book: Codebook, known: [i16], unheard: [i16]) {
 }
 
 fn main() {
-  spoken = speech.babble(120, 1)
-  (known, unheard) = (spoken[..split], spoken[split..])
+  Split { known, unheard } = Split.of(demo_speech())
   book = voicebook.train(known, 0.0)
 
   Console.print("Retrained")
@@ -239,8 +234,7 @@ fn main() {
   }
 
   Console.print("Trained for 0.02 on speech with noise")
-  var rng = random.new(7)
-  noisy = known.map(sample => i16(sample + rng.between(-2000, 2000)))
+  noisy = with_noise(known, 7)
   in_noise = Receiver.new(voicebook.train(noisy, 0.02), noisy)
   check_rms(
     "zeros at 10%",

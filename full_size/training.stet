@@ -1,22 +1,9 @@
 // Trains full-size codebooks on awkward audio, and checks what's heard.
 
-import math { tau }
-import random
 import voicebook { Codebook, ErrorRate }
-import ../demo/speech
-import ./checks { check, check_snr, hiss, loudness, snr, with_crashes }
-
-const split = 90 * speech.sample_rate
-
-fn sine(pitch: F64, peak: F64, at: Size) -> F64 {
-  peak * (tau * pitch * F64(at) / F64(speech.sample_rate)).sin()
-}
-
-fn to_sample(value: F64) -> i16 { i16(value.round().to_int_clamped(-32_768, 32_767)) }
-
-fn tone(pitch: F64) -> List<i16> {
-  List.filled_by(16_000, at => to_sample(sine(pitch, 9000.0, at)))
-}
+import ./checks { check, check_snr }
+import ./measures { loudness, snr }
+import ./sounds { Split, demo_speech, divided, hiss, tone, with_crashes, with_hum, with_noise }
 
 fn check_is_quiet(book: Codebook) {
   for peak in [0, 8] {
@@ -33,7 +20,7 @@ fn check_muted(book: Codebook, ordinary: Codebook) {
 }
 
 fn check_noisy_speech(what: Str, audio: [i16], error_rate: ErrorRate, least_snr: F64) {
-  (known, unheard) = (audio[..split], audio[split..])
+  Split { known, unheard } = Split.of(audio)
   ordinary = voicebook.train(known, 0.0)
   trained = voicebook.train(known, error_rate)
   retrained = voicebook.retrain(ordinary, known, error_rate)
@@ -45,20 +32,21 @@ fn check_noisy_speech(what: Str, audio: [i16], error_rate: ErrorRate, least_snr:
 }
 
 // A codebook from a steady tone has only a few entries, over and over.
-fn check_retraining(spoken: [i16], pitch: F64, first_rate: ErrorRate, error_rate: ErrorRate) {
-  book = voicebook.retrain(voicebook.train(tone(pitch), first_rate), spoken[..split], error_rate)
+fn check_retraining(spoken: Split, pitch: F64, first_rate: ErrorRate, error_rate: ErrorRate) {
+  from_tone = voicebook.train(tone(pitch, 9000.0, 16_000), first_rate)
+  book = voicebook.retrain(from_tone, spoken.known, error_rate)
   Console.print("Trained for {first_rate} on {pitch} Hz, and retrained for {error_rate} on speech")
   check_is_quiet(book)
   check_snr(
     "speech",
-    snr(book, spoken[split..], error_rate),
+    snr(book, spoken.unheard, error_rate),
     if error_rate == 0.0 { 12.0 } else { 8.2 },
   )
 }
 
 fn check_line_up_tone(spoken: [i16]) {
-  faint = spoken.map(sample => sample / 16)
-  audio = List.filled_by(80_000, at => to_sample(sine(1000.0, 16_000.0, at))) + faint
+  faint = divided(spoken, 16)
+  audio = tone(1000.0, 16_000.0, 80_000) + faint
   retrained = voicebook.retrain(voicebook.train(audio, 0.0), audio, 0.1)
   for (how, book) in [("Trained", voicebook.train(audio, 0.1)), ("Retrained", retrained)] {
     Console.print("{how} for 0.1 on faint speech after a loud tone")
@@ -68,27 +56,26 @@ fn check_line_up_tone(spoken: [i16]) {
 }
 
 fn check_crashes(spoken: [i16], error_rate: ErrorRate, least_snr: F64) {
-  faint = spoken.map(sample => sample / 32)
+  faint = divided(spoken, 32)
   book = voicebook.train(with_crashes(faint), error_rate)
   Console.print("Trained for {error_rate} on faint speech with crashes")
   check_snr("speech on a clear link", snr(book, faint, 0.0), least_snr)
 }
 
 fn main() {
-  spoken = speech.babble(120, 1)
-  check_line_up_tone(spoken[..split])
-  check_crashes(spoken[..split], 0.05, 9.0)
-  check_crashes(spoken[..split], 0.02, 10.6)
+  audio = demo_speech()
+  spoken = Split.of(audio)
+  check_line_up_tone(spoken.known)
+  check_crashes(spoken.known, 0.05, 9.0)
+  check_crashes(spoken.known, 0.02, 10.6)
 
-  var rng = random.new(7)
-  noisy = spoken.map(sample => to_sample(F64(sample) + F64(rng.between(-2000, 2000))))
+  noisy = with_noise(audio, 7)
   check_noisy_speech("noise", noisy, 0.02, 5.5)
   check_noisy_speech("noise", noisy, 0.1, 3.0)
-  humming = List.filled_by(spoken.size, at => to_sample(F64(spoken[at]) + sine(100.0, 1500.0, at)))
-  check_noisy_speech("a hum", humming, 0.02, 9.2)
+  check_noisy_speech("a hum", with_hum(audio), 0.02, 9.2)
 
   Console.print("Trained for 0.02 on a tone")
-  line_up = tone(1000.0)
+  line_up = tone(1000.0, 9000.0, 16_000)
   book = voicebook.train(line_up, 0.02)
   check_muted(book, voicebook.train(line_up, 0.0))
   check_snr("the tone on a clear link", snr(book, line_up, 0.0), 20.0)
