@@ -145,7 +145,7 @@ Entries that differ are only refined. So **a codebook from audio at a very diffe
 With one sample in a frame, `retrain` leaves nearly all of the shapes as copies, which has cost 20 dB.
 
 ## A quiet channel after relabeling
-`relabel` allows for a muted microphone, with or without an offset, a noise gate and faint hiss (samples from -8 to 8), even if your audio has none of them. With the demo's speech at 2%, a minute of zeros is heard with a root mean square of 12, against the ordinary codebook's 97. That costs speech about 0.2 dB of the 3 dB that it gains. full_size/quiet_channel.stet prints more figures. The limits are:
+`relabel` allows for a muted microphone, with or without an offset, a noise gate and faint hiss (samples from -8 to 8), even if your audio has none of them. With the demo's speech at 2%, a minute of zeros is heard with a root mean square of 12, against the ordinary codebook's 97. That costs speech about 0.2 dB of the 3 dB that it gains. full_size/relabeling.stet prints more figures. The limits are:
 - **It holds on average, at the rate that you state.** Static is random, so one stretch can be louder than the ordinary codebook's. That's likeliest with 16 gains or fewer, where there may be little or nothing to spare.
 - **It's calculated for every steady level in that range, but only for samples of other sounds:** white hiss, low hiss, noise between two levels, hiss on every offset, and a rising tone. A tone of one pitch has come out up to twice as loud as with an ordinary codebook. Somewhat louder sounds get worse too, as the next section shows.
 - **Hiss on an offset can still come out a little louder.** Some 350 kinds were tried with 66 codebooks in six layouts, at 2% and at either 0.1% or 10%. With the default layout, the worst was 0.86 times as loud as with the ordinary codebook. In other layouts it was 1.01 times at 2%, and 1.33 times at 0.1%, with 16 shapes of 16 samples in a frame.

@@ -1,9 +1,13 @@
-// Sends silence, faint sounds and speech through full-size codebooks, and checks what's heard.
+// Sends a quiet channel, faint sounds and speech through relabeled codebooks.
 
-import voicebook { Codebook, Encoder, ErrorRate, Quality }
+import random
+import voicebook { Codebook, ErrorRate, Layout, PartialFrame, Quality, TrainingOptions }
+import ../demo/speech
 import ./checks { check, check_snr }
-import ./measures { heard, loudness, snr }
-import ./sounds { Split, demo_speech, divided, hiss, minute, tone }
+import ./measures { expected_loudness, heard, loudness, snr }
+import ./sounds {
+  Split, demo_speech, divided, hiss, microphones, minute, noise, tone, without_pauses,
+}
 
 // Sounds that stay from -8 to 8. None is made by the package's own code for a quiet channel.
 fn quiet_sounds() -> List<(Text, List<i16>)> {
@@ -23,15 +27,58 @@ fn quiet_sounds() -> List<(Text, List<i16>)> {
   sounds
 }
 
-fn check_no_louder(ordinary: Codebook, relabeled: Codebook, error_rate: ErrorRate) {
-  for (what, audio) in quiet_sounds() {
-    before = loudness(ordinary, audio, error_rate)
-    after = loudness(relabeled, audio, error_rate)
-    check(
-      "  {what} at {error_rate}: {after.to_fixed(0)} against {before.to_fixed(0)}",
-      after <= before,
-    )
+// An ordinary codebook, before and after it's relabeled for this rate.
+data Relabeling { before: Codebook, after: Codebook, error_rate: ErrorRate }
+
+fn Relabeling.of(ordinary: Codebook, audio: [i16], error_rate: ErrorRate) -> Relabeling {
+  Relabeling { before: ordinary, after: voicebook.relabel(ordinary, audio, error_rate), error_rate }
+}
+
+fn Relabeling.check_no_louder(
+  self,
+  what: Str,
+  audio: [i16],
+  measure: fn(Codebook, [i16], ErrorRate) -> F64 fails PartialFrame,
+) {
+  (before, after) = (measure(@before, audio, @error_rate), measure(@after, audio, @error_rate))
+  check(
+    "  {what} at {@error_rate}: {after.to_fixed(0)} against {before.to_fixed(0)}",
+    after <= before,
+  )
+}
+
+fn Relabeling.check_quiet_sounds(self) {
+  for (what, audio) in quiet_sounds() { @check_no_louder(what, audio, loudness) }
+}
+
+// Tries 500 microphones that are drawn at random, and then these. The drawn ones are too short to
+// judge by one run of static, so this goes by the average over all.
+fn check_offset_hiss(audio: [i16], layout: Layout, reported: [List<i16>] = []) {
+  books = Relabeling.of(voicebook.train(audio, 0.0, TrainingOptions { layout }), audio, 0.02)
+  var worst = 0.0
+  for muted in microphones(500, 100 * layout.samples_per_frame()) {
+    before = expected_loudness(books.before, muted, 0.02)
+    worst = max(worst, expected_loudness(books.after, muted, 0.02) / before)
   }
+
+  check("  any microphone: at most {worst.to_fixed(2)} times as loud", worst <= 1.0)
+  for muted in reported { books.check_no_louder("this one", muted, expected_loudness) }
+}
+
+fn check_microphones_with_offsets() {
+  Console.print("Relabeled, for hiss on an offset")
+  var rng = random.new(1)
+  mostly_steady = List.filled_by(minute, _ => if rng.chance(0.1) { i16(-3) } else { -2 })
+  check_offset_hiss(without_pauses(speech.babble(90, 3)), Layout {}, [mostly_steady])
+  for seed in [1, 4] {
+    check_offset_hiss(without_pauses(speech.babble(30, seed)), Layout {})
+  }
+
+  check_offset_hiss(speech.babble(30, 6).map(sample => sample + 300), Layout {})
+
+  Console.print("The same, in the largest layout")
+  largest = Layout { shape_size: 16, shapes_per_frame: 16 }
+  check_offset_hiss(without_pauses(speech.babble(30, 1)), largest, [noise(-4, -3)])
 }
 
 fn is_pause(frame: [i16]) -> Bool { frame.all(sample => -8 <= sample <= 8) }
@@ -88,10 +135,11 @@ fn main() {
   ordinary = voicebook.train(known, 0.0)
 
   Console.print("Relabeled")
-  relabeled = voicebook.relabel(ordinary, known, 0.02)
-  check_no_louder(ordinary, relabeled, 0.02)
-  check_no_louder(ordinary, voicebook.relabel(ordinary, known, 0.005), 0.005)
-  check_no_louder(ordinary, voicebook.relabel(ordinary, known, 0.05), 0.05)
+  usual = Relabeling.of(ordinary, known, 0.02)
+  usual.check_quiet_sounds()
+  Relabeling.of(ordinary, known, 0.005).check_quiet_sounds()
+  Relabeling.of(ordinary, known, 0.05).check_quiet_sounds()
+  relabeled = usual.after
   check_snr("speech", snr(relabeled, unheard, 0.02), 5.7)
   check_snr("gated speech", snr(relabeled, gated(unheard), 0.02), 5.7)
   clear = snr(relabeled, unheard, 0.0)
@@ -102,10 +150,11 @@ fn main() {
 
   Console.print("Relabeled on speech that has nothing quiet")
   loud = known.chunks(40).filter(frame => frame.any(sample => sample > 200)).flat_map(f => copy f)
-  loud_ordinary = voicebook.train(loud, 0.0)
-  loud_relabeled = voicebook.relabel(loud_ordinary, loud, 0.02)
-  check_no_louder(loud_ordinary, loud_relabeled, 0.02)
-  check_snr("speech", snr(loud_relabeled, unheard, 0.02), 5.7)
+  from_loud = Relabeling.of(voicebook.train(loud, 0.0), loud, 0.02)
+  from_loud.check_quiet_sounds()
+  check_snr("speech", snr(from_loud.after, unheard, 0.02), 5.7)
+
+  check_microphones_with_offsets()
 
   Console.print("Retrained")
   retrained = voicebook.retrain(ordinary, known, 0.02)

@@ -1,0 +1,2 @@
+#!/bin/sh
+exec full_size/run.sh relabeling
