@@ -13,6 +13,10 @@ pub fn check_snr(what: Str, measured: F64, least: F64) {
   check("  {what}: {measured.to_fixed(2)} dB, and at least {least.to_fixed(2)}", measured >= least)
 }
 
+pub fn check_level(what: Str, measured: F64, most: F64) {
+  check("  {what}: {measured.to_fixed(1)}, and at most {most.to_fixed(1)}", measured <= most)
+}
+
 pub fn is_refused(book: Codebook, saved: [u8]) -> Bool {
   _ = Receiver.from_bytes(book, saved) catch _ { return true }
   false

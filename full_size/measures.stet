@@ -1,7 +1,7 @@
 // Measures what's heard, through the package's public calls alone.
 
 import random
-import voicebook { Codebook, Encoder, ErrorRate, Quality }
+import voicebook { Codebook, Encoder, ErrorRate, Quality, Receiver }
 
 pub fn heard(book: Codebook, audio: [i16], error_rate: ErrorRate) -> List<i16> {
   var frames = Encoder.new(book).encode(audio), rng = random.new(1)
@@ -65,4 +65,24 @@ pub fn snr(book: Codebook, audio: [i16], error_rate: ErrorRate) -> F64 {
     Quality.of(audio, heard(book, audio, error_rate)).snr,
     voicebook.compare([book], audio, [error_rate])[0].qualities[0].snr,
   )
+}
+
+// What the radio gets from the link that reports doubts.
+pub data Arrived { frames: List<u8>, doubts: List<F64> }
+
+pub fn sent_over_link(book: Codebook, audio: [i16], rate_of: fn(Size) -> ErrorRate) -> Arrived {
+  var frames = Encoder.new(book).encode(audio), rng = random.new(1)
+  rates = List<ErrorRate>.filled_by(frames.size / book.layout.bytes_per_frame(), at => rate_of(at))
+  doubts = voicebook.add_noise(book.layout, edit frames, rates, edit rng)
+  Arrived { frames, doubts }
+}
+
+pub fn Arrived.played_by(self, receiver: Receiver) -> List<i16> {
+  receiver.decode(@frames, @doubts)
+}
+
+// What's heard on a clear link, with this doubt for each frame.
+pub fn heard_with_doubt(receiver: Receiver, audio: [i16], doubt: F64) -> List<i16> {
+  frames = Encoder.new(receiver.book).encode(audio)
+  receiver.decode(frames, List.filled(frames.size / receiver.book.layout.bytes_per_frame(), doubt))
 }

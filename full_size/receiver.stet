@@ -4,31 +4,13 @@ import math
 import random
 import unix
 import voicebook { Codebook, Encoder, ErrorRate, Quality, Receiver }
-import ./checks { check, check_snr, is_refused }
-import ./measures { rms }
+import ./checks { check, check_level, check_snr, is_refused }
+import ./measures { heard_with_doubt, rms, sent_over_link }
+import ./muted_receiver { any_codebook, check_hiss, trained_for_static }
 import ./sounds { Split, demo_speech, divided, hiss, with_noise }
 
 const default_saved: [u8] = embed "../fielded/default.codebook"
 const narrow_saved: [u8] = embed "../fielded/narrow.codebook"
-
-// What the radio gets.
-data Arrived { frames: List<u8>, doubts: List<F64> }
-
-fn sent_over_link(book: Codebook, audio: [i16], rate_of: fn(Size) -> ErrorRate) -> Arrived {
-  var frames = Encoder.new(book).encode(audio), rng = random.new(1)
-  rates = List<ErrorRate>.filled_by(frames.size / book.layout.bytes_per_frame(), at => rate_of(at))
-  doubts = voicebook.add_noise(book.layout, edit frames, rates, edit rng)
-  Arrived { frames, doubts }
-}
-
-fn Arrived.played_by(self, receiver: Receiver) -> List<i16> { receiver.decode(@frames, @doubts) }
-
-fn check_rms(what: Str, samples: [i16], most: F64) {
-  check(
-    "  {what}: {rms(samples).to_fixed(1)}, and at most {most.to_fixed(1)}",
-    rms(samples) <= most,
-  )
-}
 
 fn check_no_doubt_and_total_doubt(receiver: Receiver) {
   var rng = random.new(1)
@@ -116,24 +98,7 @@ fn check_dropouts(receiver: Receiver, unheard: [i16]) {
 
   check("  lost frames are silent, and spoil no others", is_met)
   zeros = sent_over_link(receiver.book, hiss(0), with_dropouts)
-  check_rms("zeros with dropouts", zeros.played_by(receiver), 15.0)
-}
-
-fn check_muted(receiver: Receiver) {
-  book = receiver.book
-  error_rates: List<ErrorRate> = [0.001, 0.02, 0.1, 0.3]
-  for peak in [0, 8] {
-    frames = Encoder.new(book).encode(hiss(peak))
-    doubted = receiver.decode(frames, List.filled(8 * frames.size, 0.02))
-    check_rms("hiss up to {peak} on a clear link, with doubts of 0.02", doubted, 8.0)
-    for error_rate in error_rates {
-      arrived = sent_over_link(book, hiss(peak), _ => error_rate)
-      plain = rms(book.decode(arrived.frames))
-      check_rms("hiss up to {peak} at {error_rate}", arrived.played_by(receiver), plain)
-      by_frame = receiver.decode(arrived.frames, List.filled(frames.size / 6, F64(error_rate)))
-      check_rms("  with one doubt a frame", by_frame, plain)
-    }
-  }
+  check_level("zeros with dropouts", rms(zeros.played_by(receiver)), 15.0)
 }
 
 fn check_saving(receiver: Receiver, relabeled: Codebook, unheard: [i16]) {
@@ -158,34 +123,36 @@ fn check_saving(receiver: Receiver, relabeled: Codebook, unheard: [i16]) {
 
 // The rest hold the figures in README.md to what it says.
 
-// Each doubt is the true one times a factor, up to 0.5.
-fn check_wrong_doubts(receiver: Receiver, unheard: [i16], least_scores: [F64; 7]) {
-  arrived = sent_over_link(receiver.book, unheard, _ => 0.05)
-  for at, factor in [0.0, 0.1, 0.5, 2.0, 10.0] {
-    heard = receiver.decode(arrived.frames, arrived.doubts.map(doubt => min(factor * doubt, 0.5)))
-    check_snr("doubts times {factor} at 5%", Quality.of(unheard, heard).snr, least_scores[at])
-  }
+// The least that speech may score, in dB, when its doubts are wrong.
+data LeastScores {
+  // At 5%, with the true doubts times a factor, up to 0.5.
+  no_doubt: F64,
+  a_tenth: F64,
+  half: F64,
+  twice: F64,
+  ten_times: F64,
 
-  sent = Encoder.new(receiver.book).encode(unheard)
-  for at, doubt in [0.02, 0.1] {
-    heard = receiver.decode(sent, List.filled(6000, doubt))
-    check_snr(
-      "doubts of {doubt} on a clear link",
-      Quality.of(unheard, heard).snr,
-      least_scores[5 + at],
-    )
-  }
+  // On a clear link, with doubts of 0.02 and of 0.1.
+  a_little_doubt: F64,
+  much_doubt: F64,
 }
 
-fn check_muted_limits(receiver: Receiver) {
-  for peak in [0, 3, 8] {
-    arrived = sent_over_link(receiver.book, hiss(peak), _ => 0.02)
-    plain = rms(receiver.book.decode(arrived.frames))
-    by_frame = List.filled(arrived.frames.size / 6, 0.02)
-    check_rms("hiss up to {peak} at 2%", arrived.played_by(receiver), plain)
-    check_rms("  with one doubt a frame", receiver.decode(arrived.frames, by_frame), 1.3 * plain)
-    sent = Encoder.new(receiver.book).encode(hiss(peak))
-    check_rms("  on a clear link, with doubts of 0.02", receiver.decode(sent, by_frame), 11.0)
+fn check_wrong_doubts(receiver: Receiver, unheard: [i16], least: LeastScores) {
+  arrived = sent_over_link(receiver.book, unheard, _ => 0.05)
+  for (factor, least_score) in [
+    (0.0, least.no_doubt),
+    (0.1, least.a_tenth),
+    (0.5, least.half),
+    (2.0, least.twice),
+    (10.0, least.ten_times),
+  ] {
+    heard = receiver.decode(arrived.frames, arrived.doubts.map(doubt => min(factor * doubt, 0.5)))
+    check_snr("doubts times {factor} at 5%", Quality.of(unheard, heard).snr, least_score)
+  }
+
+  for (doubt, least_score) in [(0.02, least.a_little_doubt), (0.1, least.much_doubt)] {
+    heard = heard_with_doubt(receiver, unheard, doubt)
+    check_snr("doubts of {doubt} on a clear link", Quality.of(unheard, heard).snr, least_score)
   }
 }
 
@@ -210,22 +177,47 @@ fn main() {
   check_unknown_bits(retrained)
   check_steady_static(retrained, unheard)
   check_dropouts(retrained, unheard)
-  check_muted(retrained)
-  check_muted_limits(retrained)
-  check_wrong_doubts(retrained, unheard, [6.4, 6.8, 7.6, 7.6, 5.4, 11.5, 10.0])
+  check_hiss(retrained, trained_for_static)
+  check_wrong_doubts(retrained, unheard, LeastScores {
+    no_doubt: 6.4,
+    a_tenth: 6.8,
+    half: 7.6,
+    twice: 7.6,
+    ten_times: 5.4,
+    a_little_doubt: 11.5,
+    much_doubt: 10.0,
+  })
+
   check_poor_audio(retrained.book, known, unheard)
 
   Console.print("Relabeled")
   relabeled = Receiver.new(voicebook.relabel(book, known, 0.02), known)
   check_snr("speech at 5%", steady(relabeled, unheard, 0.05).by_bit.snr, 4.0)
-  check_muted_limits(relabeled)
-  check_wrong_doubts(relabeled, unheard, [2.3, 2.8, 4.1, 4.4, 2.8, 11.9, 6.3])
+  check_hiss(relabeled, any_codebook)
+  check_wrong_doubts(relabeled, unheard, LeastScores {
+    no_doubt: 2.3,
+    a_tenth: 2.8,
+    half: 4.1,
+    twice: 4.4,
+    ten_times: 2.8,
+    a_little_doubt: 11.9,
+    much_doubt: 6.3,
+  })
 
   Console.print("Ordinary")
   ordinary = Receiver.new(book, known)
   check_snr("speech at 5%", steady(ordinary, unheard, 0.05).by_bit.snr, 1.7)
-  check_muted_limits(ordinary)
-  check_wrong_doubts(ordinary, unheard, [-0.5, 0.2, 1.9, 2.3, 1.0, 10.2, 3.3])
+  check_hiss(ordinary, any_codebook)
+  check_wrong_doubts(ordinary, unheard, LeastScores {
+    no_doubt: -0.5,
+    a_tenth: 0.2,
+    half: 1.9,
+    twice: 2.3,
+    ten_times: 1.0,
+    a_little_doubt: 10.2,
+    much_doubt: 3.3,
+  })
+
   check_saving(ordinary, relabeled.book, unheard)
 
   Console.print("From the field")
@@ -236,10 +228,9 @@ fn main() {
   Console.print("Trained for 0.02 on speech with noise")
   noisy = with_noise(known, 7)
   in_noise = Receiver.new(voicebook.train(noisy, 0.02), noisy)
-  check_rms(
-    "zeros at 10%",
-    sent_over_link(in_noise.book, hiss(0), _ => 0.1).played_by(in_noise),
-    150.0,
-  )
-  check_muted(in_noise)
+  zeros = sent_over_link(in_noise.book, hiss(0), _ => 0.1)
+  check_level("zeros at 10%", rms(zeros.played_by(in_noise)), 150.0)
+  check_hiss(in_noise, trained_for_static)
+
+  muted_receiver.check_microphones_with_offsets()
 }

@@ -1,2 +1,0 @@
-#!/bin/sh
-exec full_size/run.sh offset_hiss
