@@ -24,6 +24,22 @@ test "relabeling helps under static, retraining helps more, and speech fades gra
   }
 }
 
+test "training, decoding and loading say why they fail" {
+  var rng = random.new(1)
+  book = fixtures.any_book(Layout {}, edit rng)
+  expect message_of(() => train(List.filled(80, i16(0)) + List.filled(39, i16(900)), 0.02))
+    == "the training audio is silent, or shorter than a frame"
+  expect message_of(() => book.decode([0; 7])) == "the last frame stops after 1 byte"
+  expect message_of(() => book.decode([0; 8])) == "the last frame stops after 2 bytes"
+  expect message_of(() => Codebook.from_bytes(Receiver.new(book, [900; 40]).to_bytes()))
+    == "this isn't a saved codebook, or it's damaged"
+}
+
+fn message_of<T: Owned, E: Shown>(call: fn() -> T fails E) -> Text {
+  _ = call() catch e { return "{e}" }
+  "it didn't fail"
+}
+
 test "relabeling doesn't change what's heard on a clear link" {
   audio = speech.babble(2, 1)
   ordinary = train(audio, 0.0, small)

@@ -2,7 +2,7 @@
 
 import random
 import voicebook { Codebook, Encoder, ErrorRate, Receiver, silence_idle_line }
-import ./checks { check, check_snr, is_refused }
+import ./checks { check, check_fails, check_same_bytes, check_snr, is_refused }
 import ./measures { expected_loudness, heard, loudness, rms, snr }
 import ./sounds { Split, demo_speech, hiss, minute, with_noise }
 
@@ -35,11 +35,7 @@ fn check_idle_line(book: Codebook, idle_byte: u8, level: F64) -> Codebook {
         == book.shapes.sorted_by(shape => shape[..]),
   )
 
-  check(
-    "  a second call saves as the same bytes",
-    silence_idle_line(silenced, idle_byte).to_bytes() == silenced.to_bytes(),
-  )
-
+  check_same_bytes("a second call", silence_idle_line(silenced, idle_byte), silenced)
   silenced
 }
 
@@ -101,9 +97,13 @@ fn under_static(book: Codebook, take frames: List<u8>) -> F64 {
 
 fn check_light_static() {
   book = Codebook.from_bytes(light_static_saved)
-  in_use = silence_idle_line(book, 0x00) catch :would_damage { book }
-  level = expected_loudness(in_use, [0; 40], 0.001)
-  check("  refused, or zeros at 0.1% stay quiet: {level.to_fixed(1)}", level <= 12.5)
+  check_fails(
+    "a silent idle line would damage this codebook's other sounds, so retrain it",
+    () => silence_idle_line(book, 0x00),
+  )
+
+  level = expected_loudness(book, [0; 40], 0.001)
+  check("  zeros at 0.1% stay quiet: {level.to_fixed(1)}", level <= 12.5)
 }
 
 fn is_accepted(book: Codebook, idle_byte: u8) -> Bool {
@@ -141,11 +141,7 @@ fn main() {
   }
 
   Console.print("Ordinary")
-  check(
-    "  with 00 it saves as the same bytes",
-    silence_idle_line(ordinary, 0x00).to_bytes() == ordinary.to_bytes(),
-  )
-
+  check_same_bytes("with 00 it", silence_idle_line(ordinary, 0x00), ordinary)
   check_static(check_idle_line(ordinary, 0xff, 0.0), ordinary, unheard)
   check_stays_silent(ordinary, 0xff, known)
 

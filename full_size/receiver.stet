@@ -4,10 +4,10 @@ import math
 import random
 import unix
 import voicebook { Codebook, Encoder, ErrorRate, Quality, Receiver }
-import ./checks { check, check_level, check_snr, is_refused }
+import ./checks { check, check_fails, check_level, check_snr, is_refused }
 import ./measures { heard_with_doubt, rms, sent_over_link }
 import ./muted_receiver { any_codebook, check_hiss, trained_for_static }
-import ./sounds { Split, demo_speech, divided, hiss, with_noise }
+import ./sounds { Split, demo_speech, divided, hiss, short_speech, with_noise }
 
 const default_saved: [u8] = embed "../fielded/default.codebook"
 const narrow_saved: [u8] = embed "../fielded/narrow.codebook"
@@ -121,6 +121,30 @@ fn check_saving(receiver: Receiver, relabeled: Codebook, unheard: [i16]) {
   check("  refused with its last byte cut off, or any byte changed", is_met)
 }
 
+fn check_messages() {
+  audio = short_speech()
+  (ordinary, book) = (voicebook.train(audio, 0.0), voicebook.train(audio, 0.02))
+  receiver = Receiver.new(book, audio)
+  check_fails(
+    "there must be a doubt for each bit or for each frame, not 3",
+    () => receiver.decode([0; 12], [0.1; 3]),
+  )
+
+  check_fails("the doubt at position 1 isn't from 0 to 0.5", () => receiver.decode([0; 12], [
+    0.1, 0.6,
+  ]))
+
+  check_fails(
+    "this receiver was prepared for another codebook",
+    () => Receiver.from_bytes(ordinary, receiver.to_bytes()),
+  )
+
+  check_fails(
+    "this isn't a saved receiver, or it's damaged",
+    () => Receiver.from_bytes(book, book.to_bytes()),
+  )
+}
+
 // The rest hold the figures in README.md to what it says.
 
 // The least that speech may score, in dB, when its doubts are wrong.
@@ -219,6 +243,9 @@ fn main() {
   })
 
   check_saving(ordinary, relabeled.book, unheard)
+
+  Console.print("Messages")
+  check_messages()
 
   Console.print("From the field")
   for saved in [default_saved, narrow_saved] {

@@ -3,10 +3,10 @@
 import random
 import voicebook { Codebook, ErrorRate, Layout, PartialFrame, Quality, TrainingOptions }
 import ../demo/speech
-import ./checks { check, check_snr }
+import ./checks { check, check_same_bytes, check_snr }
 import ./measures { expected_loudness, heard, loudness, snr }
 import ./sounds {
-  Split, demo_speech, divided, hiss, microphones, minute, noise, tone, without_pauses,
+  Split, demo_speech, divided, hiss, microphones, minute, noise, short_speech, tone, without_pauses,
 }
 
 // Sounds that stay from -8 to 8. None is made by the package's own code for a quiet channel.
@@ -79,6 +79,19 @@ fn check_microphones_with_offsets() {
   Console.print("The same, in the largest layout")
   largest = Layout { shape_size: 16, shapes_per_frame: 16 }
   check_offset_hiss(without_pauses(speech.babble(30, 1)), largest, [noise(-4, -3)])
+}
+
+fn check_nothing_to_swap() {
+  Console.print("Relabeled with nothing to gain")
+  audio = short_speech()
+  book = voicebook.train(audio, 0.0)
+  check_same_bytes("for 0 it", voicebook.relabel(book, audio, 0.0), book)
+  check_same_bytes("for 0.5 it", voicebook.relabel(book, audio, 0.5), book)
+  check_same_bytes("with no rounds it", voicebook.relabel(book, audio, 0.02, 0), book)
+  check(
+    "  with one round it doesn't",
+    voicebook.relabel(book, audio, 0.02, 1).to_bytes() != book.to_bytes(),
+  )
 }
 
 fn is_pause(frame: [i16]) -> Bool { frame.all(sample => -8 <= sample <= 8) }
@@ -155,6 +168,7 @@ fn main() {
   check_snr("speech", snr(from_loud.after, unheard, 0.02), 5.7)
 
   check_microphones_with_offsets()
+  check_nothing_to_swap()
 
   Console.print("Retrained")
   retrained = voicebook.retrain(ordinary, known, 0.02)

@@ -16,6 +16,8 @@ pub fn Split.of(audio: [i16]) -> Split {
 
 pub fn demo_speech() -> List<i16> { speech.babble(120, 1) }
 
+pub fn short_speech() -> List<i16> { speech.babble(4, 1) }
+
 pub fn divided(audio: [i16], divisor: i16) -> List<i16> { audio.map(sample => sample / divisor) }
 
 pub fn without_pauses(audio: [i16]) -> List<i16> { audio.filter(sample => not (-8 <= sample <= 8)) }

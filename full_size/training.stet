@@ -1,9 +1,11 @@
 // Trains full-size codebooks on awkward audio, and checks what's heard.
 
-import voicebook { Codebook, ErrorRate }
-import ./checks { check, check_snr }
+import voicebook { Codebook, ErrorRate, Receiver }
+import ./checks { check, check_same_bytes, check_snr }
 import ./measures { loudness, snr }
-import ./sounds { Split, demo_speech, divided, hiss, tone, with_crashes, with_hum, with_noise }
+import ./sounds {
+  Split, demo_speech, divided, hiss, short_speech, tone, with_crashes, with_hum, with_noise,
+}
 
 fn check_is_quiet(book: Codebook) {
   for peak in [0, 8] {
@@ -62,12 +64,57 @@ fn check_crashes(spoken: [i16], error_rate: ErrorRate, least_snr: F64) {
   check_snr("speech on a clear link", snr(book, faint, 0.0), least_snr)
 }
 
+fn check_is_replaced_by_silence() {
+  Console.print("With a steady, loud sound at the end")
+  faint = divided(short_speech(), 32)
+  (loud, paused) = (faint + List.filled(2000, i16(20_000)), faint + List.filled(2000, i16(0)))
+  error_rates: List<ErrorRate> = [0.0, 0.02]
+  for rate in error_rates {
+    with_zeros = voicebook.train(paused, rate)
+    check_same_bytes(
+      "training for {rate} on it or on zeros",
+      voicebook.train(loud, rate),
+      with_zeros,
+    )
+  }
+
+  // Only a loud sound turns the gains down, to the loudest frame of the faint speech.
+  book = voicebook.train(short_speech(), 0.0)
+  check_largest_gain("before retraining", book, 5372)
+  check_same_bytes("retraining with no rounds", voicebook.retrain(book, loud, 0.0, 0), book)
+  check_largest_gain("after a round", voicebook.retrain(book, loud, 0.0, 1), 169)
+  check_largest_gain("after a round with zeros", voicebook.retrain(book, paused, 0.0, 1), 5372)
+}
+
+fn check_largest_gain(what: Str, book: Codebook, expected: u16) {
+  largest = book.gains.max() else panic("a codebook has gains")
+  check("  the largest gain {what}: {largest}", largest == expected)
+}
+
+fn check_partial_frame_is_ignored() {
+  Console.print("With a loud partial frame at the end")
+  audio = short_speech()
+  longer = audio + List.filled(39, i16(32_767))
+  (book, trained) = (voicebook.train(audio, 0.0), voicebook.train(audio, 0.02))
+  check_same_bytes("training", voicebook.train(longer, 0.02), trained)
+  retrained = voicebook.retrain(book, audio, 0.02)
+  check_same_bytes("retraining", voicebook.retrain(book, longer, 0.02), retrained)
+  relabeled = voicebook.relabel(book, audio, 0.02)
+  check_same_bytes("relabeling", voicebook.relabel(book, longer, 0.02), relabeled)
+  check(
+    "  a receiver saves as the same bytes",
+    Receiver.new(trained, longer).to_bytes() == Receiver.new(trained, audio).to_bytes(),
+  )
+}
+
 fn main() {
   audio = demo_speech()
   spoken = Split.of(audio)
   check_line_up_tone(spoken.known)
   check_crashes(spoken.known, 0.05, 9.0)
   check_crashes(spoken.known, 0.02, 10.6)
+  check_is_replaced_by_silence()
+  check_partial_frame_is_ignored()
 
   noisy = with_noise(audio, 7)
   check_noisy_speech("noise", noisy, 0.02, 5.5)

@@ -67,6 +67,29 @@ with tempfile.TemporaryDirectory() as temporary:
     one, three = [(folder / cores / "retrained.codebook").read_bytes() for cores in ["1", "3"]]
     assert one == three
 
+    def write_wav(name, sample_rate, samples):
+        with wave.open(str(folder / name), "wb") as file:
+            file.setparams((1, 2, sample_rate, 0, "NONE", ""))
+            file.writeframes(struct.pack(f"<{len(samples)}h", *samples))
+
+    # The files keep the recording's sample rate, and what's heard fills out its last frame.
+    write_wav("wide.wav", 16_000, sounds["original"][:32_000] + (5,))
+    demo("wide.wav", "--out", "wide")
+    for name in sounds:
+        with wave.open(str(folder / "wide" / f"{name}.wav")) as file:
+            assert file.getparams()[2:4] == (16_000, 8001 if name == "original" else 8040)
+
+    # A run that's refused prints no table and makes no folder. Only the first 6,000 are trained on.
+    write_wav("late.wav", 8000, (0,) * 6000 + sounds["original"][:2000])
+    for args, code, message in [
+        (["late.wav"], 1, "the training audio is silent, or shorter than a frame"),
+        (["--error-rate", "0.6"], 2, "--error-rate must be 0.0 to 0.5"),
+    ]:
+        command = [folder / "demo", *args, "--out", "refused"]
+        run = subprocess.run(command, cwd=folder, capture_output=True, text=True)
+        assert run.returncode == code and message in run.stderr and not run.stdout
+        assert not (folder / "refused").exists()
+
     # The demo never writes over its recording, whichever of its files that is and however it's
     # reached. It refuses before it has written anything.
     recording = (folder / "heard" / "original.wav").read_bytes()
