@@ -1,6 +1,6 @@
 import random { Rng }
 import ./channel { ErrorRate }
-import ./fixtures
+import ./fixtures { on_clear_link }
 import ./plain
 
 fn any_samples(count: Size, edit rng: Rng) -> List<i16> {
@@ -70,10 +70,6 @@ test "a recording is its frames in order, with silence after its end" {
   }
 
   expect frames == expected
-}
-
-fn on_clear_link(book: Codebook, audio: [i16]) -> List<i16> {
-  book.decode(Encoder.new(book).encode(audio))
 }
 
 // These are all the moves that `relabel` could make, and more.

@@ -1,8 +1,9 @@
-// Inputs that the tests of several modules share.
+// Inputs and helpers that the tests of several modules share.
 
 import random { Rng }
 import ./channel { ErrorRate }
 import ./codebook { Codebook }
+import ./encoder { Encoder }
 import ./layout { LabelBits, Layout, max_label_bits, max_shape_size, max_shapes_per_frame }
 
 pub fn any_layout(edit rng: Rng, max_bits: LabelBits = max_label_bits) -> Layout {
@@ -54,4 +55,9 @@ pub fn tied_audio(layout: Layout, edit rng: Rng) -> List<i16> {
       i16(peak * if at == 0 { 1 } else { rng.between(-1, 1) })
     })
   })
+}
+
+// What's heard when no bit is flipped.
+pub fn on_clear_link(book: Codebook, audio: [i16]) -> List<i16> {
+  book.decode(Encoder.new(book).encode(audio))
 }

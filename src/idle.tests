@@ -1,12 +1,8 @@
 import random
-import ./fixtures
+import ./fixtures { on_clear_link }
 import ./layout { Layout }
 import ./plain
 import ./survey { loudness }
-
-fn on_clear_link(book: Codebook, audio: [i16]) -> List<i16> {
-  book.decode(Encoder.new(book).encode(audio))
-}
 
 fn expect_silent_idle_line(moved: Codebook, book: Codebook, idle_byte: u8) {
   line = List.filled(3 * book.layout.bytes_per_frame(), idle_byte)
