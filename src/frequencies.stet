@@ -10,7 +10,7 @@ import ./encoder { Encoder }
 import ./layout { Layout }
 import ./muting
 import ./quiet
-import ./survey { loudness }
+import ./waveform { loudness, played }
 
 // No label is impossible. This is large enough that the chance of a whole frame, which is a product
 // for up to 17 labels, can't round to zero.
@@ -37,7 +37,7 @@ pub fn kinds_of(book: Codebook, audio: [i16]) -> [Kind; 2] {
   added_frames = random_share * audio_frames + random_frames
   var sounding = Tally.even(layout, added_frames), pauses = Tally.even(layout, 0.0)
   for frame in encoder.encode(audio).chunks(layout.bytes_per_frame()) {
-    is_pause = loudness(muting.played(book, frame)) <= muting.limit
+    is_pause = loudness(played(book, frame)) <= muting.limit
     if is_pause { pauses.add(frame, 1.0) } else { sounding.add(frame, 1.0) }
   }
 
@@ -79,7 +79,7 @@ fn muted_sounds(book: Codebook, encoder: Encoder) -> List<List<u8>> {
 pub fn silent_idle_frames(book: Codebook) -> List<List<u8>> {
   sent = Encoder.new(book).encode(List.filled(book.layout.samples_per_frame(), i16(0)))
   idle = [u8(0x00), 0xff].map(byte => List.filled(sent.size, byte))
-  idle.filter(frame => muting.played(book, frame) == muting.played(book, sent))
+  idle.filter(frame => played(book, frame) == played(book, sent))
 }
 
 // The kinds, if these quiet frames were also sent, and each added this share to all the rest.

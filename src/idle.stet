@@ -4,11 +4,12 @@ import ./channel { ErrorRate }
 import ./codebook { Codebook }
 import ./encoder { Encoder }
 import ./moments
-import ./muting { played }
+import ./muting
 import ./quiet { Powers, Sent }
 import ./receiver { Receiver }
 import ./symmetry { max_growth, usual_rate }
 import ./training
+import ./waveform { played }
 
 pub type IdleRefused =
   | bad_byte(u8)  // it's neither 00 nor FF

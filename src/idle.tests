@@ -2,7 +2,7 @@ import random
 import ./fixtures { on_clear_link }
 import ./layout { Layout }
 import ./plain
-import ./survey { loudness }
+import ./waveform { loudness }
 
 fn expect_silent_idle_line(moved: Codebook, book: Codebook, idle_byte: u8) {
   line = List.filled(3 * book.layout.bytes_per_frame(), idle_byte)

@@ -1,7 +1,7 @@
-// A codebook's entries as real numbers, and what they average to after static.
+// A codebook's entries as real numbers and back again, and what they average to after static.
 
 import ./channel { ErrorRate, average_over_flips, is_near, is_within }
-import ./codebook { Codebook, shape_unit }
+import ./codebook { Codebook, Shape, shape_unit }
 import ./layout { max_entries, max_shape_size }
 
 // A gain is treated as a vector with one point, so that the same code serves both tables.
@@ -57,4 +57,30 @@ pub inline fn dot<n>(a: [F64; n], b: [F64; n]) -> F64 {
   }
 
   sum
+}
+
+// The points after the block's end are zero.
+pub fn to_vector(block: [i16]) -> [F64; max_shape_size] {
+  var points = [0.0; max_shape_size]
+  for i, sample in block { points[i] = F64(sample) }
+  points
+}
+
+pub fn to_gain(gain: F64) -> u16 { u16(nearest(gain, 0, 65_535)) }
+
+pub fn to_shape(points: [F64; max_shape_size]) -> Shape {
+  var shape = [i16(0); max_shape_size]
+  for i, point in points {
+    shape[i] = i16(nearest(point * F64(shape_unit), -32_768, 32_767))
+  }
+
+  shape
+}
+
+// The error grows with a number's distance from its best value. So if a table can't hold that
+// value, the nearest that it can hold is the best.
+fn nearest(best: F64, low: Int, high: Int) -> Int {
+  require low <= high, not best.is_nan()
+
+  best.round().to_int_clamped(low, high)
 }

@@ -6,7 +6,8 @@
 import ./codebook { Codebook, Table }
 import ./encoder { Encoder }
 import ./quiet
-import ./survey { loudness }
+import ./survey
+import ./waveform { loudness, played }
 
 // The most that a frame may be heard at, as a root mean square.
 pub const limit = 8.0
@@ -79,8 +80,4 @@ fn turn_down(edit book: Codebook, table: Table, frame: [u8]) -> Bool {
 // Rounds toward zero, so that even a 1 gets smaller.
 fn lowered(value: Int, heard_at: F64) -> Int {
   (F64(value) * target / heard_at).trunc().to_int() else panic("it was heard above the limit")
-}
-
-pub fn played(book: Codebook, frame: [u8]) -> List<i16> {
-  book.decode(frame) catch _ { panic("the encoder writes whole frames") }
 }

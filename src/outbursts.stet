@@ -5,13 +5,13 @@
 
 import math
 import ./muting
-import ./survey { loudness }
+import ./waveform { loudness }
 
 // Loudness is measured over this many samples in any layout, which is 5 ms at 8 kHz.
 const stretch_size = 40
 
 // Returns the audio with silence in place of its outbursts, or none if it has none.
-pub fn muted(audio: [i16]) -> List<i16>? {
+pub fn blanked(audio: [i16]) -> List<i16>? {
   levels = audio.chunks(stretch_size).map(stretch => loudness(stretch))
   limit = try faintest_outburst(levels)
   List.filled_by(audio.size, at => if levels[at / stretch_size] < limit { audio[at] } else { 0 })

@@ -11,9 +11,10 @@ import ./checksum { checked_body, with_checksum }
 import ./codebook { Codebook, PartialFrame, shape_unit }
 import ./frequencies { Chance, Kind }
 import ./layout { LabelBits, max_entries, max_shape_size, max_shapes_per_frame }
+import ./moments { to_vector }
 import ./muting
-import ./survey { loudness, to_vector }
 import ./training { NoSound }
+import ./waveform { loudness, played }
 
 // It holds its codebook, so what it has learned can't be used with another.
 pub type Receiver { pub readonly book: Codebook, kinds: [Kind; 2] }
@@ -49,7 +50,7 @@ internal fn Receiver.prepared(book: Codebook, audio: [i16]) -> Receiver {
 
 // Some codebooks have no silence that's as faint as 8, so theirs only has to stay near its level.
 fn Receiver.is_quiet_with_doubt(self, frame: [u8]) -> Bool {
-  @loudness_with_doubt(frame) <= max(muting.limit, 1.25 * loudness(muting.played(@book, frame)))
+  @loudness_with_doubt(frame) <= max(muting.limit, 1.25 * loudness(played(@book, frame)))
 }
 
 // How loud a frame is on a clear link, with doubts of 0.02.

@@ -6,7 +6,8 @@ import ./codebook { Codebook }
 import ./encoder { Encoder }
 import ./labeling { Labeling }
 import ./layout { max_shape_size }
-import ./moments { dot }
+import ./moments { dot, to_vector }
+import ./waveform { loudness }
 
 // The audio that was sent under one label. While the other table stays as it is, the error of
 // hearing that audio as the entry e is energy - 2 pull·e + weight |e|².
@@ -131,19 +132,8 @@ fn add_all<n>(edit totals: [Usage<n>], usages: [Usage<n>]) {
 }
 
 // This is 60 dB below full scale. Frames that are quieter than it all count about the same.
-const quiet = 32.0
+const loudness_floor = 32.0
 
 // How much a frame's squared error counts. If all frames counted alike, the loudest vowels would
 // decide everything, and training would ignore consonants and clicks in pauses.
-pub fn importance(samples: [i16]) -> F64 { 1.0 / (loudness(samples) + quiet) }
-
-// The root mean square.
-pub fn loudness(samples: [i16]) -> F64 {
-  (F64(samples.sum(sample => Int(sample) * sample)) / F64(samples.size)).sqrt()
-}
-
-pub fn to_vector(block: [i16]) -> [F64; max_shape_size] {
-  var points = [0.0; max_shape_size]
-  for i, sample in block { points[i] = F64(sample) }
-  points
-}
+pub fn importance(samples: [i16]) -> F64 { 1.0 / (loudness(samples) + loudness_floor) }

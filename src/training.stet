@@ -6,14 +6,15 @@
 
 import random
 import ./channel { ErrorRate }
-import ./codebook { Codebook, Shape, Table, shape_unit }
+import ./codebook { Codebook, Shape, Table }
 import ./labeling { Confusion, Labeling, PairWeights }
 import ./layout { Layout, max_entries, max_shape_size }
-import ./moments
+import ./moments { to_gain, to_shape, to_vector }
 import ./muting
 import ./outbursts
 import ./quiet { Exposure, Powers, Quiet }
 import ./survey { Survey, Usage }
+import ./waveform { loudness }
 
 pub const default_rounds = 20
 
@@ -41,7 +42,7 @@ pub fn train(recording: [i16], error_rate: ErrorRate, options: TrainingOptions) 
 
   check_has_sound(options.layout, recording)
   frames = whole_frames(options.layout, recording)
-  audio = outbursts.muted(frames) else copy frames
+  audio = outbursts.blanked(frames) else copy frames
   start = untrained(options.layout, audio, options.seed)
   ordinary = refined(start, audio, options.rounds, clear_silence)
   if error_rate == 0.0 { return ordinary }
@@ -75,7 +76,7 @@ fn first_gains(layout: Layout, frames: [[i16]]) -> List<u16> {
 
 fn peak_loudness(frames: [[i16]]) -> F64 {
   var loudest = 0.0
-  for frame in frames { loudest = max(loudest, survey.loudness(frame)) }
+  for frame in frames { loudest = max(loudest, loudness(frame)) }
   loudest
 }
 
@@ -103,9 +104,9 @@ fn first_shapes(layout: Layout, frames: [[i16]], seed: Int) -> List<Shape> {
 
 // The block divided by its frame's loudness.
 fn shape_of_block(layout: Layout, frame: [i16], block: Size) -> Shape {
-  loudness = survey.loudness(frame)
-  var points = survey.to_vector(frame.chunk(block, layout.shape_size))
-  for edit point in points { point /= loudness }
+  level = loudness(frame)
+  var points = to_vector(frame.chunk(block, layout.shape_size))
+  for edit point in points { point /= level }
   to_shape(points)
 }
 
@@ -123,7 +124,7 @@ pub fn retrain(
   claim if succeeds { muting.is_quiet(result) }
 
   check_has_sound(book.layout, recording)
-  audio = outbursts.muted(whole_frames(book.layout, recording))
+  audio = outbursts.blanked(whole_frames(book.layout, recording))
     else return adapted(book, recording, error_rate, rounds)
 
   // The codebook may have gains for the outbursts, which would wreck the first round under static.
@@ -164,7 +165,7 @@ fn with_copies_replaced(book: Codebook, audio: [i16]) -> Codebook? {
   }
 
   frames = sounding_frames(book.layout, audio)
-  levels = [u16(0)] + frames.map(frame => to_gain(survey.loudness(frame))).sorted()
+  levels = [u16(0)] + frames.map(frame => to_gain(loudness(frame))).sorted()
   replaced = Codebook {
     ..book,
     gains: without_copies(book.gains, levels, gain => gain),
@@ -476,22 +477,3 @@ pub fn whole_frames(layout: Layout, audio: [i16]) -> [i16] {
 }
 
 fn has_sound(samples: [i16]) -> Bool { samples.any(sample => sample != 0) }
-
-fn to_gain(gain: F64) -> u16 { u16(nearest(gain, 0, 65_535)) }
-
-fn to_shape(points: [F64; max_shape_size]) -> Shape {
-  var shape = [i16(0); max_shape_size]
-  for i, point in points {
-    shape[i] = i16(nearest(point * F64(shape_unit), -32_768, 32_767))
-  }
-
-  shape
-}
-
-// The error grows with a number's distance from its best value. So if a table can't hold that
-// value, the nearest that it can hold is the best.
-fn nearest(best: F64, low: Int, high: Int) -> Int {
-  require low <= high, not best.is_nan()
-
-  best.round().to_int_clamped(low, high)
-}

@@ -4,7 +4,7 @@ import random
 import voicebook { Codebook, ErrorRate, TrainingOptions, compare, retrain, train }
 import ../demo/speech
 import ../src/fixtures { on_clear_link }
-import ../src/survey
+import ../src/waveform { loudness }
 import ./helpers { Recording, small }
 
 type LoudSound = tone | crash | fading_crash | talker
@@ -78,6 +78,5 @@ test "a loud sound that fills a quarter of the recording keeps its loudness" {
   var rng = random.new(1)
   loud = each(LoudSound.all).samples(2700, edit rng)
   audio = speech.babble(1, 2).map(sample => sample / 32) + loud
-  expect survey.loudness(on_clear_link(train(audio, 0.0, small), loud))
-    > 0.8 * survey.loudness(loud)
+  expect loudness(on_clear_link(train(audio, 0.0, small), loud)) > 0.8 * loudness(loud)
 }

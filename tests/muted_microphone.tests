@@ -6,7 +6,7 @@ import voicebook { ErrorRate, Layout, TrainingOptions, retrain, train }
 import ../demo/speech
 import ../src/fixtures { on_clear_link }
 import ../src/plain
-import ../src/survey
+import ../src/waveform { loudness }
 import ./helpers { Recording, error_under, small }
 
 // A few frames of noise or of a tone, at any level, with nothing quiet between them.
@@ -20,12 +20,12 @@ fn unbroken_audio(layout: Layout, edit rng: random.Rng) -> List<i16> {
 
 test "silence plays at 8 or less on a clear link" {
   book = train(speech.babble(8, 1), each(0.0, 0.02, 0.1), small)
-  expect survey.loudness(on_clear_link(book, List.filled(160, i16(0)))) <= 8.0
+  expect loudness(on_clear_link(book, List.filled(160, i16(0)))) <= 8.0
 }
 
 test "a muted microphone doesn't whine after training on speech in constant noise" {
   book = train(Recording.in_noise.of(speech.babble(2, 1)), 0.02, small)
-  expect survey.loudness(on_clear_link(book, List.filled(160, i16(0)))) <= 8.0
+  expect loudness(on_clear_link(book, List.filled(160, i16(0)))) <= 8.0
 }
 
 test "a muted microphone is quiet on a clear link, however the codebook was trained" (
@@ -44,12 +44,12 @@ test "a muted microphone is quiet on a clear link, however the codebook was trai
 
   size = layout.samples_per_frame()
   for level in -8..=8 {
-    expect survey.loudness(on_clear_link(book, List.filled(size, i16(level)))) <= 8.0
+    expect loudness(on_clear_link(book, List.filled(size, i16(level)))) <= 8.0
   }
 
   for peak in [rng.between(1, 7), 8] {
     hiss = List.filled_by(200 * size, _ => i16(rng.between(-peak, peak)))
-    expect survey.loudness(on_clear_link(book, hiss)) <= 8.0
+    expect loudness(on_clear_link(book, hiss)) <= 8.0
   }
 }
 

@@ -3,7 +3,7 @@
 import random
 import voicebook { Encoder, ErrorRate, Receiver, Reception, add_noise, compare_playing, train }
 import ../demo/speech
-import ../src/survey
+import ../src/waveform { loudness }
 import ./helpers { Recording, small }
 
 fn steady_reception(receiver: Receiver, audio: [i16], error_rate: ErrorRate) -> Reception {
@@ -31,13 +31,12 @@ test "a receiver plays a muted microphone no louder than plain decoding, whateve
   var rng = random.new(1)
   for (low, high) in [(0, 0), (-8, 8), (-8, -8), (5, 5)] {
     sent = Encoder.new(book).encode(List.filled_by(16_000, _ => i16(rng.between(low, high))))
-    expect survey.loudness(receiver.decode(sent, List.filled(1000, 0.02))) <= 8.0
+    expect loudness(receiver.decode(sent, List.filled(1000, 0.02))) <= 8.0
     error_rates: List<ErrorRate> = [0.02, 0.1]
     for error_rate in error_rates {
       var frames = copy sent
       doubts = add_noise(small.layout, edit frames, List.filled(1000, error_rate), edit rng)
-      expect survey.loudness(receiver.decode(frames, doubts))
-        <= survey.loudness(book.decode(frames))
+      expect loudness(receiver.decode(frames, doubts)) <= loudness(book.decode(frames))
     }
   }
 }
