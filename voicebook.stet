@@ -18,6 +18,7 @@ import ./src/quiet
 import ./src/receiver as receivers
 import ./src/survey
 import ./src/training
+import ./src/training_audio
 
 // How many samples and bits a frame has. `Layout {}` takes 9,600 bit/s for 8 kHz audio.
 pub type Layout = layouts.Layout
@@ -44,7 +45,7 @@ pub type BadReceiver = receivers.BadReceiver
 pub type ErrorRate = channel.ErrorRate
 
 pub type TrainingOptions = training.TrainingOptions
-pub type NoSound = training.NoSound
+pub type NoSound = training_audio.NoSound
 pub type IdleRefused = idle.IdleRefused
 
 // Learns a codebook for a link with this error rate. A rate of 0 gives an ordinary codebook, whose
@@ -55,7 +56,7 @@ pub fn train(
   error_rate: ErrorRate,
   options: TrainingOptions = TrainingOptions {},
 ) -> Codebook fails NoSound {
-  claim fails == training.is_silent(options.layout, audio)
+  claim fails == training_audio.is_silent(options.layout, audio)
   claim if succeeds {
     result.layout == options.layout and result.error_rate == error_rate
   }
@@ -74,7 +75,7 @@ pub fn retrain(
   error_rate: ErrorRate,
   rounds: Size = training.default_rounds,
 ) -> Codebook fails NoSound {
-  claim fails == training.is_silent(book.layout, audio)
+  claim fails == training_audio.is_silent(book.layout, audio)
   claim if succeeds {
     result.layout == book.layout and result.error_rate == error_rate
   }
@@ -96,7 +97,7 @@ pub fn relabel(
   // No sound is lost or doubled.
   claim if succeeds { training.has_same_entries(result, book) }
   claim if succeeds { training.has_same_rate_and_first_shape(result, book) }
-  claim fails == training.is_silent(book.layout, audio)
+  claim fails == training_audio.is_silent(book.layout, audio)
 
   // A quiet channel is no louder under this static than it was.
   claim if succeeds {

@@ -13,7 +13,7 @@ import ./frequencies { Chance, Kind }
 import ./layout { LabelBits, max_entries, max_shape_size, max_shapes_per_frame }
 import ./moments { to_vector }
 import ./muting
-import ./training { NoSound }
+import ./training_audio { NoSound }
 import ./waveform { loudness, played }
 
 // It holds its codebook, so what it has learned can't be used with another.
@@ -24,11 +24,11 @@ Receiver is Bytes
 
 // Learns how often the codebook's labels are sent, from audio like that which it will carry.
 pub fn Receiver.new(book: Codebook, audio: [i16]) -> Receiver fails NoSound {
-  claim fails == training.is_silent(book.layout, audio)
+  claim fails == training_audio.is_silent(book.layout, audio)
   claim if succeeds { identical(result.book, book) }
 
-  training.check_has_sound(book.layout, audio)
-  Receiver.prepared(book, training.whole_frames(book.layout, audio))
+  training_audio.check_has_sound(book.layout, audio)
+  Receiver.prepared(book, training_audio.whole_frames(book.layout, audio))
 }
 
 // With no audio, it knows a muted microphone and takes all other frames to be equally likely.

@@ -11,9 +11,9 @@ import ./labeling { Confusion, Labeling, PairWeights }
 import ./layout { Layout, max_entries, max_shape_size }
 import ./moments { to_gain, to_shape, to_vector }
 import ./muting
-import ./outbursts
 import ./quiet { Exposure, Powers, Quiet }
 import ./survey { Survey, Usage }
+import ./training_audio { Cleaned, NoSound, peak_loudness, sounding_frames }
 import ./waveform { loudness }
 
 pub const default_rounds = 20
@@ -24,25 +24,16 @@ pub data TrainingOptions {
   seed: Int = 0,                  // picks the blocks of audio that the shapes start as
 }
 
-// The audio has no whole frame that isn't silent.
-pub data NoSound {}
-
-NoSound is Shown {
-  fn text(self) -> Text { "the training audio is silent, or shorter than a frame" }
-}
-
 pub fn train(recording: [i16], error_rate: ErrorRate, options: TrainingOptions) -> Codebook
     fails NoSound {
-  claim fails == is_silent(options.layout, recording)
+  claim fails == training_audio.is_silent(options.layout, recording)
   claim if succeeds {
     result.layout == options.layout and result.error_rate == error_rate
   }
 
   claim if succeeds { muting.is_quiet(result) }
 
-  check_has_sound(options.layout, recording)
-  frames = whole_frames(options.layout, recording)
-  audio = outbursts.blanked(frames) else copy frames
+  audio = Cleaned.of(options.layout, recording).audio
   start = untrained(options.layout, audio, options.seed)
   ordinary = refined(start, audio, options.rounds, clear_silence)
   if error_rate == 0.0 { return ordinary }
@@ -63,21 +54,11 @@ fn untrained(layout: Layout, audio: [i16], seed: Int) -> Codebook {
   }
 }
 
-fn sounding_frames(layout: Layout, audio: [i16]) -> List<[i16]> {
-  whole_frames(layout, audio).chunks(layout.samples_per_frame()).filter(frame => has_sound(frame))
-}
-
 // Runs from silence to the loudest frame, in steps that are about equal in decibels above the knee.
 fn first_gains(layout: Layout, frames: [[i16]]) -> List<u16> {
   knee = 16.0
   ratio = (peak_loudness(frames) / knee + 1.0).pow(1.0 / F64(layout.gain_count() - 1))
   List.filled_by(layout.gain_count(), step => to_gain(knee * (ratio.powi(step) - 1.0)))
-}
-
-fn peak_loudness(frames: [[i16]]) -> F64 {
-  var loudest = 0.0
-  for frame in frames { loudest = max(loudest, loudness(frame)) }
-  loudest
 }
 
 // Random blocks of the audio, which are all different if it has enough that are. The encoder sends
@@ -116,19 +97,17 @@ pub fn retrain(
   error_rate: ErrorRate,
   rounds: Size,
 ) -> Codebook fails NoSound {
-  claim fails == is_silent(old book.layout, recording)
+  claim fails == training_audio.is_silent(old book.layout, recording)
   claim if succeeds {
     result.layout == old book.layout and result.error_rate == error_rate
   }
 
   claim if succeeds { muting.is_quiet(result) }
 
-  check_has_sound(book.layout, recording)
-  audio = outbursts.blanked(whole_frames(book.layout, recording))
-    else return adapted(book, recording, error_rate, rounds)
+  Cleaned { audio, had_outbursts } = Cleaned.of(book.layout, recording)
 
   // The codebook may have gains for the outbursts, which would wreck the first round under static.
-  if rounds > 0 {
+  if had_outbursts and rounds > 0 {
     loudest = to_gain(peak_loudness(sounding_frames(book.layout, audio)))
     for edit gain in book.gains { gain = min(gain, loudest) }
   }
@@ -272,7 +251,7 @@ pub fn relabel(take book: Codebook, audio: [i16], error_rate: ErrorRate, rounds:
     fails NoSound {
   claim if succeeds { has_same_entries(result, old book) }
   claim if succeeds { has_same_rate_and_first_shape(result, old book) }
-  claim fails == is_silent(old book.layout, audio)
+  claim fails == training_audio.is_silent(old book.layout, audio)
   claim if succeeds {
     not quiet.is_louder(quiet.powers(result, error_rate), quiet.powers(old book, error_rate))
   }
@@ -282,7 +261,7 @@ pub fn relabel(take book: Codebook, audio: [i16], error_rate: ErrorRate, rounds:
       > survey.audio_error(old book, audio, error_rate))
   }
 
-  check_has_sound(book.layout, audio)
+  training_audio.check_has_sound(book.layout, audio)
   limits = quiet.powers(book, error_rate)
   var error = survey.audio_error(book, audio, error_rate)
   for _ in 0..rounds {
@@ -323,7 +302,8 @@ fn with_swaps(
 
   (spoken, unspoken) = (Survey.of(book, audio, error_rate), Quiet.of(book, error_rate))
 
-  quiet_weight = quiet_share * F64(whole_frames(book.layout, audio).size) * survey.importance([0])
+  quiet_weight =
+    quiet_share * F64(training_audio.whole_frames(book.layout, audio).size) * survey.importance([0])
   pass = Pass { error_rate, quiet_weight, limits }
   match table {
     :gains => {
@@ -459,21 +439,3 @@ fn confusion_of<n>(entries: [[F64; n]], usages: [Usage<n>], error_rate: ErrorRat
     ),
   }
 }
-
-// A partial frame at the end doesn't count.
-pub spec fn is_silent(layout: Layout, audio: [i16]) -> Bool {
-  size = layout.samples_per_frame()
-  every at in 0..audio.size / size * size { audio[at] == 0 }
-}
-
-pub fn check_has_sound(layout: Layout, audio: [i16]) fails NoSound {
-  claim fails == is_silent(layout, audio)
-
-  if not has_sound(whole_frames(layout, audio)) { fail NoSound {} }
-}
-
-pub fn whole_frames(layout: Layout, audio: [i16]) -> [i16] {
-  audio[..audio.size - audio.size % layout.samples_per_frame()]
-}
-
-fn has_sound(samples: [i16]) -> Bool { samples.any(sample => sample != 0) }
