@@ -16,6 +16,7 @@ import ./src/muting
 import ./src/noisy_link
 import ./src/quiet
 import ./src/receiver as receivers
+import ./src/relabeling
 import ./src/survey
 import ./src/training
 import ./src/training_audio
@@ -95,8 +96,8 @@ pub fn relabel(
   rounds: Size = training.default_rounds,
 ) -> Codebook fails NoSound {
   // No sound is lost or doubled.
-  claim if succeeds { training.has_same_entries(result, book) }
-  claim if succeeds { training.has_same_rate_and_first_shape(result, book) }
+  claim if succeeds { codebook.has_same_entries(result, book) }
+  claim if succeeds { relabeling.has_same_rate_and_first_shape(result, book) }
   claim fails == training_audio.is_silent(book.layout, audio)
 
   // A quiet channel is no louder under this static than it was.
@@ -110,7 +111,7 @@ pub fn relabel(
       > survey.audio_error(book, audio, error_rate))
   }
 
-  training.relabel(book, audio, error_rate, rounds)
+  relabeling.relabel(book, audio, error_rate, rounds)
 }
 
 // Moves labels so that a modem's idle bytes, 00 or FF, play as silence did with this codebook. The
@@ -125,7 +126,7 @@ pub fn silence_idle_line(book: Codebook, idle_byte: u8) -> Codebook fails IdleRe
 
   // No sound is lost or doubled.
   claim if succeeds {
-    training.has_same_entries(result, book) and identical(result.error_rate, book.error_rate)
+    codebook.has_same_entries(result, book) and identical(result.error_rate, book.error_rate)
   }
 
   claim (fails IdleRefused.bad_byte(_)) == (idle_byte != 0x00 and idle_byte != 0xff)

@@ -27,6 +27,11 @@ Codebook is Bytes
 
 pub type Table = gains | shapes
 
+// True if the two differ at most in their labels and their error rates.
+pub spec fn has_same_entries(a: Codebook, b: Codebook) -> Bool {
+  a.layout == b.layout and is_permutation(a.gains, b.gains) and is_permutation(a.shapes, b.shapes)
+}
+
 // The input ended this many bytes into a frame.
 pub data PartialFrame { extra_bytes: Size }
 

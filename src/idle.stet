@@ -1,14 +1,13 @@
 // Gives silence the labels that a modem's idle bytes spell.
 
 import ./channel { ErrorRate }
-import ./codebook { Codebook }
+import ./codebook { Codebook, has_same_entries }
 import ./encoder { Encoder }
 import ./moments
 import ./muting
 import ./quiet { Powers, Sent }
 import ./receiver { Receiver }
 import ./symmetry { max_growth, usual_rate }
-import ./training
 import ./waveform { played }
 
 pub type IdleRefused =
@@ -41,7 +40,7 @@ pub fn silenced(book: Codebook, idle_byte: u8) -> Codebook fails IdleRefused {
 // The codebooks that give silence's gain the idle label, best first.
 fn choices(book: Codebook, idle_byte: u8) -> List<Codebook> {
   claim every moved in result {
-    training.has_same_entries(moved, book) and identical(moved.error_rate, book.error_rate)
+    has_same_entries(moved, book) and identical(moved.error_rate, book.error_rate)
   }
 
   (layout, rate) = (book.layout, book.error_rate)

@@ -91,6 +91,11 @@ fn dot(block: [i16], shape: [i16]) -> F64 {
   F64(sum)
 }
 
+// How much a frame counts, as NOTES.md gives it: one over its loudness, plus a floor.
+pub fn importance(samples: [i16]) -> F64 {
+  1.0 / ((F64(samples.sum(sample => Int(sample) * sample)) / F64(samples.size)).sqrt() + 32.0)
+}
+
 // What it costs when each entry of a table is heard as each other one, while static goes on hitting
 // the other table. The entry that was meant comes first.
 pub data Damages { gains: List<List<F64>>, shapes: List<List<F64>> }

@@ -4,7 +4,7 @@ import parallel
 import ./channel { ErrorRate, average_over_flips }
 import ./codebook { Codebook }
 import ./encoder { Encoder }
-import ./labeling { Labeling }
+import ./labeling { Confusion, Labeling, PairWeights }
 import ./layout { max_shape_size }
 import ./moments { dot, to_vector }
 import ./waveform { loudness }
@@ -55,6 +55,23 @@ pub fn best_entries<n>(usages: [Usage<n>], error_rate: ErrorRate) -> List<[F64; 
     for edit point in entry { point /= weight }
     entry
   })
+}
+
+// The weights that judge swaps in a table with these entries and usages.
+pub fn confusion_of<n>(
+  entries: [[F64; n]],
+  usages: [Usage<n>],
+  error_rate: ErrorRate,
+) -> Confusion {
+  count = entries.size
+  chances = channel.flip_chances(count.trailing_zeros(), error_rate)
+  Confusion {
+    chances: PairWeights.of(count, (sent, received) => chances[sent ^ received]),
+    damages: PairWeights.of(
+      count,
+      (meant, heard) => usages[meant].error_if_heard_as(entries[heard]),
+    ),
+  }
 }
 
 pub data Survey { gains: List<Usage<1>>, shapes: List<Usage<max_shape_size>> }

@@ -2,16 +2,15 @@
 //
 // Training takes turns at three things, each of which lowers the expected error while the others
 // stay fixed: choosing labels for the audio, swapping a table's labels, and moving its entries.
-// Relabeling leaves the entries alone. Both look after a quiet channel as well as the audio.
+// It looks after a quiet channel as well as the audio.
 
 import random
 import ./channel { ErrorRate }
-import ./codebook { Codebook, Shape, Table }
-import ./labeling { Confusion, Labeling, PairWeights }
-import ./layout { Layout, max_entries, max_shape_size }
+import ./codebook { Codebook, Shape, has_same_entries }
+import ./labeling
+import ./layout { Layout, max_shape_size }
 import ./moments { to_gain, to_shape, to_vector }
 import ./muting
-import ./quiet { Exposure, Powers, Quiet }
 import ./survey { Survey, Usage }
 import ./training_audio { Cleaned, NoSound, peak_loudness, sounding_frames }
 import ./waveform { loudness }
@@ -247,157 +246,6 @@ fn refined(take book: Codebook, audio: [i16], rounds: Size, goal: F64) -> Codebo
   muting.quieted(book, audio)
 }
 
-pub fn relabel(take book: Codebook, audio: [i16], error_rate: ErrorRate, rounds: Size) -> Codebook
-    fails NoSound {
-  claim if succeeds { has_same_entries(result, old book) }
-  claim if succeeds { has_same_rate_and_first_shape(result, old book) }
-  claim fails == training_audio.is_silent(old book.layout, audio)
-  claim if succeeds {
-    not quiet.is_louder(quiet.powers(result, error_rate), quiet.powers(old book, error_rate))
-  }
-
-  claim if succeeds {
-    not (survey.audio_error(result, audio, error_rate)
-      > survey.audio_error(old book, audio, error_rate))
-  }
-
-  training_audio.check_has_sound(book.layout, audio)
-  limits = quiet.powers(book, error_rate)
-  var error = survey.audio_error(book, audio, error_rate)
-  for _ in 0..rounds {
-    invariant not (error > survey.audio_error(old book, audio, error_rate))
-
-    before = copy book
-
-    // Gains go first, since what they save on a quiet channel leaves the shapes room to move.
-    for table in [Table.gains, :shapes] {
-      proposed = with_swaps(book, table, audio, error_rate, limits)
-
-      // A pass assumes that the encoder goes on picking the same entries, but one that allows for
-      // static may not. So the result is checked afresh.
-      if quiet.is_louder(quiet.powers(proposed, error_rate), limits) { continue }
-      proposed_error = survey.audio_error(proposed, audio, error_rate)
-      if proposed_error <= error { (book, error) = (proposed, proposed_error) }
-    }
-
-    if book.gains == before.gains and book.shapes == before.shapes { break }
-  }
-
-  book
-}
-
-// A quiet channel counts as a silence that lasts for this share of the audio's length. With less,
-// it would end up near its limits, where one crack takes it over. With more, speech would suffer.
-const quiet_share = 0.4
-
-// Makes one pass of swaps in a table, for the audio and a quiet channel together.
-fn with_swaps(
-  take book: Codebook,
-  table: Table,
-  audio: [i16],
-  error_rate: ErrorRate,
-  limits: Powers,
-) -> Codebook {
-  claim has_same_entries(result, old book) and has_same_rate_and_first_shape(result, old book)
-
-  (spoken, unspoken) = (Survey.of(book, audio, error_rate), Quiet.of(book, error_rate))
-
-  quiet_weight =
-    quiet_share * F64(training_audio.whole_frames(book.layout, audio).size) * survey.importance([0])
-  pass = Pass { error_rate, quiet_weight, limits }
-  match table {
-    :gains => {
-      // Of equal gains the encoder picks the first, so they have to stay in order.
-      gains = moments.gain_vectors(book)
-      order = Labeling.new(gains.size).entries.sorted_by(entry => gains[entry][0])
-      _ = pass.run(edit book.gains, gains, spoken.gains, unspoken.gains, entries => {
-        entries.sorted_by(entry => gains[entry][0]) == order
-      })
-    }
-    :shapes => {
-      // At a gain of 0 every shape fits silence. The encoder picks the first, so it has to stay.
-      // Of equal shapes it picks the first too, so no copy can get ahead of that one.
-      shapes = moments.shape_vectors(book)
-      originals = shapes.map(shape => shapes.find(shape) else panic("it's in the list"))
-      _ = pass.run(
-        edit book.shapes,
-        shapes,
-        spoken.shapes,
-        unspoken.shapes,
-        entries => entries[0] == 0 and has_originals_first(entries, originals),
-      )
-    }
-  }
-
-  book
-}
-
-// `originals` has, for each entry, the first that's equal to it.
-fn has_originals_first(entries: [u8], originals: [Int]) -> Bool {
-  var is_seen = [false; max_entries]
-  for entry in entries {
-    is_seen[entry] = true
-    if not is_seen[originals[entry]] { return false }
-  }
-
-  true
-}
-
-const max_retries = 16
-const added_emphasis = 3.0
-
-data Pass { error_rate: ErrorRate, quiet_weight: F64, limits: Powers }
-
-// Swaps are judged by the two errors' total. So that neither pays for the other, the quiet channel
-// has to stay within its limits, and the audio has to be no worse off than when the pass began.
-//
-// In a small table, every single swap may take one quiet sound or another over its limit. So if
-// none is made, the pass is tried again with the limits applied only at its end, and each time it
-// misses, the sounds that were too loud count for more.
-fn Pass.run<T: Plain, n>(
-  self,
-  edit table: [T],
-  vectors: [[F64; n]],
-  usages: [Usage<n>],
-  exposure: Exposure,
-  keeps_ties: pure fn([u8]) -> Bool,
-) -> Labeling {
-  claim is_permutation(table, old table)
-  claim every label, entry in result.entries { identical(table[label], (old table)[entry]) }
-  claim result.entries.size == table.size
-  claim result.entries == Labeling.new(table.size).entries or keeps_ties(result.entries)
-
-  unmoved = Labeling.new(table.size)
-  first_error = survey.expected_error(usages, vectors, unmoved.entries, @error_rate)
-  var emphasis = quiet.no_emphasis
-  for retry in 0..=max_retries {
-    all_usages = exposure.added_to(copy usages, @quiet_weight, emphasis)
-    var moved = copy table
-    tried = labeling.rearrange(
-      edit moved,
-      confusion_of(vectors, all_usages, @error_rate),
-      entries => {
-        keeps_ties(entries)
-          and (retry > 0 or not quiet.is_louder(exposure.powers(entries, @error_rate), @limits))
-          and survey.expected_error(usages, vectors, entries, @error_rate) <= first_error
-      },
-    )
-
-    if retry == 0 and tried.entries == unmoved.entries { continue }
-    heard = exposure.powers(tried.entries, @error_rate)
-    if not quiet.is_louder(heard, @limits) {
-      table.copy_from(moved)
-      return tried
-    }
-
-    for at, power in heard {
-      if power > @limits[at] { emphasis[at] *= added_emphasis }
-    }
-  }
-
-  unmoved
-}
-
 // Makes one pass of swaps, and returns the shapes' usages under their new labels.
 fn relabel_shapes(
   edit book: Codebook,
@@ -407,7 +255,7 @@ fn relabel_shapes(
   claim has_same_entries(book, old book)
 
   usages = Survey.with_pauses(book, audio, pause_share).shapes
-  confusion = confusion_of(moments.shape_vectors(book), usages, book.error_rate)
+  confusion = survey.confusion_of(moments.shape_vectors(book), usages, book.error_rate)
   labeling.rearrange(edit book.shapes, confusion, _ => true).entries.map(entry => usages[entry])
 }
 
@@ -415,27 +263,6 @@ fn relabel_gains(edit book: Codebook, audio: [i16], pause_share: F64) -> List<Us
   claim has_same_entries(book, old book)
 
   usages = Survey.with_pauses(book, audio, pause_share).gains
-  confusion = confusion_of(moments.gain_vectors(book), usages, book.error_rate)
+  confusion = survey.confusion_of(moments.gain_vectors(book), usages, book.error_rate)
   labeling.rearrange(edit book.gains, confusion, _ => true).entries.map(entry => usages[entry])
-}
-
-pub spec fn has_same_entries(a: Codebook, b: Codebook) -> Bool {
-  a.layout == b.layout and is_permutation(a.gains, b.gains) and is_permutation(a.shapes, b.shapes)
-}
-
-// Besides the entries, these are what the encoder's choices depend on when the link is clear.
-pub spec fn has_same_rate_and_first_shape(a: Codebook, b: Codebook) -> Bool {
-  identical(a.error_rate, b.error_rate) and a.shapes[0] == b.shapes[0]
-}
-
-fn confusion_of<n>(entries: [[F64; n]], usages: [Usage<n>], error_rate: ErrorRate) -> Confusion {
-  count = entries.size
-  chances = channel.flip_chances(count.trailing_zeros(), error_rate)
-  Confusion {
-    chances: PairWeights.of(count, (sent, received) => chances[sent ^ received]),
-    damages: PairWeights.of(
-      count,
-      (meant, heard) => usages[meant].error_if_heard_as(entries[heard]),
-    ),
-  }
 }
