@@ -14,7 +14,7 @@ import ./src/idle
 import ./src/layout as layouts
 import ./src/muting
 import ./src/noisy_link
-import ./src/quiet
+import ./src/quiet_power { is_louder, powers }
 import ./src/receiver as receivers
 import ./src/relabeling
 import ./src/survey
@@ -102,7 +102,7 @@ pub fn relabel(
 
   // A quiet channel is no louder under this static than it was.
   claim if succeeds {
-    not quiet.is_louder(quiet.powers(result, error_rate), quiet.powers(book, error_rate))
+    not is_louder(powers(result, error_rate), powers(book, error_rate))
   }
 
   // Nor is the audio more damaged.
@@ -139,12 +139,12 @@ pub fn silence_idle_line(book: Codebook, idle_byte: u8) -> Codebook fails IdleRe
   // A muted microphone doesn't start to whine, on a clear link or under static.
   claim if succeeds and muting.is_quiet(book) { muting.is_quiet(result) }
   claim if succeeds and not identical(result, book) {
-    idle.is_at_most_twice_as_loud(quiet.powers(result, 0.02), quiet.powers(book, 0.02))
+    idle.is_at_most_twice_as_loud(powers(result, 0.02), powers(book, 0.02))
   }
 
   claim if succeeds and not identical(result, book) {
     every rate in idle.checked_rates {
-      idle.is_at_most_twice_as_loud_or_8(quiet.powers(result, rate), quiet.powers(book, rate))
+      idle.is_at_most_twice_as_loud_or_8(powers(result, rate), powers(book, rate))
     }
   }
 

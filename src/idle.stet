@@ -5,7 +5,7 @@ import ./codebook { Codebook, has_same_entries }
 import ./encoder { Encoder }
 import ./moments
 import ./muting
-import ./quiet { Powers, Sent }
+import ./quiet_power { EncodedSounds, Powers, powers }
 import ./receiver { Receiver }
 import ./symmetry { max_growth, usual_rate }
 import ./waveform { played }
@@ -150,24 +150,24 @@ pub spec fn is_at_most_twice_as_loud_or_8(after: Powers, before: Powers) -> Bool
 
 fn stays_quiet(moved: Codebook, book: Codebook) -> Bool {
   claim if result {
-    is_at_most_twice_as_loud(quiet.powers(moved, 0.02), quiet.powers(book, 0.02))
+    is_at_most_twice_as_loud(powers(moved, 0.02), powers(book, 0.02))
   }
 
   claim if result {
     every rate in checked_rates {
-      is_at_most_twice_as_loud_or_8(quiet.powers(moved, rate), quiet.powers(book, rate))
+      is_at_most_twice_as_loud_or_8(powers(moved, rate), powers(book, rate))
     }
   }
 
   claim if result and muting.is_quiet(book) { muting.is_quiet(moved) }
 
-  (sent_after, sent_before) = (Sent.of(moved), Sent.of(book))
-  (after, before) = (sent_after.powers(usual_rate), sent_before.powers(usual_rate))
+  (sent_after, sent_before) = (EncodedSounds.of(moved), EncodedSounds.of(book))
+  (after, before) = (sent_after.heard_at(usual_rate), sent_before.heard_at(usual_rate))
   for at, power in after {
     if not (power <= max_growth * before[at]) { return false }
   }
 
-  heard = checked_rates.map(rate => (sent_after.powers(rate), sent_before.powers(rate)))
+  heard = checked_rates.map(rate => (sent_after.heard_at(rate), sent_before.heard_at(rate)))
   for step in 1..heard.size {
     if not stays_quiet_between(heard[step - 1], heard[step]) { return false }
   }

@@ -8,7 +8,8 @@ import ./codebook { Codebook, Table, has_same_entries }
 import ./labeling { Labeling }
 import ./layout { max_entries }
 import ./moments
-import ./quiet { Exposure, Powers, Quiet }
+import ./quiet_power { EncodedSounds, Exposure, Powers, is_louder, powers }
+import ./quiet_weights { Weighting }
 import ./survey { Survey, Usage }
 import ./training_audio { NoSound }
 
@@ -18,7 +19,7 @@ pub fn relabel(take book: Codebook, audio: [i16], error_rate: ErrorRate, rounds:
   claim if succeeds { has_same_rate_and_first_shape(result, old book) }
   claim fails == training_audio.is_silent(old book.layout, audio)
   claim if succeeds {
-    not quiet.is_louder(quiet.powers(result, error_rate), quiet.powers(old book, error_rate))
+    not is_louder(powers(result, error_rate), powers(old book, error_rate))
   }
 
   claim if succeeds {
@@ -27,7 +28,7 @@ pub fn relabel(take book: Codebook, audio: [i16], error_rate: ErrorRate, rounds:
   }
 
   training_audio.check_has_sound(book.layout, audio)
-  limits = quiet.powers(book, error_rate)
+  limits = powers(book, error_rate)
   var error = survey.audio_error(book, audio, error_rate)
   for _ in 0..rounds {
     invariant not (error > survey.audio_error(old book, audio, error_rate))
@@ -40,7 +41,7 @@ pub fn relabel(take book: Codebook, audio: [i16], error_rate: ErrorRate, rounds:
 
       // A pass assumes that the encoder goes on picking the same entries, but one that allows for
       // static may not. So the result is checked afresh.
-      if quiet.is_louder(quiet.powers(proposed, error_rate), limits) { continue }
+      if is_louder(powers(proposed, error_rate), limits) { continue }
       proposed_error = survey.audio_error(proposed, audio, error_rate)
       if proposed_error <= error { (book, error) = (proposed, proposed_error) }
     }
@@ -56,10 +57,6 @@ pub spec fn has_same_rate_and_first_shape(a: Codebook, b: Codebook) -> Bool {
   identical(a.error_rate, b.error_rate) and a.shapes[0] == b.shapes[0]
 }
 
-// A quiet channel counts as a silence that lasts for this share of the audio's length. With less,
-// it would end up near its limits, where one crack takes it over. With more, speech would suffer.
-const quiet_share = 0.4
-
 // Makes one pass of swaps in a table, for the audio and a quiet channel together.
 fn with_swaps(
   take book: Codebook,
@@ -70,17 +67,16 @@ fn with_swaps(
 ) -> Codebook {
   claim has_same_entries(result, old book) and has_same_rate_and_first_shape(result, old book)
 
-  (spoken, unspoken) = (Survey.of(book, audio, error_rate), Quiet.of(book, error_rate))
-
-  quiet_weight =
-    quiet_share * F64(training_audio.whole_frames(book.layout, audio).size) * survey.importance([0])
-  pass = Pass { error_rate, quiet_weight, limits }
+  spoken = Survey.of(book, audio, error_rate)
+  exposures = EncodedSounds.of(book).exposures(error_rate)
+  weighting = Weighting.of(table, training_audio.whole_frames(book.layout, audio).size)
+  pass = Pass { error_rate, weighting, limits }
   match table {
     :gains => {
       // Of equal gains the encoder picks the first, so they have to stay in order.
       gains = moments.gain_vectors(book)
       order = Labeling.new(gains.size).entries.sorted_by(entry => gains[entry][0])
-      _ = pass.run(edit book.gains, gains, spoken.gains, unspoken.gains, entries => {
+      _ = pass.run(edit book.gains, gains, spoken.gains, exposures.gains, entries => {
         entries.sorted_by(entry => gains[entry][0]) == order
       })
     }
@@ -93,7 +89,7 @@ fn with_swaps(
         edit book.shapes,
         shapes,
         spoken.shapes,
-        unspoken.shapes,
+        exposures.shapes,
         entries => entries[0] == 0 and has_originals_first(entries, originals),
       )
     }
@@ -116,7 +112,7 @@ fn has_originals_first(entries: [u8], originals: [Int]) -> Bool {
 const max_retries = 16
 const added_emphasis = 3.0
 
-data Pass { error_rate: ErrorRate, quiet_weight: F64, limits: Powers }
+data Pass { error_rate: ErrorRate, weighting: Weighting, limits: Powers }
 
 // Swaps are judged by the two errors' total. So that neither pays for the other, the quiet channel
 // has to stay within its limits, and the audio has to be no worse off than when the pass began.
@@ -139,23 +135,23 @@ fn Pass.run<T: Plain, n>(
 
   unmoved = Labeling.new(table.size)
   first_error = survey.expected_error(usages, vectors, unmoved.entries, @error_rate)
-  var emphasis = quiet.no_emphasis
+  var emphasis = quiet_weights.no_emphasis
   for retry in 0..=max_retries {
-    all_usages = exposure.added_to(copy usages, @quiet_weight, emphasis)
+    all_usages = @weighting.added_to(copy usages, exposure, emphasis)
     var moved = copy table
     tried = labeling.rearrange(
       edit moved,
       survey.confusion_of(vectors, all_usages, @error_rate),
       entries => {
         keeps_ties(entries)
-          and (retry > 0 or not quiet.is_louder(exposure.powers(entries, @error_rate), @limits))
+          and (retry > 0 or not is_louder(exposure.heard_in_order(entries, @error_rate), @limits))
           and survey.expected_error(usages, vectors, entries, @error_rate) <= first_error
       },
     )
 
     if retry == 0 and tried.entries == unmoved.entries { continue }
-    heard = exposure.powers(tried.entries, @error_rate)
-    if not quiet.is_louder(heard, @limits) {
+    heard = exposure.heard_in_order(tried.entries, @error_rate)
+    if not is_louder(heard, @limits) {
       table.copy_from(moved)
       return tried
     }

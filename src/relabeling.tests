@@ -9,7 +9,7 @@ import ./labeling { Confusion, Labeling, PairWeights }
 import ./layout { Layout }
 import ./moments
 import ./plain
-import ./quiet { Exposure, Powers, Quiet }
+import ./quiet_weights { Emphasis }
 import ./survey { Usage }
 import ./training { TrainingOptions }
 
@@ -20,7 +20,7 @@ fn plain_pass<n>(
   damages: [List<F64>],
   exposure: Exposure,
   limits: Powers,
-  pause_size: F64,
+  weighting: Weighting,
   error_rate: ErrorRate,
   keeps_ties: pure fn([u8]) -> Bool,
 ) -> List<u8> {
@@ -29,20 +29,20 @@ fn plain_pass<n>(
     vectors,
     damages,
     exposure,
-    pause_size,
-    quiet.no_emphasis,
+    weighting,
+    quiet_weights.no_emphasis,
     error_rate,
     entries => {
-      keeps_ties(entries) and not quiet.is_louder(exposure.powers(entries, error_rate), limits)
+      keeps_ties(entries) and not is_louder(exposure.heard_in_order(entries, error_rate), limits)
     },
   )
 
   if one_by_one != start { return one_by_one }
-  var emphasis = quiet.no_emphasis
+  var emphasis = quiet_weights.no_emphasis
   for _ in 0..16 {
-    order = plain_swaps(vectors, damages, exposure, pause_size, emphasis, error_rate, keeps_ties)
-    heard = exposure.powers(order, error_rate)
-    if not quiet.is_louder(heard, limits) { return order }
+    order = plain_swaps(vectors, damages, exposure, weighting, emphasis, error_rate, keeps_ties)
+    heard = exposure.heard_in_order(order, error_rate)
+    if not is_louder(heard, limits) { return order }
     for at, limit in limits {
       emphasis[at] *= if heard[at] > limit { 3.0 } else { 1.0 }
     }
@@ -56,14 +56,13 @@ fn plain_swaps<n>(
   vectors: [[F64; n]],
   damages: [List<F64>],
   exposure: Exposure,
-  pause_size: F64,
-  emphasis: quiet.Emphasis,
+  weighting: Weighting,
+  emphasis: Emphasis,
   error_rate: ErrorRate,
   allows: pure fn([u8]) -> Bool,
 ) -> List<u8> {
   count = vectors.size
-  paused =
-    exposure.added_to(List.filled(count, Usage<n> {}), pause_size * plain.importance([0]), emphasis)
+  paused = weighting.added_to(List.filled(count, Usage<n> {}), exposure, emphasis)
   confusion = Confusion {
     chances: PairWeights.of(count, (sent, received) => {
       plain.chance_of_receiving(sent, received, count.trailing_zeros(), error_rate)
@@ -109,16 +108,17 @@ test "a pass of relabeling makes just the swaps that its rules describe" {
   divisor: i16 = each(1, 30, 1000)
   audio = speech.babble(1, each(1, 2, 3))[..4000].map(sample => sample / divisor)
   book = training.train(audio, 0.0, TrainingOptions { layout, rounds: 3 })
-  (damages, unspoken) =
-    (plain.damages(book, audio, error_rate, plain.importance), Quiet.of(book, error_rate))
-  (limits, pause_size) = (quiet.powers(book, error_rate), 0.4 * F64(audio.size))
+  damages = plain.damages(book, audio, error_rate, plain.importance)
+  exposures = EncodedSounds.of(book).exposures(error_rate)
+  limits = powers(book, error_rate)
+  per_power = 0.4 * F64(audio.size) * plain.importance([0])
 
   gain_order = plain_pass(
     moments.gain_vectors(book),
     damages.gains,
-    unspoken.gains,
+    exposures.gains,
     limits,
-    pause_size,
+    Weighting { table: :gains, per_power },
     error_rate,
     entries => keeps_equal_gains_in_order(book.gains, entries),
   )
@@ -128,9 +128,9 @@ test "a pass of relabeling makes just the swaps that its rules describe" {
   shape_order = plain_pass(
     moments.shape_vectors(book),
     damages.shapes,
-    unspoken.shapes,
+    exposures.shapes,
     limits,
-    pause_size,
+    Weighting { table: :shapes, per_power },
     error_rate,
     entries => entries[0] == 0 and keeps_first_of_equal_shapes(book.shapes, entries),
   )
@@ -146,7 +146,7 @@ test "after a pass of swaps among equal shapes, the audio is no worse" (seed: u3
   var book = fixtures.any_book(layout, edit rng)
   book.shapes = fixtures.with_copies(book.shapes, edit rng)
   (audio, error_rate) = (fixtures.tied_audio(layout, edit rng), rng.float() / 2.0)
-  limits = quiet.powers(book, error_rate)
+  limits = powers(book, error_rate)
   proposed =
     with_swaps(book, if rng.chance(0.5) { :gains } else { :shapes }, audio, error_rate, limits)
   expect survey.audio_error(proposed, audio, error_rate)
@@ -165,9 +165,9 @@ test "a quiet channel's limits refuse no swap that leaves it as loud as it was" 
   }
 
   (audio, error_rate) = (fixtures.tied_audio(layout, edit rng), rng.float() / 2.0)
-  var limits = quiet.powers(book, error_rate)
+  var limits = powers(book, error_rate)
   limited = with_swaps(book, :shapes, audio, error_rate, limits)
-  expect not quiet.is_louder(quiet.powers(limited, error_rate), limits)
+  expect not is_louder(powers(limited, error_rate), limits)
   limits.fill(F64.infinity())
   expect limited == with_swaps(book, :shapes, audio, error_rate, limits)
 }
