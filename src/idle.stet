@@ -5,6 +5,7 @@ import ./codebook { Codebook, has_same_entries }
 import ./encoder { Encoder }
 import ./moments
 import ./muting
+import ./quiet
 import ./quiet_power { EncodedSounds, Powers, powers }
 import ./receiver { Receiver }
 import ./symmetry { max_growth, usual_rate }
@@ -44,7 +45,7 @@ fn choices(book: Codebook, idle_byte: u8) -> List<Codebook> {
   }
 
   (layout, rate) = (book.layout, book.error_rate)
-  (sent, idle) = (silent_frame(book), idle_frame(book, idle_byte))
+  (sent, idle) = (quiet.encoded_silence(book), idle_frame(book, idle_byte))
   gains = symmetry.moved(
     book.gains,
     moments.gain_vectors(book),
@@ -74,10 +75,6 @@ fn faintest_pair(book: Codebook) -> Size {
   pairs.find_min_by(energy => energy) else panic("there are shapes")
 }
 
-fn silent_frame(book: Codebook) -> List<u8> {
-  Encoder.new(book).encode(List.filled(book.layout.samples_per_frame(), 0))
-}
-
 fn idle_frame(book: Codebook, idle_byte: u8) -> List<u8> {
   List.filled(book.layout.bytes_per_frame(), idle_byte)
 }
@@ -89,14 +86,14 @@ fn idles_as_silence(book: Codebook, idle_byte: u8, other: Codebook) -> Bool {
   claim result
     == (plays_as_silence(book, idle_byte, other) and stays_near_silence(book, idle_byte, other))
 
-  (idle, silence) = (idle_frame(book, idle_byte), silent_frame(other))
+  (idle, silence) = (idle_frame(book, idle_byte), quiet.encoded_silence(other))
   played(book, idle) == played(other, silence)
     and is_about_as_quiet(power_under_static(book, idle), power_under_static(other, silence))
     and is_about_as_quiet(power_with_doubt(book, idle), power_with_doubt(other, silence))
 }
 
 // A mean square that's never too loud, however quiet the old codebook was.
-const faint_power = muting.limit * muting.limit
+const faint_power = quiet.limit * quiet.limit
 
 // At most twice as loud, or 8 if that's more. These are mean squares.
 fn is_about_as_quiet(after: F64, before: F64) -> Bool {
@@ -130,7 +127,7 @@ pub spec fn plays_as_silence(book: Codebook, idle_byte: u8, other: Codebook) -> 
 
 // True if it's at most twice as loud as that silence, or 8, under static and with doubts.
 pub spec fn stays_near_silence(book: Codebook, idle_byte: u8, other: Codebook) -> Bool {
-  (idle, silence) = (idle_frame(book, idle_byte), silent_frame(other))
+  (idle, silence) = (idle_frame(book, idle_byte), quiet.encoded_silence(other))
   (flipped, doubted) = (power_under_static(book, idle), power_with_doubt(book, idle))
   (flipped <= 4.0 * power_under_static(other, silence) or flipped <= 64.0)
     and (doubted <= 4.0 * power_with_doubt(other, silence) or doubted <= 64.0)

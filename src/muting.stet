@@ -9,16 +9,13 @@ import ./quiet
 import ./survey
 import ./waveform { loudness, played }
 
-// The most that a frame may be heard at, as a root mean square.
-pub const limit = 8.0
-
 // An entry that's too loud is turned down to this, which leaves room for rounding.
 const target = 7.0
 
 pub fn is_quiet(book: Codebook) -> Bool {
   encoder = Encoder.new(book)
   frames = quiet.muted_frames(book.layout)
-  frames.all(samples => loudness(played(book, encoder.encode(samples))) <= limit)
+  frames.all(samples => loudness(played(book, encoder.encode(samples))) <= quiet.limit)
 }
 
 // Returns a codebook that's quiet already as it is. Otherwise it turns down either gains or shapes,
@@ -59,7 +56,7 @@ fn turn_down(edit book: Codebook, table: Table, frame: [u8]) -> Bool {
 
   layout = book.layout
   heard = played(book, frame)
-  if loudness(heard) <= limit { return false }
+  if loudness(heard) <= quiet.limit { return false }
   match table {
     :gains => {
       edit gain = book.gains[layout.gain_label(frame)]

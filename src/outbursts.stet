@@ -4,7 +4,7 @@
 // the speech down to guard against it, as far as silence.
 
 import math
-import ./muting
+import ./quiet
 import ./waveform { loudness }
 
 // Loudness is measured over this many samples in any layout, which is 5 ms at 8 kHz.
@@ -61,7 +61,7 @@ const stretches_per_second = 200
 fn Stretch.all_of(levels: [F64]) -> List<Stretch> {
   levels.chunks(stretches_per_second).list().flat_map(second => {
     // Hiss stands out from silence when a squelch opens, but not from the rest of what's audible.
-    audible = second.filter(level => level > muting.limit)
+    audible = second.filter(level => level > quiet.limit)
     floor = max(3.0 * background(second), 1.5 * background(audible))
     second.map(level => Stretch { level, is_spoken: level > floor })
   })

@@ -1,11 +1,28 @@
-// Makes the sounds of a quiet channel: silence, a slight offset or faint noise, as a muted
-// microphone sends. The training audio needn't have any of them.
+// What a quiet channel is: silence, a slight offset or faint noise, as a muted microphone sends.
+// The training audio needn't have any of these.
+//
+// muting.stet keeps them quiet on a clear link, and quiet_power.stet calculates how loud they are
+// under static.
 
 import math { pi }
 import random
+import ./codebook { Codebook }
+import ./encoder { Encoder }
 import ./layout { Layout }
 
-// Each of these has a limit of its own. A noise's samples reach its peak on both sides of zero.
+// What's heard counts as quiet up to this root mean square.
+pub const limit = 8.0
+
+// A frame's worth of zeros.
+pub fn silence(layout: Layout) -> List<i16> { List.filled(layout.samples_per_frame(), 0) }
+
+// The frame that the codebook's encoder sends for it.
+pub fn encoded_silence(book: Codebook) -> List<u8> {
+  Encoder.new(book).encode(silence(book.layout))
+}
+
+// Under static, each of these is judged by itself. A noise's samples reach its peak on both sides
+// of zero.
 pub type Sound =
   | steady(i16)        // silence, or a muted microphone's offset
   | hiss(Size)         // white noise, drawn evenly
@@ -14,12 +31,14 @@ pub type Sound =
   | drift(i16)         // hiss on an offset that rises from this level to the next
   | sweep(Size)        // a tone that rises from a hum to the highest pitch
 
+const steady_levels: List<Sound> = List.filled_by(17, at => Sound.steady(i16(at - 8)))
+
 // Between them, these have every offset from -8 to 8.
 const drifts: List<Sound> = List.filled_by(16, at => Sound.drift(i16(at - 8)))
 
 // A quiet channel goes up to 8. A little more takes in the louder gains that its noise only seldom
 // picks.
-pub const sounds: List<Sound> = List.filled_by(17, at => Sound.steady(i16(at - 8)))
+pub const sounds: List<Sound> = steady_levels
   + List.filled_by(10, at => Sound.hiss(at + 1))
   + [Sound.flicker(-1, 0), :flicker(0, 1), :flicker(-8, 8), :flicker(-10, 10)]
   + [Sound.rumble(2, 0.9), :rumble(5, 0.9), :rumble(10, 0.7), :rumble(10, 0.95)]
@@ -69,10 +88,14 @@ fn drifting(low: i16, layout: Layout, edit rng: random.Rng) -> List<i16> {
 // Frames of what a muted microphone sends. Noise that's always at its peak stands in for the rarest
 // frames of other hiss, since it pulls the encoder furthest from its choice for silence.
 pub fn muted_frames(layout: Layout) -> List<List<i16>> {
-  muted = List.filled_by(17, at => Sound.steady(i16(at - 8)))
-    + [Sound.hiss(2), :hiss(8), :flicker(-8, 8), :rumble(8, 0.9)]
+  muted = steady_levels + [Sound.hiss(2), :hiss(8), :flicker(-8, 8), :rumble(8, 0.9)]
   audio = muted.flat_map(sound => sound.samples(layout))
   audio.chunks(layout.samples_per_frame()).map(frame => copy frame)
+}
+
+// A frame at each steady level from -8 to 8.
+pub fn steady_offsets(layout: Layout) -> List<i16> {
+  steady_levels.flat_map(sound => sound.samples(layout))
 }
 
 // Hiss on every offset that a muted microphone may have.

@@ -9,10 +9,10 @@ part receiver_proofs
 import bytes { Bytes }
 import ./checksum { checked_body, with_checksum }
 import ./codebook { Codebook, PartialFrame, shape_unit }
-import ./frequencies { Chance, Kind }
+import ./label_chances { Chance, Kind }
 import ./layout { LabelBits, max_entries, max_shape_size, max_shapes_per_frame }
 import ./moments { to_vector }
-import ./muting
+import ./quiet
 import ./training_audio { NoSound }
 import ./waveform { loudness, played }
 
@@ -38,10 +38,10 @@ pub fn Receiver.new(book: Codebook, audio: [i16]) -> Receiver fails NoSound {
 internal fn Receiver.prepared(book: Codebook, audio: [i16]) -> Receiver {
   claim identical(result.book, book)
 
-  (kinds, idle) = (frequencies.kinds_of(book, audio), frequencies.silent_idle_frames(book))
+  (kinds, idle) = (label_chances.kinds_of(book, audio), label_chances.silent_idle_frames(book))
   for step in 0..32 {
     share = F64((1 << step) - 1) / 16.0
-    receiver = Receiver { book, kinds: frequencies.with_more(kinds, book.layout, idle, share) }
+    receiver = Receiver { book, kinds: label_chances.with_more(kinds, book.layout, idle, share) }
     if idle.all(frame => receiver.is_quiet_with_doubt(frame)) { return receiver }
   }
 
@@ -50,7 +50,7 @@ internal fn Receiver.prepared(book: Codebook, audio: [i16]) -> Receiver {
 
 // Some codebooks have no silence that's as faint as 8, so theirs only has to stay near its level.
 fn Receiver.is_quiet_with_doubt(self, frame: [u8]) -> Bool {
-  @loudness_with_doubt(frame) <= max(muting.limit, 1.25 * loudness(played(@book, frame)))
+  @loudness_with_doubt(frame) <= max(quiet.limit, 1.25 * loudness(played(@book, frame)))
 }
 
 // How loud a frame is on a clear link, with doubts of 0.02.

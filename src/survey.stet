@@ -7,6 +7,7 @@ import ./encoder { Encoder }
 import ./labeling { Confusion, Labeling, PairWeights }
 import ./layout { max_shape_size }
 import ./moments { dot, to_vector }
+import ./quiet
 import ./waveform { loudness }
 
 // The audio that was sent under one label. While the other table stays as it is, the error of
@@ -119,7 +120,7 @@ pub fn Survey.of(book: Codebook, audio: [i16], error_rate: ErrorRate) -> Survey 
 // share to its length.
 pub fn Survey.with_pauses(book: Codebook, audio: [i16], share: F64) -> Survey {
   var survey = Survey.of(book, audio, book.error_rate)
-  pause = Survey.of(book, silent_frame(book), book.error_rate)
+  pause = Survey.of(book, quiet.silence(book.layout), book.error_rate)
   frames = share * F64(audio.size / book.layout.samples_per_frame())
 
   // Silence has no energy and no pull.
@@ -136,11 +137,9 @@ pub fn audio_error(book: Codebook, audio: [i16], error_rate: ErrorRate) -> F64 {
 
 // The mean square of what's heard when silence is sent over a link with this rate.
 pub fn silence_power(book: Codebook, error_rate: ErrorRate) -> F64 {
-  silence = silent_frame(book)
+  silence = quiet.silence(book.layout)
   audio_error(book, silence, error_rate) / (importance(silence) * F64(silence.size))
 }
-
-fn silent_frame(book: Codebook) -> List<i16> { List.filled(book.layout.samples_per_frame(), 0) }
 
 fn add_all<n>(edit totals: [Usage<n>], usages: [Usage<n>]) {
   for label, usage in usages {

@@ -8,7 +8,6 @@ import math
 import ./codebook { Codebook }
 import ./encoder { Encoder }
 import ./layout { Layout }
-import ./muting
 import ./quiet
 import ./waveform { loudness, played }
 
@@ -37,7 +36,7 @@ pub fn kinds_of(book: Codebook, audio: [i16]) -> [Kind; 2] {
   added_frames = random_share * audio_frames + random_frames
   var sounding = Tally.even(layout, added_frames), pauses = Tally.even(layout, 0.0)
   for frame in encoder.encode(audio).chunks(layout.bytes_per_frame()) {
-    is_pause = loudness(played(book, frame)) <= muting.limit
+    is_pause = loudness(played(book, frame)) <= quiet.limit
     if is_pause { pauses.add(frame, 1.0) } else { sounding.add(frame, 1.0) }
   }
 
@@ -66,18 +65,18 @@ fn evened(counts: [F64]) -> List<F64> {
 // every offset. An idle line that plays as silence counts as silence, though its labels may be
 // others.
 fn muted_sounds(book: Codebook, encoder: Encoder) -> List<List<u8>> {
-  (layout, size) = (book.layout, book.layout.samples_per_frame())
+  layout = book.layout
   hiss = quiet.muted_frames(layout).flat_map(samples => samples) + quiet.offset_hiss(layout)
   [
-    encoder.encode(List.filled(size, i16(0))) + silent_idle_frames(book).flat_map(frame => frame),
-    encoder.encode(List.filled_by(17 * size, at => i16(at / size - 8))),
+    quiet.encoded_silence(book) + silent_idle_frames(book).flat_map(frame => frame),
+    encoder.encode(quiet.steady_offsets(layout)),
     encoder.encode(hiss),
   ]
 }
 
 // Those of a frame of 00 and a frame of FF that play as silence does.
 pub fn silent_idle_frames(book: Codebook) -> List<List<u8>> {
-  sent = Encoder.new(book).encode(List.filled(book.layout.samples_per_frame(), i16(0)))
+  sent = quiet.encoded_silence(book)
   idle = [u8(0x00), 0xff].map(byte => List.filled(sent.size, byte))
   idle.filter(frame => played(book, frame) == played(book, sent))
 }
