@@ -10,7 +10,7 @@ import ./src/channel
 import ./src/codebook
 import ./src/comparison
 import ./src/encoder
-import ./src/idle
+import ./src/idle { idle_line_plays_as_silence, idle_line_stays_near_silence }
 import ./src/layout as layouts
 import ./src/muting
 import ./src/noisy_link
@@ -119,10 +119,10 @@ pub fn relabel(
 // relabeling needn't keep them silent.
 pub fn silence_idle_line(book: Codebook, idle_byte: u8) -> Codebook fails IdleRefused {
   // An idle frame plays exactly as silence did.
-  claim if succeeds { idle.plays_as_silence(result, idle_byte, book) }
+  claim if succeeds { idle_line_plays_as_silence(result, idle_byte, book) }
 
   // Nor does it buzz again with static or doubt, even if the codebook comes back unchanged.
-  claim if succeeds { idle.stays_near_silence(result, idle_byte, book) }
+  claim if succeeds { idle_line_stays_near_silence(result, idle_byte, book) }
 
   // No sound is lost or doubled.
   claim if succeeds {
@@ -131,8 +131,8 @@ pub fn silence_idle_line(book: Codebook, idle_byte: u8) -> Codebook fails IdleRe
 
   claim (fails IdleRefused.bad_byte(_)) == (idle_byte != 0x00 and idle_byte != 0xff)
   claim if (idle_byte == 0x00 or idle_byte == 0xff)
-      and idle.plays_as_silence(book, idle_byte, book)
-      and idle.stays_near_silence(book, idle_byte, book) {
+      and idle_line_plays_as_silence(book, idle_byte, book)
+      and idle_line_stays_near_silence(book, idle_byte, book) {
     succeeds and identical(result, book)
   }
 

@@ -1,19 +1,26 @@
 // Gives silence the labels that a modem's idle bytes spell.
+//
+// New labels have to pass two checks. The idle line has to meet the rule in idle_rule.stet, and a
+// muted microphone, which is sent through the encoder, mustn't get much louder.
 
 import ./channel { ErrorRate }
 import ./codebook { Codebook, has_same_entries }
 import ./encoder { Encoder }
+import ./idle_rule { allows_power, faint_power, idle_frame, max_growth, usual_rate }
 import ./moments
 import ./muting
 import ./quiet
 import ./quiet_power { EncodedSounds, Powers, powers }
 import ./receiver { Receiver }
-import ./symmetry { max_growth, usual_rate }
+import ./symmetry
 import ./waveform { played }
 
 pub type IdleRefused =
-  | bad_byte(u8)  // it's neither 00 nor FF
-  | would_damage  // speech or a muted microphone would sound much worse with the new labels
+  // It's neither 00 nor FF.
+  | bad_byte(u8)
+  // No labels were found that keep the idle line quiet, or speech or a muted microphone would sound
+  // much worse with them.
+  | would_damage
 
 IdleRefused is Shown {
   fn text(self) -> Text {
@@ -25,14 +32,18 @@ IdleRefused is Shown {
 }
 
 pub fn silenced(book: Codebook, idle_byte: u8) -> Codebook fails IdleRefused {
-  claim if succeeds { idles_as_silence(result, idle_byte, book) }
-  claim if succeeds { identical(result, book) or stays_quiet(result, book) }
+  claim if succeeds { idle_line_meets_rule(result, idle_byte, book) }
+  claim if succeeds {
+    identical(result, book) or microphone_stays_quiet(result, book)
+  }
 
   if idle_byte != 0x00 and idle_byte != 0xff { fail :bad_byte(idle_byte) }
-  if idles_as_silence(book, idle_byte, book) { return book }
+  if idle_line_meets_rule(book, idle_byte, book) { return book }
   for moved in choices(book, idle_byte) {
     // Labels settle ties between different entries too, so this listens to what's really sent.
-    if idles_as_silence(moved, idle_byte, book) and stays_quiet(moved, book) { return moved }
+    if idle_line_meets_rule(moved, idle_byte, book) and microphone_stays_quiet(moved, book) {
+      return moved
+    }
   }
 
   fail :would_damage
@@ -75,32 +86,23 @@ fn faintest_pair(book: Codebook) -> Size {
   pairs.find_min_by(energy => energy) else panic("there are shapes")
 }
 
-fn idle_frame(book: Codebook, idle_byte: u8) -> List<u8> {
-  List.filled(book.layout.bytes_per_frame(), idle_byte)
-}
+// The idle line
 
 // True if the idle line sounds as the other codebook's silence does: exactly on a clear link, and
 // about as quiet under static and through a receiver.
-fn idles_as_silence(book: Codebook, idle_byte: u8, other: Codebook) -> Bool {
+fn idle_line_meets_rule(book: Codebook, idle_byte: u8, other: Codebook) -> Bool {
   require book.layout == other.layout
   claim result
-    == (plays_as_silence(book, idle_byte, other) and stays_near_silence(book, idle_byte, other))
+    == (idle_line_plays_as_silence(book, idle_byte, other)
+      and idle_line_stays_near_silence(book, idle_byte, other))
 
   (idle, silence) = (idle_frame(book, idle_byte), quiet.encoded_silence(other))
   played(book, idle) == played(other, silence)
-    and is_about_as_quiet(power_under_static(book, idle), power_under_static(other, silence))
-    and is_about_as_quiet(power_with_doubt(book, idle), power_with_doubt(other, silence))
+    and allows_power(power_under_static(book, idle), power_under_static(other, silence))
+    and allows_power(power_with_doubt(book, idle), power_with_doubt(other, silence))
 }
 
-// A mean square that's never too loud, however quiet the old codebook was.
-const faint_power = quiet.limit * quiet.limit
-
-// At most twice as loud, or 8 if that's more. These are mean squares.
-fn is_about_as_quiet(after: F64, before: F64) -> Bool {
-  after <= max_growth * before or after <= faint_power
-}
-
-// The mean square of what's heard when 2% of the frame's bits are flipped.
+// The mean square of what's heard when the frame's bits are flipped at the usual rate.
 fn power_under_static(book: Codebook, frame: [u8]) -> F64 {
   layout = book.layout
   gains = moments.after_static(moments.gain_vectors(book), usual_rate).energies
@@ -113,25 +115,27 @@ fn power_under_static(book: Codebook, frame: [u8]) -> F64 {
   energy / F64(layout.samples_per_frame())
 }
 
-// The same on a clear link, with doubts of 0.02. There's no audio here to prepare a receiver from.
+// The same on a clear link, with the usual doubt. There's no audio here to prepare a receiver from.
 fn power_with_doubt(book: Codebook, frame: [u8]) -> F64 {
   Receiver.prepared(book, []).loudness_with_doubt(frame).powi(2)
 }
 
 // True if a frame of these bytes plays what the other codebook plays for zeros on a clear link.
-pub spec fn plays_as_silence(book: Codebook, idle_byte: u8, other: Codebook) -> Bool {
+pub spec fn idle_line_plays_as_silence(book: Codebook, idle_byte: u8, other: Codebook) -> Bool {
   zeros = List.filled(other.layout.samples_per_frame(), i16(0))
   played(book, List.filled(other.layout.bytes_per_frame(), idle_byte))
     == played(other, Encoder.new(other).encode(zeros))
 }
 
 // True if it's at most twice as loud as that silence, or 8, under static and with doubts.
-pub spec fn stays_near_silence(book: Codebook, idle_byte: u8, other: Codebook) -> Bool {
+pub spec fn idle_line_stays_near_silence(book: Codebook, idle_byte: u8, other: Codebook) -> Bool {
   (idle, silence) = (idle_frame(book, idle_byte), quiet.encoded_silence(other))
   (flipped, doubted) = (power_under_static(book, idle), power_with_doubt(book, idle))
   (flipped <= 4.0 * power_under_static(other, silence) or flipped <= 64.0)
     and (doubted <= 4.0 * power_with_doubt(other, silence) or doubted <= 64.0)
 }
+
+// A muted microphone
 
 pub spec fn is_at_most_twice_as_loud(after: Powers, before: Powers) -> Bool {
   every at, power in after { power <= 4.0 * before[at] }
@@ -145,7 +149,8 @@ pub spec fn is_at_most_twice_as_loud_or_8(after: Powers, before: Powers) -> Bool
   every at, power in after { power <= 4.0 * before[at] or power <= 64.0 }
 }
 
-fn stays_quiet(moved: Codebook, book: Codebook) -> Bool {
+// True if moving the labels leaves it quiet on a clear link, and not much louder under static.
+fn microphone_stays_quiet(moved: Codebook, book: Codebook) -> Bool {
   claim if result {
     is_at_most_twice_as_loud(powers(moved, 0.02), powers(book, 0.02))
   }
@@ -166,7 +171,7 @@ fn stays_quiet(moved: Codebook, book: Codebook) -> Bool {
 
   heard = checked_rates.map(rate => (sent_after.heard_at(rate), sent_before.heard_at(rate)))
   for step in 1..heard.size {
-    if not stays_quiet_between(heard[step - 1], heard[step]) { return false }
+    if not microphone_stays_quiet_between(heard[step - 1], heard[step]) { return false }
   }
 
   muting.is_quiet(moved) or not muting.is_quiet(book)
@@ -174,7 +179,7 @@ fn stays_quiet(moved: Codebook, book: Codebook) -> Bool {
 
 // Takes the new and old powers at two rates. A sound has to meet the same limit at both, or it
 // could pass 8 between them while it's still over twice as loud.
-fn stays_quiet_between(low: (Powers, Powers), high: (Powers, Powers)) -> Bool {
+fn microphone_stays_quiet_between(low: (Powers, Powers), high: (Powers, Powers)) -> Bool {
   claim if result {
     is_at_most_twice_as_loud_or_8(low.0, low.1) and is_at_most_twice_as_loud_or_8(high.0, high.1)
   }

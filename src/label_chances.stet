@@ -7,6 +7,7 @@
 import math
 import ./codebook { Codebook }
 import ./encoder { Encoder }
+import ./idle_rule
 import ./layout { Layout }
 import ./quiet
 import ./waveform { loudness, played }
@@ -68,17 +69,10 @@ fn muted_sounds(book: Codebook, encoder: Encoder) -> List<List<u8>> {
   layout = book.layout
   hiss = quiet.muted_frames(layout).flat_map(samples => samples) + quiet.offset_hiss(layout)
   [
-    quiet.encoded_silence(book) + silent_idle_frames(book).flat_map(frame => frame),
+    quiet.encoded_silence(book) + idle_rule.silent_frames(book).flat_map(frame => frame),
     encoder.encode(quiet.steady_offsets(layout)),
     encoder.encode(hiss),
   ]
-}
-
-// Those of a frame of 00 and a frame of FF that play as silence does.
-pub fn silent_idle_frames(book: Codebook) -> List<List<u8>> {
-  sent = quiet.encoded_silence(book)
-  idle = [u8(0x00), 0xff].map(byte => List.filled(sent.size, byte))
-  idle.filter(frame => played(book, frame) == played(book, sent))
 }
 
 // The kinds, if these quiet frames were also sent, and each added this share to all the rest.

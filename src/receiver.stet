@@ -9,12 +9,12 @@ part receiver_proofs
 import bytes { Bytes }
 import ./checksum { checked_body, with_checksum }
 import ./codebook { Codebook, PartialFrame, shape_unit }
+import ./idle_rule
 import ./label_chances { Chance, Kind }
 import ./layout { LabelBits, max_entries, max_shape_size, max_shapes_per_frame }
 import ./moments { to_vector }
-import ./quiet
 import ./training_audio { NoSound }
-import ./waveform { loudness, played }
+import ./waveform { loudness }
 
 // It holds its codebook, so what it has learned can't be used with another.
 pub type Receiver { pub readonly book: Codebook, kinds: [Kind; 2] }
@@ -38,24 +38,27 @@ pub fn Receiver.new(book: Codebook, audio: [i16]) -> Receiver fails NoSound {
 internal fn Receiver.prepared(book: Codebook, audio: [i16]) -> Receiver {
   claim identical(result.book, book)
 
-  (kinds, idle) = (label_chances.kinds_of(book, audio), label_chances.silent_idle_frames(book))
+  (kinds, idle) = (label_chances.kinds_of(book, audio), idle_rule.silent_frames(book))
   for step in 0..32 {
     share = F64((1 << step) - 1) / 16.0
     receiver = Receiver { book, kinds: label_chances.with_more(kinds, book.layout, idle, share) }
-    if idle.all(frame => receiver.is_quiet_with_doubt(frame)) { return receiver }
+    if idle.all(
+      frame => receiver.loudness_with_doubt(frame) <= idle_rule.receiver_goal(book, frame)
+    ) {
+      return receiver
+    }
   }
 
   Receiver { book, kinds }
 }
 
-// Some codebooks have no silence that's as faint as 8, so theirs only has to stay near its level.
-fn Receiver.is_quiet_with_doubt(self, frame: [u8]) -> Bool {
-  @loudness_with_doubt(frame) <= max(quiet.limit, 1.25 * loudness(played(@book, frame)))
-}
-
-// How loud a frame is on a clear link, with doubts of 0.02.
+// How loud a frame is on a clear link, with the idle line's usual doubt.
 internal fn Receiver.loudness_with_doubt(self, frame: [u8]) -> F64 {
-  loudness(@decode(frame, [0.02]) catch _ { panic("it's one frame, with one doubt") })
+  heard = @decode(frame, [idle_rule.usual_doubt]) catch _ {
+    panic("it's one frame, with one doubt")
+  }
+
+  loudness(heard)
 }
 
 pub type BadDoubts =

@@ -6,14 +6,8 @@
 // entries. So this looks for an order of bits that keeps the same copies first.
 
 import ./channel { ErrorRate }
+import ./idle_rule { max_growth, usual_rate }
 import ./moments
-
-// An ordinary or relabeled codebook doesn't record the static that it's for, so this stands in.
-pub const usual_rate: ErrorRate = 0.02
-
-// How many times a mean square may grow, which is twice as loud. Sending another copy seldom
-// costs an ordinary codebook this much, and can cost a relabeled one thousands.
-pub const max_growth = 4.0
 
 // Returns the table with the entry at `from`, or a copy that static damages about as little, at
 // `to`. It's none if that would damage some sound too much. The error rate is the one that the
@@ -34,9 +28,11 @@ pub fn moved<T: Plain, n>(
   starts =
     [from] + spares.filter(label => copies.damages[label] <= max_growth * copies.damages[from])
   choices = starts.map(start => copies.best_order(start ^ to))
-  best = choices.min_by(choice => copies.growth(choice)) else panic("`from` is a choice")
-  (worst, _, _) = copies.growth(best)
-  if worst > max_growth { return none }
+  best = choices.min_by(choice => copies.harm(choice)) else panic("`from` is a choice")
+
+  // Sending another copy seldom costs an ordinary codebook this much, and can cost a relabeled one
+  // thousands of times its error.
+  if copies.harm(best).worst_growth > max_growth { return none }
   in_order(table, labels.map(label => best.of(label)))
 }
 
@@ -94,28 +90,36 @@ fn Copies.best_order(self, inverted: Int) -> Symmetry {
   for _ in 0..bits {
     unused = List.filled_by(bits, at => bits - 1 - at).filter(bit => not best.order.has(bit))
     longer = unused.map(bit => Symmetry { inverted, order: best.order + [bit] })
-    best = longer.min_by(choice => @growth(choice)) else panic("a bit is unused")
+    best = longer.min_by(choice => @harm(choice)) else panic("a bit is unused")
   }
 
   best
 }
 
-// How many times a sound's damage grows at worst, then in all, and then how many sounds have a
-// spare copy put first. Copies that an unfinished order doesn't separate count as the least damaged
-// of them, which may not be the one that ends up first.
-fn Copies.growth(self, symmetry: Symmetry) -> (F64, F64, Int) {
+// What new labels cost, by changing which copies are sent. The earlier fields matter more.
+data Harm {
+  worst_growth: F64,  // how many times a sound's damage grows, at worst
+  total_growth: F64,  // the same, added up over the sounds
+  overtaken: Int,     // how many sounds have a spare copy put first
+}
+
+Harm is Ordered
+
+// Copies that an unfinished order doesn't separate count as the least damaged of them, which may
+// not be the one that ends up first.
+fn Copies.harm(self, symmetry: Symmetry) -> Harm {
   var sent = List.filled_by(@firsts.size, label => (symmetry.of(label), @damages[label]))
   for label, first in @firsts {
     if sent[label] < sent[first] { sent[first] = sent[label] }
   }
 
-  var worst = 1.0, total = 0.0, overtaken = 0
+  var harm = Harm { worst_growth: 1.0, total_growth: 0.0, overtaken: 0 }
   for label, (new_label, damage) in sent {
     growth = if damage > @damages[label] { damage / @damages[label] } else { 1.0 }
-    worst = max(worst, growth)
-    total += growth
-    if new_label < symmetry.of(label) { overtaken += 1 }
+    harm.worst_growth = max(harm.worst_growth, growth)
+    harm.total_growth += growth
+    if new_label < symmetry.of(label) { harm.overtaken += 1 }
   }
 
-  (worst, total, overtaken)
+  harm
 }
