@@ -30,8 +30,15 @@ pub fn Kind.fits(self, layout: Layout) -> Bool {
 const random_share = 0.1
 const random_frames = 128.0
 
-// Returns the frames that have sound, and then the quiet ones. The audio has whole frames.
-pub fn kinds_of(book: Codebook, audio: [i16]) -> [Kind; 2] {
+// What a receiver learns from a codebook and some audio.
+pub data Census {
+  layout: Layout,
+  kinds: [Kind; 2],             // the frames that have sound, and then the quiet ones
+  idle_frames: List<List<u8>>,  // those of 00 and FF that play as silence, and so count as it does
+}
+
+// The audio has whole frames.
+pub fn Census.of(book: Codebook, audio: [i16]) -> Census {
   (layout, encoder) = (book.layout, Encoder.new(book))
   audio_frames = F64(audio.size / layout.samples_per_frame())
   added_frames = random_share * audio_frames + random_frames
@@ -43,7 +50,8 @@ pub fn kinds_of(book: Codebook, audio: [i16]) -> [Kind; 2] {
 
   // The audio needn't have any pauses, so a muted microphone counts for as much as all of that.
   muted_frames = audio_frames + added_frames
-  sounds = muted_sounds(book, encoder)
+  idle_frames = idle_rule.silent_frames(book)
+  sounds = muted_sounds(book, encoder, idle_frames)
   for frames in sounds {
     weight = muted_frames / F64(sounds.size * frames.size / layout.bytes_per_frame())
     for frame in frames.chunks(layout.bytes_per_frame()) { pauses.add(frame, weight) }
@@ -51,7 +59,19 @@ pub fn kinds_of(book: Codebook, audio: [i16]) -> [Kind; 2] {
 
   pauses.shapes = evened(pauses.shapes)
   total = sounding.frames + pauses.frames
-  [sounding.kind(total), pauses.kind(total)]
+  Census { layout, kinds: [sounding.kind(total), pauses.kind(total)], idle_frames }
+}
+
+// The kinds, if each idle frame were sent more often, by this share of all that was counted.
+//
+// This adds to the finished chances and not to the counts, and so scales them again, even for a
+// share of 0. Adding to the counts would round differently, and change the bytes of every receiver.
+pub fn Census.with_idle_share(self, share: F64) -> [Kind; 2] {
+  [sounding, quiet_kind] = @kinds
+  var pauses = Tally.of(@layout, quiet_kind)
+  for frame in @idle_frames { pauses.add(frame, share) }
+  total = sounding.share + pauses.frames
+  [Kind { ..sounding, share: sounding.share / total }, pauses.kind(total)]
 }
 
 // Adds as much again, spread evenly over the shapes that were counted. One microphone's hiss can be
@@ -63,32 +83,15 @@ fn evened(counts: [F64]) -> List<F64> {
 }
 
 // The frames of silence, of every steady level, and of hiss: what training checks, and more on
-// every offset. An idle line that plays as silence counts as silence, though its labels may be
-// others.
-fn muted_sounds(book: Codebook, encoder: Encoder) -> List<List<u8>> {
+// every offset. The three count alike.
+fn muted_sounds(book: Codebook, encoder: Encoder, idle_frames: [List<u8>]) -> List<List<u8>> {
   layout = book.layout
   hiss = quiet.muted_frames(layout).flat_map(samples => samples) + quiet.offset_hiss(layout)
   [
-    quiet.encoded_silence(book) + idle_rule.silent_frames(book).flat_map(frame => frame),
+    quiet.encoded_silence(book) + idle_frames.flat_map(frame => frame),
     encoder.encode(quiet.steady_offsets(layout)),
     encoder.encode(hiss),
   ]
-}
-
-// The kinds, if these quiet frames were also sent, and each added this share to all the rest.
-pub fn with_more(kinds: [Kind; 2], layout: Layout, frames: [List<u8>], share: F64) -> [Kind; 2] {
-  [sounding, quiet_kind] = kinds
-  blocks = quiet_kind.share * F64(layout.shapes_per_frame)
-  var pauses = Tally {
-    layout,
-    frames: quiet_kind.share,
-    gains: quiet_kind.gains.map(chance => quiet_kind.share * chance),
-    shapes: quiet_kind.shapes.map(chance => blocks * chance),
-  }
-
-  for frame in frames { pauses.add(frame, share) }
-  total = sounding.share + pauses.frames
-  [Kind { ..sounding, share: sounding.share / total }, pauses.kind(total)]
 }
 
 type Tally { layout: Layout, frames: F64, gains: List<F64>, shapes: List<F64> }
@@ -101,6 +104,17 @@ fn Tally.even(layout: Layout, frames: F64) -> Tally {
     frames,
     gains: List.filled(layout.gain_count(), frames / F64(layout.gain_count())),
     shapes: List.filled(layout.shape_count(), blocks / F64(layout.shape_count())),
+  }
+}
+
+// A kind's counts, on a scale where all frames add up to 1.
+fn Tally.of(layout: Layout, kind: Kind) -> Tally {
+  blocks = kind.share * F64(layout.shapes_per_frame)
+  Tally {
+    layout,
+    frames: kind.share,
+    gains: kind.gains.map(chance => kind.share * chance),
+    shapes: kind.shapes.map(chance => blocks * chance),
   }
 }
 

@@ -17,7 +17,7 @@ fn repeated(frame: [i16], count: Size) -> List<i16> {
 
 test "labels are counted as they're sent, with pauses apart from the rest" {
   audio = repeated([300, -300], 480) + repeated([500, 500], 120) + repeated([0, 1], 40)
-  [sounding, pauses] = kinds_of(small_book(), audio)
+  [sounding, pauses] = Census.of(small_book(), audio).kinds
 
   // 64 + 128 random frames join the 600 that have sound, and 832 muted ones join the 40 pauses.
   expect sounding.share.is_near(792.0 / 1664.0, 1e-9) and pauses.share.is_near(872.0 / 1664.0, 1e-9)
@@ -39,7 +39,7 @@ test "labels are counted as they're sent, with pauses apart from the rest" {
 test "a muted microphone is counted, even if the audio has no pauses" {
   var book = small_book()
   book.gains[63] = 8
-  [_, pauses] = kinds_of(book, repeated([300, -300], 10))
+  [_, pauses] = Census.of(book, repeated([300, -300], 10)).kinds
   expect pauses.share.is_near(0.5, 1e-9)
 
   // Silence and the 9 steady levels up to 4 are sent with a gain of 0, and the other 8 with 8.
@@ -49,7 +49,7 @@ test "a muted microphone is counted, even if the audio has no pauses" {
 test "an idle line counts as a pause if it plays as silence" {
   var book = small_book()
   book.gains[63] = each(0, 900)
-  [_, pauses] = kinds_of(book, repeated([300, -300], 10))
+  [_, pauses] = Census.of(book, repeated([300, -300], 10)).kinds
   expect (pauses.shapes[1] > 0.25 and pauses.gains[63] > 0.11) == (book.gains[63] == 0)
 }
 
@@ -61,7 +61,7 @@ test "no shape that a pause is sent with counts as rare, and the others stay all
     shapes: [[0; 16], [32_767; 16], [-32_768; 16], [-32_768; 16]],
   }
 
-  [_, pauses] = kinds_of(book, repeated([0, 0], 10_000))
+  [_, pauses] = Census.of(book, repeated([0, 0], 10_000)).kinds
   expect pauses.shapes[1] > 1.0 / 6.0 and pauses.shapes[2] > 1.0 / 6.0 and pauses.shapes[3] == 1e-12
 }
 
@@ -70,7 +70,7 @@ test "for any codebook and audio, chances add up to 1" (start: List<i16>, seed: 
   var rng = random.new(seed)
   layout = fixtures.any_layout(edit rng, 4)
   book = fixtures.any_book(layout, edit rng, rng.float() / 2.0)
-  kinds = kinds_of(book, start[..start.size - start.size % layout.samples_per_frame()])
+  kinds = Census.of(book, start[..start.size - start.size % layout.samples_per_frame()]).kinds
   expect (kinds[0].share + kinds[1].share).is_near(1.0, 1e-9)
   for kind in kinds {
     expect kind.fits(layout)

@@ -10,7 +10,7 @@ import bytes { Bytes }
 import ./checksum { checked_body, with_checksum }
 import ./codebook { Codebook, PartialFrame, shape_unit }
 import ./idle_rule
-import ./label_chances { Chance, Kind }
+import ./label_chances { Census, Chance, Kind }
 import ./layout { LabelBits, max_entries, max_shape_size, max_shapes_per_frame }
 import ./moments { to_vector }
 import ./training_audio { NoSound }
@@ -31,6 +31,11 @@ pub fn Receiver.new(book: Codebook, audio: [i16]) -> Receiver fails NoSound {
   Receiver.prepared(book, training_audio.whole_frames(book.layout, audio))
 }
 
+// The share that's added for an idle line goes 0, 1/16, 3/16, 7/16 and so on, about doubling each
+// time. By the last try, the line outweighs all else a hundred million times.
+const idle_share_step = 1.0 / 16.0
+const max_idle_tries = 32
+
 // With no audio, it knows a muted microphone and takes all other frames to be equally likely.
 //
 // If the audio is often sent with labels like an idle line's, a little doubt would mix its sound
@@ -38,18 +43,19 @@ pub fn Receiver.new(book: Codebook, audio: [i16]) -> Receiver fails NoSound {
 internal fn Receiver.prepared(book: Codebook, audio: [i16]) -> Receiver {
   claim identical(result.book, book)
 
-  (kinds, idle) = (label_chances.kinds_of(book, audio), idle_rule.silent_frames(book))
-  for step in 0..32 {
-    share = F64((1 << step) - 1) / 16.0
-    receiver = Receiver { book, kinds: label_chances.with_more(kinds, book.layout, idle, share) }
-    if idle.all(
-      frame => receiver.loudness_with_doubt(frame) <= idle_rule.receiver_goal(book, frame)
-    ) {
-      return receiver
-    }
+  census = Census.of(book, audio)
+  for tried in 0..max_idle_tries {
+    share = F64((1 << tried) - 1) * idle_share_step
+    receiver = Receiver { book, kinds: census.with_idle_share(share) }
+    if census.idle_frames.all(frame => receiver.keeps_idle_frame_quiet(frame)) { return receiver }
   }
 
-  Receiver { book, kinds }
+  // No share was enough, and a large one would only harm speech. So this adds none.
+  Receiver { book, kinds: census.kinds }
+}
+
+fn Receiver.keeps_idle_frame_quiet(self, frame: [u8]) -> Bool {
+  @loudness_with_doubt(frame) <= idle_rule.receiver_goal(@book, frame)
 }
 
 // How loud a frame is on a clear link, with the idle line's usual doubt.
