@@ -1,4 +1,4 @@
-// The package as a whole. tests/ has a file for each of its rules.
+// The package as a whole. tests/ has a file for each subject.
 
 import ./demo/speech
 import ./src/fixtures

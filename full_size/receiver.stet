@@ -145,7 +145,7 @@ fn check_messages() {
   )
 }
 
-// The rest hold the figures in README.md to what it says.
+// The rest hold the figures in LIMITS.md to what it says.
 
 // The least that speech may score, in dB, when its doubts are wrong.
 data LeastScores {

@@ -107,7 +107,7 @@ fn gated(audio: [i16]) -> List<i16> {
 }
 
 // Relabeling makes some sounds just above a quiet channel worse, and retraining doesn't. These
-// checks hold each to what README.md says of it.
+// checks hold each to what LIMITS.md says of it.
 data Books { ordinary: Codebook, relabeled: Codebook, retrained: Codebook }
 
 fn Books.check_sound(self, what: Str, audio: [i16], most_times_as_loud: F64) {

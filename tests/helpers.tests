@@ -1,4 +1,4 @@
-// What this folder's tests share. They test the package's rules through its public calls.
+// What this folder's tests share. They go through the package's public calls.
 
 import random
 import voicebook { Codebook, Encoder, ErrorRate, Layout, TrainingOptions }
